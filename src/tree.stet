@@ -25,6 +25,21 @@ pub spec fn has_no_repeats<Node: Equal>(rows: [Row<Node>]) -> Bool {
   }
 }
 
+// The row at `outer` would be an ancestor of a row with this depth that was inserted at `at`.
+pub spec fn encloses<Node>(rows: [Row<Node>], outer: Int, at: Int, depth: Int) -> Bool {
+  0 <= outer < at <= rows.size
+    and rows[outer].depth < depth
+    and every between in outer + 1..at { rows[between].depth > rows[outer].depth }
+}
+
+// The same for its parent, which is none at the top level.
+pub spec fn is_parent<Node>(rows: [Row<Node>], parent: Size?, at: Int, depth: Int) -> Bool {
+  match parent {
+    some(outer) => encloses(rows, outer, at, depth) and rows[outer].depth == depth - 1
+    none => depth == 0
+  }
+}
+
 pub fn validate<Node: Key + Copy + Owned>(rows: [Row<Node>]) fails InvalidRow<Node> {
   claim succeeds == (is_tree(rows) and has_no_repeats(rows))
 
@@ -51,6 +66,63 @@ pub fn branch_end<Node>(rows: [Row<Node>], start: Size) -> Size {
   var end = start + 1
   while end < rows.size and rows[end].depth > rows[start].depth { end += 1 }
   end
+}
+
+// Returns the index of each row's parent, in linear time.
+pub fn parent_indexes<Node>(rows: [Row<Node>]) -> List<Size?> {
+  proved require is_tree(rows)
+
+  claim result.size == rows.size
+  claim every at in 0..rows.size { is_parent(rows, result[at], at, rows[at].depth) }
+
+  var parents = List<Size?>()
+  for at, row in rows {
+    invariant parents.size == at
+    invariant every done in 0..at { is_parent(rows, parents[done], done, rows[done].depth) }
+
+    var parent: Size? = if at == 0 { none } else { at - 1 }
+    var depth = if at == 0 { 0 } else { rows[at - 1].depth + 1 }
+    while depth > row.depth {
+      invariant depth >= row.depth and is_parent(rows, parent, at, depth)
+
+      parent = parents[parent else panic("only a top-level row has no parent")]
+      depth -= 1
+    }
+
+    parents.push(parent)
+  }
+
+  parents
+}
+
+// Opens every branch around a row with this depth that's about to be inserted at `at`.
+pub fn open_ancestors<Node>(edit rows: List<Row<Node>>, at: Size, depth: Size) {
+  require at <= rows.size
+
+  claim rows.size == old rows.size
+  claim every i in 0..rows.size {
+    identical(rows[i].node, (old rows)[i].node)
+      and rows[i].depth == (old rows)[i].depth
+      and rows[i].is_expanded == ((old rows)[i].is_expanded or encloses(old rows, i, at, depth))
+  }
+
+  var shallowest = depth
+  for outer in reverse 0..at {
+    invariant rows.size == old rows.size and shallowest <= depth
+    invariant every i in outer..at { (old rows)[i].depth >= shallowest }
+    invariant shallowest == depth or any i in outer..at { (old rows)[i].depth == shallowest }
+    invariant every i in 0..rows.size {
+      identical(rows[i].node, (old rows)[i].node)
+        and rows[i].depth == (old rows)[i].depth
+        and rows[i].is_expanded
+          == ((old rows)[i].is_expanded or (i >= outer and encloses(old rows, i, at, depth)))
+    }
+
+    if rows[outer].depth < shallowest {
+      shallowest = rows[outer].depth
+      rows[outer].is_expanded = true
+    }
+  }
 }
 
 // Returns the indexes of the rows that no closed branch hides.

@@ -1,0 +1,145 @@
+// A node and its subtree, lifted out of an outline so that they can be put down somewhere else.
+// Places are only looked for among the rows that stay behind, so none is inside the subtree.
+
+import ./tree { Row }
+
+// `parent` is none at the top level. `position` counts the parent's children from 0, leaving out
+// the node that's moving, so remove it from its old place before you insert it at the new one.
+pub data Place<Node> { parent: Node?, position: Size }
+
+pub data Move<Node> { node: Node, from: Place<Node>, to: Place<Node> }
+
+// A place for the branch, in terms of the rows that stay behind. It goes in just before `at`.
+pub data Slot { at: Size, depth: Size, parent: Size? }
+
+// The rows of `branch` came from just before `rest[origin]`, and still have their old depths.
+pub type Lifted<Node: Key + Copy + Owned> {
+  pub readonly branch: List<Row<Node>>,
+  pub readonly rest: List<Row<Node>>,
+  pub readonly origin: Size,
+  pub readonly parents: List<Size?>,
+}
+  claim is_branch(@branch) and tree.is_tree(@rest) and has_room(@rest, @origin, @branch[0].depth)
+  claim @parents.size == @rest.size
+  claim every at in 0..@rest.size { tree.is_parent(@rest, @parents[at], at, @rest[at].depth) }
+
+pub fn Lifted.new(rows: [Row<Node>], start: Size) -> Lifted<Node> {
+  require start < rows.size
+  proved require tree.is_tree(rows)
+
+  claim result.origin == start and result.came_from(rows)
+
+  end = tree.branch_end(rows, start)
+  rest = rows[..start] + rows[end..]
+  parents = tree.parent_indexes(rest)
+  Lifted { branch: rows[start..end], rest, origin: start, parents }
+}
+
+pub fn Lifted.node(self) -> read Node { @branch[0].node }
+
+pub fn Lifted.depth(self) -> Size { @branch[0].depth }
+
+// Returns the slot with this depth just before `at`.
+pub fn Lifted.slot(self, at: Size, depth: Size) -> Slot {
+  proved require has_room(@rest, at, depth)
+
+  claim result.at == at and result.depth == depth and @fits(result)
+
+  var parent: Size? = if at == 0 { none } else { at - 1 }
+  while parent is some(outer) and @rest[outer].depth >= depth {
+    invariant match parent {
+      some(index) => index < at
+        and @rest[index].depth + 1 >= depth
+        and tree.is_parent(@rest, parent, at, @rest[index].depth + 1)
+      none => depth == 0
+    }
+
+    parent = @parents[outer]
+  }
+
+  Slot { at, depth, parent }
+}
+
+// Returns the slot that the branch came from.
+pub fn Lifted.home(self) -> Slot { @slot(@origin, @depth()) }
+
+pub fn Lifted.parent_node(self, slot: Slot) -> Node? { @rest[try slot.parent].node }
+
+pub fn Lifted.is_permitted(self, slot: Slot, accepts: fn(Node?, Node) -> Bool) -> Bool {
+  accepts(@parent_node(slot), @node())
+}
+
+fn Lifted.place(self, slot: Slot) -> Place<Node> {
+  first_child = if slot.parent is some(parent) { parent + 1 } else { 0 }
+  position = @rest[first_child..slot.at].count(row => row.depth == slot.depth)
+  Place { parent: @parent_node(slot), position }
+}
+
+// Returns none if the slot is where the branch came from.
+pub fn Lifted.move_to(self, slot: Slot) -> Move<Node>? {
+  if slot.at == @origin and slot.depth == @depth() { return none }
+  Move { node: @node(), from: @place(@home()), to: @place(slot) }
+}
+
+// Returns the whole outline with the branch in the slot. The branches around it are opened, so that
+// it can be seen.
+pub fn Lifted.put_down(self, slot: Slot) -> List<Row<Node>> {
+  proved require @fits(slot)
+
+  claim @is_put_down(slot, result) and tree.is_tree(result)
+
+  var rest = copy @rest
+  tree.open_ancestors(edit rest, slot.at, slot.depth)
+  branch = @branch.map(row => Row { ..row, depth: row.depth - @depth() + slot.depth })
+  rest[..slot.at] + branch + rest[slot.at..]
+}
+
+// The rows are one node and its descendants.
+pub spec fn is_branch<Node>(rows: [Row<Node>]) -> Bool {
+  rows.size > 0
+    and every at in 1..rows.size { rows[0].depth < rows[at].depth <= rows[at - 1].depth + 1 }
+}
+
+// A row that's inserted here has a parent, or is at the top level, and adopts none of the rows
+// below it.
+pub spec fn has_room<Node>(rows: [Row<Node>], at: Int, depth: Int) -> Bool {
+  0 <= at <= rows.size
+    and depth <= tree.deepest_at(rows, at)
+    and (at == rows.size or rows[at].depth <= depth)
+}
+
+pub spec fn Lifted.fits(self, slot: Slot) -> Bool {
+  has_room(@rest, slot.at, slot.depth) and tree.is_parent(@rest, slot.parent, slot.at, slot.depth)
+}
+
+pub spec fn Lifted.came_from(self, rows: [Row<Node>]) -> Bool {
+  rows.size == @rest.size + @branch.size
+    and (every i in 0..@branch.size { @branch[i] == rows[@origin + i] })
+    and every i in 0..@rest.size {
+      @rest[i] == rows[if i < @origin { i } else { i + @branch.size }]
+    }
+}
+
+// The branch is in the slot with its shape and its expanded states intact. The other rows keep
+// their order and depths, and their expanded states too, except that the branch's ancestors are
+// open.
+pub spec fn Lifted.is_put_down(self, slot: Slot, rows: [Row<Node>]) -> Bool {
+  rows.size == @rest.size + @branch.size
+    and slot.at <= @rest.size
+    and (every at in slot.at..slot.at + @branch.size {
+      before = @branch[at - slot.at]
+      rows[at].node == before.node
+        and rows[at].is_expanded == before.is_expanded
+        and rows[at].depth - slot.depth == before.depth - @branch[0].depth
+    })
+    and every at in 0..rows.size {
+      if at < slot.at {
+        rows[at].node == @rest[at].node
+          and rows[at].depth == @rest[at].depth
+          and rows[at].is_expanded
+            == (@rest[at].is_expanded or tree.encloses(@rest, at, slot.at, slot.depth))
+      } else if at >= slot.at + @branch.size {
+        rows[at] == @rest[at - @branch.size]
+      }
+    }
+}
