@@ -1,7 +1,7 @@
 // A node and its subtree, lifted out of an outline so that they can be put down somewhere else.
 // Places are only looked for among the rows that stay behind, so none is inside the subtree.
 
-import ./tree { Row }
+import ./tree { Gap, Row }
 
 // `parent` is none at the top level. `position` counts the parent's children from 0, leaving out
 // the node that's moving, so remove it from its old place before you insert it at the new one.
@@ -63,6 +63,57 @@ pub fn Lifted.slot(self, at: Size, depth: Size) -> Slot {
 // Returns the slot that the branch came from.
 pub fn Lifted.home(self) -> Slot { @slot(@origin, @depth()) }
 
+// Returns every slot that a line in this gap could mean, from the deepest to the shallowest. The
+// first is the first child of the row above. The others follow that row or one of its ancestors.
+pub fn Lifted.slots_in(self, gap: Gap) -> List<Slot> {
+  proved require tree.is_gap(@rest, gap)
+
+  claim every slot: Slot { result.has(slot) == @is_in_gap(slot, gap) }
+
+  shallowest = if @rest.get(gap.end) is some(below) { below.depth } else { 0 }
+  deepest = if gap.start == 0 { 0 } else { @rest[gap.start - 1].depth + 1 }
+  var slot = @slot(gap.start, deepest), slots: List<Slot> = [slot]
+  while slot.depth > shallowest {
+    invariant @is_in_gap(slot, gap)
+    invariant every other: Slot {
+      slots.has(other) == (@is_in_gap(other, gap) and other.depth >= slot.depth)
+    }
+
+    parent = slot.parent else panic("only a top-level slot has no parent")
+    slot = Slot { at: gap.end, depth: slot.depth - 1, parent: @parents[parent] }
+    slots.push(slot)
+  }
+
+  slots
+}
+
+// Returns the permitted slot in the gap that's nearest to where the branch would be if it slid
+// `sideways` pixels to the right. Of two that are equally near, it returns the shallower.
+pub fn Lifted.nearest_slot(
+  self,
+  gap: Gap,
+  sideways: Int,
+  indent_width: Int,
+  accepts: fn(Node?, Node) -> Bool,
+) -> Slot? {
+  proved require tree.is_gap(@rest, gap)
+
+  claim if result is some(chosen) { @is_in_gap(chosen, gap) and @is_permitted(chosen, accepts) }
+  claim every slot: Slot {
+    if @is_in_gap(slot, gap) and @is_permitted(slot, accepts) {
+      result is some(chosen) and {
+        pointer = @branch[0].depth * indent_width + sideways
+        chosen_distance = (chosen.depth * indent_width - pointer).abs()
+        distance = (slot.depth * indent_width - pointer).abs()
+        chosen_distance < distance or (chosen_distance == distance and chosen.depth <= slot.depth)
+      }
+    }
+  }
+
+  permitted = @slots_in(gap).filter(slot => @is_permitted(slot, accepts))
+  permitted.min_by(slot => (((slot.depth - @depth()) * indent_width - sideways).abs(), slot.depth))
+}
+
 pub fn Lifted.parent_node(self, slot: Slot) -> Node? { @rest[try slot.parent].node }
 
 pub fn Lifted.is_permitted(self, slot: Slot, accepts: fn(Node?, Node) -> Bool) -> Bool {
@@ -110,6 +161,15 @@ pub spec fn has_room<Node>(rows: [Row<Node>], at: Int, depth: Int) -> Bool {
 
 pub spec fn Lifted.fits(self, slot: Slot) -> Bool {
   has_room(@rest, slot.at, slot.depth) and tree.is_parent(@rest, slot.parent, slot.at, slot.depth)
+}
+
+// Once it's in this slot, the branch is drawn right between the gap's two rows. A child of the row
+// above has to come before that row's hidden children, since they'll be shown too.
+pub spec fn Lifted.is_in_gap(self, slot: Slot, gap: Gap) -> Bool {
+  deepest = tree.deepest_at(@rest, gap.start)
+  @fits(slot)
+    and slot.depth <= deepest
+    and slot.at == if slot.depth == deepest { gap.start } else { gap.end }
 }
 
 pub spec fn Lifted.came_from(self, rows: [Row<Node>]) -> Bool {

@@ -24,3 +24,28 @@ test "putting a branch back isn't a move" {
   expect lifted.move_to(lifted.home()) is none
   expect lifted.put_down(lifted.home()) == rows
 }
+
+// Node 9 has been lifted from the top level, and the gap is between nodes 3 and 5.
+fn above_a_staircase() -> (Lifted<Int>, Gap) {
+  lifted = Lifted.new([row(9, 0), row(1, 0), row(2, 1), row(3, 2, false), row(4, 3), row(5, 0)], 0)
+  (lifted, tree.visible_gaps(lifted.rest)[3])
+}
+
+test "a gap can mean a first child, a next sibling or the next sibling of any ancestor" {
+  (lifted, gap) = above_a_staircase()
+  expect lifted.slots_in(gap).map(slot => lifted.place(slot)).map(to => (to.parent, to.position))
+    == [(3, 0), (2, 1), (1, 1), (none, 1)]
+}
+
+test "the nearest depth is chosen, and a tie goes to the shallower" {
+  (lifted, gap) = above_a_staircase()
+  (sideways, depth) = each((-500, 0), (10, 0), (11, 1), (30, 1), (31, 2), (51, 3), (500, 3))
+  expect lifted.nearest_slot(gap, sideways, 20, (_, _) => true)?.depth == depth
+}
+
+test "a refused depth gives way to the nearest one on either side" {
+  (lifted, gap) = above_a_staircase()
+  expect lifted.nearest_slot(gap, 19, 20, (parent, _) => parent != 1)?.depth == 0
+  expect lifted.nearest_slot(gap, 21, 20, (parent, _) => parent != 1)?.depth == 2
+  expect lifted.nearest_slot(gap, 21, 20, (_, _) => false) is none
+}

@@ -125,13 +125,36 @@ pub fn open_ancestors<Node>(edit rows: List<Row<Node>>, at: Size, depth: Size) {
   }
 }
 
-// Returns the indexes of the rows that no closed branch hides.
-pub fn visible_indexes<Node>(rows: [Row<Node>]) -> List<Size> {
-  var visible = List<Size>(), at: Size = 0
+// The space beneath a visible row, or at the very top. The row above it is just before `start`, the
+// row below it is at `end`, and those in between are hidden in the row above.
+pub data Gap { start: Size, end: Size }
+
+pub spec fn is_gap<Node>(rows: [Row<Node>], gap: Gap) -> Bool {
+  gap.start <= gap.end <= rows.size
+    and (gap.start > 0 or gap.end == 0)
+    and (every at in gap.start..gap.end { rows[at].depth >= deepest_at(rows, gap.start) })
+    and (gap.end == rows.size or rows[gap.end].depth <= deepest_at(rows, gap.start))
+}
+
+// Returns the gaps from the top down. There's one more than there are visible rows.
+pub fn visible_gaps<Node>(rows: [Row<Node>]) -> List<Gap> {
+  proved require is_tree(rows)
+
+  claim result.size > 0 and every gap in result { is_gap(rows, gap) }
+
+  var gaps: List<Gap> = [Gap { start: 0, end: 0 }], at: Size = 0
   while at < rows.size {
-    visible.push(at)
-    at = if rows[at].is_expanded { at + 1 } else { branch_end(rows, at) }
+    end = if rows[at].is_expanded { at + 1 } else { branch_end(rows, at) }
+    gaps.push(Gap { start: at + 1, end })
+    at = end
   }
 
-  visible
+  gaps
+}
+
+// Returns the indexes of the rows that no closed branch hides.
+pub fn visible_indexes<Node>(rows: [Row<Node>]) -> List<Size> {
+  proved require is_tree(rows)
+
+  visible_gaps(rows)[1..].map(gap => gap.start - 1)
 }
