@@ -4,25 +4,45 @@
 
 pub module
 
+import ./src/drag { Drag }
+import ./src/lifted { Lifted, Slot }
+import ./src/pointer
 import ./src/tree
 
 pub type Row<Node> = tree.Row<Node>
 pub type InvalidRow<Node> = tree.InvalidRow<Node>
 
+pub type Place<Node> = lifted.Place<Node>
+pub type Move<Node> = lifted.Move<Node>
+pub type Pixels = pointer.Pixels
+pub type Length = pointer.Length
+pub type Pointer = pointer.Pointer
+pub type DragOptions = drag.DragOptions
+pub type DropLine<Node> = drag.DropLine<Node>
+
 pub type Disclosure = leaf | closed | open
 
-// A row as it should be drawn.
-pub data VisibleRow<Node> { node: Node, depth: Size, disclosure: Disclosure }
+// A row as it should be drawn. `is_dragged` is true of the dragged node and its descendants.
+pub data VisibleRow<Node> { node: Node, depth: Size, disclosure: Disclosure, is_dragged: Bool }
 
-pub type NodeError = unknown
+pub type NodeError = unknown | hidden
 
 NodeError is Shown {
-  fn text(self) -> Text { "the node isn't in the outline" }
+  fn text(self) -> Text {
+    match self {
+      :unknown => "the node isn't in the outline"
+      :hidden => "the node is inside a closed branch"
+    }
+  }
 }
 
 // `rows` has every row in reading order, including those in closed branches.
-pub type Outline<Node: Key + Copy + Owned> { pub readonly rows: List<Row<Node>> }
+pub type Outline<Node: Key + Copy + Owned> {
+  pub readonly rows: List<Row<Node>>,
+  drag: Drag<Node>? = none,
+}
   claim tree.is_tree(@rows) and tree.has_no_repeats(@rows)
+  claim if @drag is some(drag) { drag.lifted.came_from(@rows) }
 
 // Makes an outline from all of its rows, in reading order.
 pub fn Outline.new(take rows: List<Row<Node>>) -> Outline<Node> fails InvalidRow<Node> {
@@ -66,16 +86,70 @@ pub fn Outline.visible_rows(self) -> List<VisibleRow<Node>> {
       :closed
     }
 
-    VisibleRow { node: row.node, depth: row.depth, disclosure }
+    is_dragged = @drag is some(drag) and 0 <= at - drag.lifted.origin < drag.lifted.branch.size
+    VisibleRow { node: row.node, depth: row.depth, disclosure, is_dragged }
   })
 }
 
-// Opens or closes a branch. The branches inside it keep their own states.
+// Opens or closes a branch. The branches inside it keep their own states. This cancels any drag,
+// since its line would no longer be in the right place.
 pub fn Outline.set_expanded(edit self, node: Node, is_expanded: Bool) fails NodeError {
   at = @index_of(node)
+  @drag = none
   @rows[at].is_expanded = is_expanded
+}
+
+// Picks up a visible node, in place of any that's being dragged. `x` is where the pointer went
+// down.
+pub fn Outline.start_drag(edit self, node: Node, x: Pixels, options: DragOptions) fails NodeError {
+  claim @rows == old @rows
+
+  @drag = Drag.new(@rows, @visible_index_of(node), x, options)
+}
+
+// Follows the pointer, and returns the line to draw. That's none if nothing is being dragged, or no
+// parent at the nearest gap accepts the node. `accepts` is given a parent, which is none for the
+// top level, and the dragged node.
+pub fn Outline.drag_to(
+  edit self,
+  pointer: Pointer,
+  accepts: fn(Node?, Node) -> Bool,
+) -> ignorable DropLine<Node>? {
+  claim @rows == old @rows
+
+  if edit @drag is some(drag) { drag.point_at(pointer, accepts) }
+  @line()
+}
+
+// Returns the line that the last event returned.
+pub fn Outline.line(self) -> DropLine<Node>? { (try @drag).line() }
+
+// Ends the drag, moves the node to the line, and returns the move for you to make in your own data.
+// It takes no pointer, so that the node can't land anywhere but where the user saw the line.
+// Nothing changes if there's no line, the node is there already, or that parent no longer accepts
+// it.
+pub fn Outline.drop(edit self, accepts: fn(Node?, Node) -> Bool) -> Move<Node>? {
+  drag = try @drag.take()
+  slot = (try drag.aim).slot
+  if not drag.lifted.is_permitted(slot, accepts) { return none }
+  move = try drag.lifted.move_to(slot)
+  @rows = drag.lifted.put_down(slot)
+  move
+}
+
+// Ends the drag, and leaves the outline as it was before.
+pub fn Outline.cancel_drag(edit self) {
+  claim @rows == old @rows and @drag is none
+
+  @drag = none
 }
 
 fn Outline.index_of(self, node: Node) -> Size fails NodeError {
   @rows.find_where(row => row.node == node) else fail :unknown
+}
+
+fn Outline.visible_index_of(self, node: Node) -> Size fails NodeError {
+  at = @index_of(node)
+  if not tree.visible_indexes(@rows).has(at) { fail :hidden }
+  at
 }

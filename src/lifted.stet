@@ -63,6 +63,11 @@ pub fn Lifted.slot(self, at: Size, depth: Size) -> Slot {
 // Returns the slot that the branch came from.
 pub fn Lifted.home(self) -> Slot { @slot(@origin, @depth()) }
 
+// Returns the number of the gap that the branch came from, which has to have been visible.
+pub fn Lifted.home_gap(self, gaps: [Gap]) -> Size {
+  gaps.find_where(gap => gap.end == @origin) else panic("only a visible node is moved")
+}
+
 // Returns every slot that a line in this gap could mean, from the deepest to the shallowest. The
 // first is the first child of the row above. The others follow that row or one of its ancestors.
 pub fn Lifted.slots_in(self, gap: Gap) -> List<Slot> {

@@ -1,6 +1,6 @@
 // Outlines written on one line, for tests. Each word is a row, with a dot for each level of depth,
 // and a + at the end if it's closed. So "a .b+ ..c d" has a and d at the top, and b hides c.
-import outline { Outline, Row }
+import outline { DragOptions, Outline, Pointer, Row }
 
 pub fn sketch(text: Str) -> Outline<Text> {
   Outline.new(text.words().map(word => Row<Text> {
@@ -18,3 +18,15 @@ pub fn drawn(outline: Outline<Text>) -> Text {
     })
     .join(" ")
 }
+
+pub fn anything(_parent: Text?, _child: Text) -> Bool { true }
+
+// Rows are 20 pixels high and indented by 10, and the pointer goes down at x = 100.
+pub fn dragging(text: Str, node: Text) -> Outline<Text> {
+  var outline = sketch(text)
+  outline.start_drag(node, 100, DragOptions { indent_width: 10 })
+  outline
+}
+
+// A pointer that's beneath this many rows, and has moved this many levels to the right.
+pub fn at_gap(gap: Int, levels: Int = 0) -> Pointer { Pointer(100 + 10 * levels, 20 * gap, 20) }
