@@ -74,13 +74,14 @@ pub fn Outline.from_children(
   Outline.new(rows)
 }
 
-// Returns the rows to draw, from the top down.
+// Returns the rows to draw, from the top down. Hovering can change them during a drag.
 pub fn Outline.visible_rows(self) -> List<VisibleRow<Node>> {
-  tree.visible_indexes(@rows).map(at => {
+  opened = if @drag is some(drag) { drag.opened } else { Set<Node>() }
+  tree.visible_indexes(@rows, opened).map(at => {
     row = @rows[at]
     disclosure: Disclosure = if not tree.has_children(@rows, at) {
       :leaf
-    } else if row.is_expanded {
+    } else if tree.is_open(row, opened) {
       :open
     } else {
       :closed
@@ -109,17 +110,34 @@ pub fn Outline.start_drag(edit self, node: Node, x: Pixels, options: DragOptions
 
 // Follows the pointer, and returns the line to draw. That's none if nothing is being dragged, or no
 // parent at the nearest gap accepts the node. `accepts` is given a parent, which is none for the
-// top level, and the dragged node.
+// top level, and the dragged node. `now` is the time since any fixed moment, such as an event's
+// timestamp.
 pub fn Outline.drag_to(
   edit self,
   pointer: Pointer,
+  now: Duration,
   accepts: fn(Node?, Node) -> Bool,
 ) -> ignorable DropLine<Node>? {
   claim @rows == old @rows
 
-  if edit @drag is some(drag) { drag.point_at(pointer, accepts) }
+  if edit @drag is some(drag) { drag.point_at(pointer, now, accepts) }
   @line()
 }
+
+// Lets time pass while the pointer stays where it is, and returns the line as `drag_to` does.
+pub fn Outline.tick(
+  edit self,
+  now: Duration,
+  accepts: fn(Node?, Node) -> Bool,
+) -> ignorable DropLine<Node>? {
+  claim @rows == old @rows
+
+  if edit @drag is some(drag) { drag.tick(now, accepts) }
+  @line()
+}
+
+// Returns when `tick` should be called, if a branch is waiting to open.
+pub fn Outline.next_tick(self) -> Duration? { (try @drag).next_tick() }
 
 // Returns the line that the last event returned.
 pub fn Outline.line(self) -> DropLine<Node>? { (try @drag).line() }
@@ -150,6 +168,6 @@ fn Outline.index_of(self, node: Node) -> Size fails NodeError {
 
 fn Outline.visible_index_of(self, node: Node) -> Size fails NodeError {
   at = @index_of(node)
-  if not tree.visible_indexes(@rows).has(at) { fail :hidden }
+  if not tree.visible_indexes(@rows, Set()).has(at) { fail :hidden }
   at
 }

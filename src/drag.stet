@@ -5,7 +5,8 @@ import ./lifted { Lifted, Move, Slot }
 import ./pointer { Length, Pixels, Pointer }
 import ./tree { Gap, Row }
 
-pub data DragOptions { indent_width: Length }
+// A closed branch opens once the pointer has rested on it for `hover_delay`.
+pub data DragOptions { indent_width: Length, hover_delay: Duration = 600ms }
 
 // The line goes beneath the first `gap` visible rows, and starts `indent` pixels to the right of a
 // top-level row. `move` is what a drop would do, which is none if the node is there already.
@@ -14,11 +15,20 @@ pub data DropLine<Node> { gap: Size, depth: Size, indent: Int, move: Move<Node>?
 // `gap` is numbered as the caller sees it.
 pub data Aim { slot: Slot, gap: Size }
 
+// The pointer is resting on the closed branch at this index of the rows that stay behind.
+type Hover { at: Size, opens_at: Duration }
+
+// Hovering adds a branch to `opened` and never edits a row, so it closes again by itself when the
+// drag ends. Closing it any sooner would move the rows under the pointer.
+//
 // `gaps` are those of the rows that stay behind. The dragged rows are drawn in the one numbered
 // `home`, and `own_rows` of them are visible.
 pub type Drag<Node: Key + Copy + Owned> {
   pub readonly lifted: Lifted<Node>,
   pub readonly aim: Aim?,
+  pub readonly opened: Set<Node> = Set(),
+  pointer: Pointer? = none,
+  hover: Hover? = none,
   gaps: List<Gap>,
   home: Size,
   own_rows: Size,
@@ -40,25 +50,70 @@ pub fn Drag.new(
   claim result.lifted.origin == start and result.lifted.came_from(rows) and result.aim is none
 
   lifted = Lifted.new(rows, start)
-  gaps = tree.visible_gaps(lifted.rest)
+  gaps = tree.visible_gaps(lifted.rest, Set())
   home = lifted.home_gap(gaps)
-  own_rows = tree.visible_gaps(rows).size - gaps.size
+  own_rows = tree.visible_gaps(rows, Set()).size - gaps.size
   Drag { lifted, aim: none, gaps, home, own_rows, start_x, options }
 }
 
-pub fn Drag.point_at(edit self, pointer: Pointer, accepts: fn(Node?, Node) -> Bool) {
+pub fn Drag.point_at(edit self, pointer: Pointer, now: Duration, accepts: fn(Node?, Node) -> Bool) {
   claim @lifted == old @lifted
 
-  gap = pointer.gap(@gaps.size - 1 + @own_rows)
+  @pointer = pointer
+  @follow_hover(pointer, now)
+
+  gap = pointer.gap(@row_count())
   sideways = pointer.x - @start_x
   slot = @lifted.nearest_slot(@gap_without_branch(gap), sideways, @options.indent_width, accepts)
   @aim = slot.map(chosen => Aim { slot: chosen, gap: @gap_to_draw(gap, chosen.depth) })
 }
 
+pub fn Drag.tick(edit self, now: Duration, accepts: fn(Node?, Node) -> Bool) {
+  claim @lifted == old @lifted
+
+  if @pointer is some(pointer) { @point_at(pointer, now, accepts) }
+}
+
+pub fn Drag.next_tick(self) -> Duration? { @hover?.opens_at }
+
 pub fn Drag.line(self) -> DropLine<Node>? {
   Aim { slot, gap } = try @aim
   indent = slot.depth * @options.indent_width
   DropLine { gap, depth: slot.depth, indent, move: @lifted.move_to(slot) }
+}
+
+fn Drag.row_count(self) -> Size { @gaps.size - 1 + @own_rows }
+
+fn Drag.follow_hover(edit self, pointer: Pointer, now: Duration) {
+  at = @closed_branch_under(pointer) else {
+    @hover = none
+    return
+  }
+
+  opens_at = if @hover is some(hover) and hover.at == at {
+    hover.opens_at
+  } else {
+    now + @options.hover_delay
+  }
+
+  if now < opens_at {
+    @hover = Hover { at, opens_at }
+    return
+  }
+
+  @hover = none
+  @opened.add(@lifted.rest[at].node)
+  @gaps = tree.visible_gaps(@lifted.rest, @opened)
+  @home = @lifted.home_gap(@gaps)
+}
+
+// The dragged rows never open, since nothing can be dropped in them.
+fn Drag.closed_branch_under(self, pointer: Pointer) -> Size? {
+  row = try pointer.hovered_row(@row_count())
+  if @home <= row < @home + @own_rows { return none }
+  beneath = @gap_without_branch(row + 1)
+  hides_rows = beneath.start < beneath.end
+  if hides_rows { beneath.start - 1 } else { none }
 }
 
 // The gaps above, inside and beneath the dragged rows all become the one that they'd leave.

@@ -28,7 +28,7 @@ test "putting a branch back isn't a move" {
 // Node 9 has been lifted from the top level, and the gap is between nodes 3 and 5.
 fn above_a_staircase() -> (Lifted<Int>, Gap) {
   lifted = Lifted.new([row(9, 0), row(1, 0), row(2, 1), row(3, 2, false), row(4, 3), row(5, 0)], 0)
-  (lifted, tree.visible_gaps(lifted.rest)[3])
+  (lifted, tree.visible_gaps(lifted.rest, Set())[3])
 }
 
 test "a gap can mean a first child, a next sibling or the next sibling of any ancestor" {

@@ -20,3 +20,10 @@ pub fn Pointer.new(x: Pixels, y: Pixels, row_height: Length, row: Size = 0) -> P
 internal fn Pointer.gap(self, row_count: Size) -> Size {
   (@quarter + 2).floor_div(4).clamp(0, row_count)
 }
+
+// Returns the number of the row that the pointer is in the middle half of. Near a row's edge, the
+// user is aiming at the gap and not at the row.
+internal fn Pointer.hovered_row(self, row_count: Size) -> Size? {
+  row = @quarter.floor_div(4)
+  if 0 <= row < row_count and @quarter.floor_mod(4) is 1 | 2 { row } else { none }
+}

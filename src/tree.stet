@@ -136,15 +136,20 @@ pub spec fn is_gap<Node>(rows: [Row<Node>], gap: Gap) -> Bool {
     and (gap.end == rows.size or rows[gap.end].depth <= deepest_at(rows, gap.start))
 }
 
+// `opened` has the branches that are being held open for now, whatever their rows say.
+pub fn is_open<Node: Key>(row: Row<Node>, opened: Set<Node>) -> Bool {
+  row.is_expanded or opened.has(row.node)
+}
+
 // Returns the gaps from the top down. There's one more than there are visible rows.
-pub fn visible_gaps<Node>(rows: [Row<Node>]) -> List<Gap> {
+pub fn visible_gaps<Node: Key>(rows: [Row<Node>], opened: Set<Node>) -> List<Gap> {
   proved require is_tree(rows)
 
   claim result.size > 0 and every gap in result { is_gap(rows, gap) }
 
   var gaps: List<Gap> = [Gap { start: 0, end: 0 }], at: Size = 0
   while at < rows.size {
-    end = if rows[at].is_expanded { at + 1 } else { branch_end(rows, at) }
+    end = if is_open(rows[at], opened) { at + 1 } else { branch_end(rows, at) }
     gaps.push(Gap { start: at + 1, end })
     at = end
   }
@@ -153,8 +158,8 @@ pub fn visible_gaps<Node>(rows: [Row<Node>]) -> List<Gap> {
 }
 
 // Returns the indexes of the rows that no closed branch hides.
-pub fn visible_indexes<Node>(rows: [Row<Node>]) -> List<Size> {
+pub fn visible_indexes<Node: Key>(rows: [Row<Node>], opened: Set<Node>) -> List<Size> {
   proved require is_tree(rows)
 
-  visible_gaps(rows)[1..].map(gap => gap.start - 1)
+  visible_gaps(rows, opened)[1..].map(gap => gap.start - 1)
 }
