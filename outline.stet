@@ -5,7 +5,8 @@
 pub module
 
 import ./src/drag { Drag }
-import ./src/lifted { Lifted, Slot }
+import ./src/keyboard
+import ./src/lifted { Lifted }
 import ./src/pointer
 import ./src/tree
 
@@ -19,6 +20,7 @@ pub type Length = pointer.Length
 pub type Pointer = pointer.Pointer
 pub type DragOptions = drag.DragOptions
 pub type DropLine<Node> = drag.DropLine<Node>
+pub type Command = keyboard.Command
 
 pub type Disclosure = leaf | closed | open
 
@@ -149,7 +151,7 @@ pub fn Outline.line(self) -> DropLine<Node>? { (try @drag).line() }
 pub fn Outline.drop(edit self, accepts: fn(Node?, Node) -> Bool) -> Move<Node>? {
   drag = try @drag.take()
   slot = (try drag.aim).slot
-  if not drag.lifted.is_permitted(slot, accepts) { return none }
+  if not drag.lifted.may_enter(slot.parent, accepts) { return none }
   move = try drag.lifted.move_to(slot)
   @rows = drag.lifted.put_down(slot)
   move
@@ -160,6 +162,33 @@ pub fn Outline.cancel_drag(edit self) {
   claim @rows == old @rows and @drag is none
 
   @drag = none
+}
+
+// Moves a visible node by a keyboard command, and returns the move as `drop` does. It returns none
+// if there's nowhere to go. Either way, it cancels any drag.
+pub fn Outline.run(
+  edit self,
+  command: Command,
+  node: Node,
+  accepts: fn(Node?, Node) -> Bool,
+) -> Move<Node>? fails NodeError {
+  branch = Lifted.new(@rows, @visible_index_of(node))
+  @drag = none
+  slot = try keyboard.slot_for(branch, command, accepts)
+  move = try branch.move_to(slot)
+  @rows = branch.put_down(slot)
+  move
+}
+
+// Returns the move that `run` would make, without making it, such as to gray out a menu item.
+pub fn Outline.preview(
+  self,
+  command: Command,
+  node: Node,
+  accepts: fn(Node?, Node) -> Bool,
+) -> Move<Node>? fails NodeError {
+  branch = Lifted.new(@rows, @visible_index_of(node))
+  branch.move_to(try keyboard.slot_for(branch, command, accepts))
 }
 
 fn Outline.index_of(self, node: Node) -> Size fails NodeError {

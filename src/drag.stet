@@ -45,7 +45,7 @@ pub fn Drag.new(
   start_x: Pixels,
   options: DragOptions,
 ) -> Drag<Node> {
-  proved require tree.is_tree(rows)
+  proved require tree.is_tree(rows) and tree.has_no_repeats(rows)
 
   claim result.lifted.origin == start and result.lifted.came_from(rows) and result.aim is none
 

@@ -20,12 +20,16 @@ pub type Lifted<Node: Key + Copy + Owned> {
   pub readonly parents: List<Size?>,
 }
   claim is_branch(@branch) and tree.is_tree(@rest) and has_room(@rest, @origin, @branch[0].depth)
+  claim tree.has_no_repeats(@branch) and tree.has_no_repeats(@rest)
+  claim every moving in @branch {
+    every staying in @rest { moving.node != staying.node }
+  }
   claim @parents.size == @rest.size
   claim every at in 0..@rest.size { tree.is_parent(@rest, @parents[at], at, @rest[at].depth) }
 
 pub fn Lifted.new(rows: [Row<Node>], start: Size) -> Lifted<Node> {
   require start < rows.size
-  proved require tree.is_tree(rows)
+  proved require tree.is_tree(rows) and tree.has_no_repeats(rows)
 
   claim result.origin == start and result.came_from(rows)
 
@@ -103,9 +107,12 @@ pub fn Lifted.nearest_slot(
 ) -> Slot? {
   proved require tree.is_gap(@rest, gap)
 
-  claim if result is some(chosen) { @is_in_gap(chosen, gap) and @is_permitted(chosen, accepts) }
+  claim if result is some(chosen) {
+    @is_in_gap(chosen, gap) and @may_enter(chosen.parent, accepts)
+  }
+
   claim every slot: Slot {
-    if @is_in_gap(slot, gap) and @is_permitted(slot, accepts) {
+    if @is_in_gap(slot, gap) and @may_enter(slot.parent, accepts) {
       result is some(chosen) and {
         pointer = @branch[0].depth * indent_width + sideways
         chosen_distance = (chosen.depth * indent_width - pointer).abs()
@@ -115,20 +122,20 @@ pub fn Lifted.nearest_slot(
     }
   }
 
-  permitted = @slots_in(gap).filter(slot => @is_permitted(slot, accepts))
+  permitted = @slots_in(gap).filter(slot => @may_enter(slot.parent, accepts))
   permitted.min_by(slot => (((slot.depth - @depth()) * indent_width - sideways).abs(), slot.depth))
 }
 
-pub fn Lifted.parent_node(self, slot: Slot) -> Node? { @rest[try slot.parent].node }
+fn Lifted.node_at(self, index: Size?) -> Node? { @rest[try index].node }
 
-pub fn Lifted.is_permitted(self, slot: Slot, accepts: fn(Node?, Node) -> Bool) -> Bool {
-  accepts(@parent_node(slot), @node())
+pub fn Lifted.may_enter(self, parent: Size?, accepts: fn(Node?, Node) -> Bool) -> Bool {
+  accepts(@node_at(parent), @node())
 }
 
 fn Lifted.place(self, slot: Slot) -> Place<Node> {
   first_child = if slot.parent is some(parent) { parent + 1 } else { 0 }
   position = @rest[first_child..slot.at].count(row => row.depth == slot.depth)
-  Place { parent: @parent_node(slot), position }
+  Place { parent: @node_at(slot.parent), position }
 }
 
 // Returns none if the slot is where the branch came from.
@@ -142,7 +149,8 @@ pub fn Lifted.move_to(self, slot: Slot) -> Move<Node>? {
 pub fn Lifted.put_down(self, slot: Slot) -> List<Row<Node>> {
   proved require @fits(slot)
 
-  claim @is_put_down(slot, result) and tree.is_tree(result)
+  claim @is_put_down(slot, result)
+  claim tree.is_tree(result) and tree.has_no_repeats(result)
 
   var rest = copy @rest
   tree.open_ancestors(edit rest, slot.at, slot.depth)
