@@ -1,0 +1,185 @@
+import outline { Command, DragOptions, Move, Outline, Pointer }
+import ./model { Model }
+
+const options = DragOptions { indent_width: 4, hover_delay: 2s }
+
+type Small = Int where 0 <= it < 8
+type Shape = List<(Small, Bool)> where it.size <= 8
+
+// One bit for each of the nodes, and one for the top level, says that it refuses children.
+type Refusals = Int where 0 <= it < 512
+
+fn accepts(refusals: Refusals, parent: Int?) -> Bool { (refusals >> (parent else 8)) % 2 == 0 }
+
+fn expect_same_picture(outline: Outline<Int>, model: Model) {
+  expect outline.visible_rows().map(row => (row.node, row.depth))
+    == model.visible().map(row => (row.node, row.depth))
+}
+
+// `shown` is the model as it's drawn, with the branches that hovering has opened.
+fn expect_right_line(
+  outline: Outline<Int>,
+  shown: Model,
+  node: Int,
+  gap: Int,
+  sideways: Int,
+  refusals: Refusals,
+) {
+  indent = shown.depth_of(shown.place_of(node)) * 4 + sideways
+  move = shown.aim(node, gap, indent, 4, (parent, _) => accepts(refusals, parent)) else {
+    expect outline.line() is none
+    return
+  }
+
+  line = outline.line() else panic("there should be a line")
+  expect line.move == if move.from == move.to { none } else { some(move) }
+  expect line.depth == shown.depth_of(move.to) and line.indent == line.depth * 4
+  expect shown.above_gap(line.gap, node) == shown.above_gap(gap, node)
+
+  // The line mustn't even look as if it's inside the dragged node.
+  above = shown.visible().get(line.gap - 1) else return
+  if shown.lineage(above.node).has(node) {
+    expect line.depth <= shown.depth_of(move.from)
+    expect not shown.lineage(shown.visible().get(line.gap)?.node).has(node)
+  }
+}
+
+// Returns every outline of this many rows, with each branch both open and closed.
+fn all_shapes(size: Int) -> List<List<(Int, Bool)>> {
+  if size == 1 { return [[(0, false)]] }
+  var shapes = List<List<(Int, Bool)>>()
+  for shape in all_shapes(size - 1) {
+    last = shape[size - 2].0
+    for depth in 0..=last + 1 { shapes.push(shape + [(depth, false)]) }
+    shapes.push(shape[..size - 2] + [(last, true), (last + 1, false)])
+  }
+
+  shapes
+}
+
+test "every drag in every outline of six rows lands where the model says" {
+  set_time_limit(120s)
+  model = Model.new(each(all_shapes(6)))
+  for row in model.visible() {
+    for gap in 0..=model.visible().size {
+      for levels in -row.depth..=5 - row.depth {
+        var outline = model.outline()
+        outline.start_drag(row.node, 0, options)
+        line = try outline.drag_to(Pointer(4 * levels, 4 * gap, 4), 0s, (_, _) => true)
+        expect_right_line(outline, model, row.node, gap, 4 * levels, 0)
+        expect outline.drop((_, _) => true) == line.move
+        expect outline.rows == (line.move.map(move => model.after(move)) else model).outline().rows
+      }
+    }
+  }
+}
+
+// These are the little Schröder numbers, which count such trees.
+expect [1, 2, 3, 4, 5, 6].map(all_shapes).map(shapes => shapes.size) == [1, 3, 11, 45, 197, 903]
+
+// Each event comes a second after the last. A row is 4 pixels high, and the pointer can go a row
+// past either end.
+data Motion { quarter: u8, sideways: i8, ticks: Int where 0 <= it <= 2, refusals: Refusals }
+data Gesture { pick: Small, motions: Motions, is_canceled: Bool, refusals: Refusals }
+type Motions = List<Motion> where it.size <= 5
+type Gestures = List<Gesture> where it.size <= 4
+
+// Makes the drag in the outline, and returns what the model should then be.
+fn perform(edit outline: Outline<Int>, model: Model, gesture: Gesture) -> Model {
+  node = model.visible()[gesture.pick % model.visible().size].node
+  outline.start_drag(node, 50, options)
+  var shown = copy model, now = 0s, resting_on: Int? = none, since = 0s
+  for motion in gesture.motions {
+    y = Int(motion.quarter) % (4 * shown.visible().size + 8) - 4
+    sideways = Int(motion.sideways) % 16
+    for event in 0..=motion.ticks {
+      now += 1s
+      if event == 0 {
+        pointer = Pointer(50 + sideways, y, 4)
+        outline.drag_to(pointer, now, (parent, _) => accepts(motion.refusals, parent))
+      } else {
+        outline.tick(now, (parent, _) => accepts(motion.refusals, parent))
+      }
+
+      under = if y % 4 is 1 | 2 { shown.visible().get(y / 4)?.node } else { none }
+      if under != resting_on {
+        resting_on = under
+        since = now
+      }
+
+      if under is some(branch) and now - since >= 2s and not shown.lineage(branch).has(node) {
+        shown = shown.with_open([branch])
+      }
+
+      expect_same_picture(outline, shown)
+      gap = (y + 2).floor_div(4).clamp(0, shown.visible().size)
+      expect_right_line(outline, shown, node, gap, sideways, motion.refusals)
+    }
+  }
+
+  if gesture.is_canceled {
+    outline.cancel_drag()
+    return model
+  }
+
+  promised = outline.line()?.move
+  dropped = outline.drop((parent, _) => accepts(gesture.refusals, parent))
+  if promised is some(move) and accepts(gesture.refusals, move.to.parent) {
+    expect dropped == move
+    return model.after(move)
+  }
+
+  expect dropped is none
+  model
+}
+
+test "drags with hovering and changing rules agree with the model" (
+  shape: Shape,
+  gestures: Gestures,
+) {
+  var model = Model.new(
+    [(0, false), (1, false)].list() + shape.first_items(6).map(row => (Int(row.0), row.1))
+  )
+  var outline = model.outline()
+  for gesture in gestures {
+    model = perform(edit outline, model, gesture)
+    expect outline.rows == model.outline().rows
+    expect_same_picture(outline, model)
+  }
+}
+
+// Hovers over each branch around the move's parent, and then drops the node at its new place.
+fn drag_by_hand(edit outline: Outline<Int>, model: Model, move: Move<Int>, refusals: Refusals) {
+  outline.start_drag(move.node, 0, DragOptions { ..options, hover_delay: 0s })
+  var shown = copy model
+  for branch in reverse model.lineage(move.to.parent) {
+    outline.drag_to(Pointer(0, 2, 4, shown.row_of(branch)), 0s, (_, _) => true)
+    shown = shown.with_open([branch])
+  }
+
+  moved = shown.after(move)
+  above = moved.visible().get(moved.row_of(move.node) - 1)
+  gap = above.map(row => shown.row_of(row.node) + 1) else 0
+  sideways = 4 * (model.depth_of(move.to) - model.depth_of(move.from))
+  outline.drag_to(Pointer(sideways, 4 * gap, 4), 0s, (parent, _) => accepts(refusals, parent))
+  expect outline.drop((parent, _) => accepts(refusals, parent)) == move
+}
+
+test "every keyboard command in every outline of six rows does what a drag can do" {
+  set_time_limit(120s)
+  model = Model.new(each(all_shapes(6)))
+  for row in model.visible() {
+    for command in Command.all {
+      for refusals in [0, 1, 2, 4, 8, 16, 5, 10, 256, 257, 258, 260] {
+        var by_key = model.outline(), by_drag = model.outline()
+        move = by_key.run(command, row.node, (parent, _) => accepts(refusals, parent)) else {
+          expect by_key.rows == by_drag.rows
+          continue
+        }
+
+        drag_by_hand(edit by_drag, model, move, refusals)
+        expect by_key.rows == by_drag.rows and by_key.rows == model.after(move).outline().rows
+      }
+    }
+  }
+}

@@ -1,0 +1,107 @@
+// A slow, plain outline to compare the package with. It keeps a list of children for each parent,
+// as a caller would, and finds what a gap means by trying every move and looking at the picture.
+import outline { Move, Outline, Place, Row }
+
+pub data Model { children: Map<Int?, List<Int>>, expanded: Set<Int> }
+
+// Node n has the nth depth, or as near to it as the row above allows.
+pub fn Model.new(shape: [(Int, Bool)]) -> Model {
+  var model = Model { children: Map(), expanded: Set() }, path = List<Int>()
+  model.children[none] = []
+  for node, (depth, is_expanded) in shape {
+    path.truncate(depth)
+    model.children[node] = []
+    model.children.get_or_insert(path.last(), []).push(node)
+    if is_expanded { model.expanded.add(node) }
+    path.push(node)
+  }
+
+  model
+}
+
+pub fn Model.children_of(self, parent: Int?) -> List<Int> {
+  @children.get(parent) else panic("every node has a list")
+}
+
+pub fn Model.outline(self) -> Outline<Int> {
+  Outline.from_children(@children_of(none), node => @children_of(node), node => @expanded.has(node))
+}
+
+pub fn Model.place_of(self, node: Int) -> Place<Int> {
+  for parent, children in @children {
+    if children.find(node) is some(position) { return Place { parent, position } }
+  }
+
+  panic("node {node} was lost")
+}
+
+// Returns the node and its ancestors.
+pub fn Model.lineage(self, node: Int?) -> List<Int> {
+  var lineage = List<Int>(), next = node
+  while next is some(current) {
+    lineage.push(current)
+    next = @place_of(current).parent
+  }
+
+  lineage
+}
+
+pub fn Model.with_open(self, nodes: [Int]) -> Model {
+  Model { ..self, expanded: @expanded.union(Set.of(nodes)) }
+}
+
+pub fn Model.visible(self, parent: Int? = none, depth: Size = 0) -> List<Row<Int>> {
+  @children_of(parent).flat_map(node => {
+    is_expanded = @expanded.has(node)
+    inside: List<Row<Int>> = if is_expanded { @visible(node, depth + 1) } else { [] }
+    [Row { node, depth, is_expanded }].list() + inside
+  })
+}
+
+pub fn Model.after(self, move: Move<Int>) -> Model {
+  var model = @with_open(@lineage(move.to.parent))
+  model.children.get_or_insert(move.from.parent, []).remove(move.from.position)
+  model.children.get_or_insert(move.to.parent, []).insert(move.to.position, move.node)
+  model
+}
+
+// Returns every move that's allowed, including the one that goes nowhere.
+pub fn Model.moves(self, node: Int, accepts: fn(Int?, Int) -> Bool) -> List<Move<Int>> {
+  var moves = List<Move<Int>>()
+  for parent, children in @children {
+    if @lineage(parent).has(node) or not accepts(parent, node) { continue }
+    for position in 0..=children.count(child => child != node) {
+      moves.push(Move { node, from: @place_of(node), to: Place { parent, position } })
+    }
+  }
+
+  moves
+}
+
+// Returns the nodes that are drawn above this gap, apart from the dragged ones.
+pub fn Model.above_gap(self, gap: Int, dragged: Int) -> List<Int> {
+  @visible()[..gap].map(row => row.node).filter(node => not @lineage(node).has(dragged))
+}
+
+pub fn Model.row_of(self, node: Int) -> Size {
+  @visible().find_where(row => row.node == node) else panic("node {node} is hidden")
+}
+
+pub fn Model.depth_of(self, place: Place<Int>) -> Size { @lineage(place.parent).size }
+
+// Returns the move that would have the node drawn in this gap, as near as it can be to `indent`.
+pub fn Model.aim(
+  self,
+  node: Int,
+  gap: Int,
+  indent: Int,
+  indent_width: Int,
+  accepts: fn(Int?, Int) -> Bool,
+) -> Move<Int>? {
+  in_gap = @moves(node, accepts).filter(move => {
+    moved = @after(move)
+    moved.above_gap(moved.row_of(node), node) == @above_gap(gap, node)
+  })
+
+  in_gap.min_by(move => ((@depth_of(move.to) * indent_width - indent).abs(), @depth_of(move.to)))
+}
