@@ -7,14 +7,15 @@ pub module
 import ./src/drag { Drag }
 import ./src/keyboard
 import ./src/lifted { Lifted }
+import ./src/moves
 import ./src/pointer
 import ./src/tree
 
 pub type Row<Node> = tree.Row<Node>
 pub type InvalidRow<Node> = tree.InvalidRow<Node>
 
-pub type Place<Node> = lifted.Place<Node>
-pub type Move<Node> = lifted.Move<Node>
+pub type Place<Node> = moves.Place<Node>
+pub type Move<Node> = moves.Move<Node>
 pub type Pixels = pointer.Pixels
 pub type Length = pointer.Length
 pub type Pointer = pointer.Pointer
@@ -106,6 +107,9 @@ pub fn Outline.set_expanded(edit self, node: Node, is_expanded: Bool) fails Node
 // down.
 pub fn Outline.start_drag(edit self, node: Node, x: Pixels, options: DragOptions) fails NodeError {
   claim @rows == old @rows
+  claim if succeeds {
+    @drag is some(drag) and drag.lifted.node() == node and drag.aim is none
+  }
 
   @drag = Drag.new(@rows, @visible_index_of(node), x, options)
 }
@@ -149,12 +153,28 @@ pub fn Outline.line(self) -> DropLine<Node>? { (try @drag).line() }
 // Nothing changes if there's no line, the node is there already, or that parent no longer accepts
 // it.
 pub fn Outline.drop(edit self, accepts: fn(Node?, Node) -> Bool) -> Move<Node>? {
+  spec promised = (old self).line()?.move
+
+  claim result
+    == if promised is some(move) and accepts(move.to.parent, move.node) { promised } else { none }
+  claim if result is some(move) {
+    moves.is_sound(move, old @rows, @rows)
+  } else {
+    @rows == old @rows
+  }
+
+  claim if result is some(move) and (old self).line() is some(line) {
+    every row in @rows {
+      if row.node == move.node { row.depth == line.depth }
+    }
+  }
+
+  claim @drag is none
+
   drag = try @drag.take()
   slot = (try drag.aim).slot
   if not drag.lifted.may_enter(slot.parent, accepts) { return none }
-  move = try drag.lifted.move_to(slot)
-  @rows = drag.lifted.put_down(slot)
-  move
+  drag.lifted.land(slot, edit @rows)
 }
 
 // Ends the drag, and leaves the outline as it was before.
@@ -172,12 +192,15 @@ pub fn Outline.run(
   node: Node,
   accepts: fn(Node?, Node) -> Bool,
 ) -> Move<Node>? fails NodeError {
+  claim if succeeds and result is some(move) {
+    move.node == node and accepts(move.to.parent, node) and moves.is_sound(move, old @rows, @rows)
+  } else {
+    @rows == old @rows
+  }
+
   branch = Lifted.new(@rows, @visible_index_of(node))
   @drag = none
-  slot = try keyboard.slot_for(branch, command, accepts)
-  move = try branch.move_to(slot)
-  @rows = branch.put_down(slot)
-  move
+  branch.land(try keyboard.slot_for(branch, command, accepts), edit @rows)
 }
 
 // Returns the move that `run` would make, without making it, such as to gray out a menu item.

@@ -1,7 +1,8 @@
 // A drag in progress. The dragged rows stay on the screen where they were, so the caller's gaps are
 // numbered with them, while the slots are found without them.
 
-import ./lifted { Lifted, Move, Slot }
+import ./lifted { Lifted, Slot }
+import ./moves { Move }
 import ./pointer { Length, Pixels, Pointer }
 import ./tree { Gap, Row }
 
@@ -58,6 +59,7 @@ pub fn Drag.new(
 
 pub fn Drag.point_at(edit self, pointer: Pointer, now: Duration, accepts: fn(Node?, Node) -> Bool) {
   claim @lifted == old @lifted
+  claim @pointer == pointer and @is_aimed_at(pointer, accepts)
 
   @pointer = pointer
   @follow_hover(pointer, now)
@@ -70,6 +72,7 @@ pub fn Drag.point_at(edit self, pointer: Pointer, now: Duration, accepts: fn(Nod
 
 pub fn Drag.tick(edit self, now: Duration, accepts: fn(Node?, Node) -> Bool) {
   claim @lifted == old @lifted
+  claim if @pointer is some(pointer) { @is_aimed_at(pointer, accepts) }
 
   if @pointer is some(pointer) { @point_at(pointer, now, accepts) }
 }
@@ -127,4 +130,9 @@ fn Drag.gap_to_draw(self, gap: Size, depth: Size) -> Size {
   beneath = @home + @own_rows
   looks_inside = @home < gap < beneath or (gap == beneath and depth > @lifted.depth())
   if looks_inside { @home } else { gap }
+}
+
+spec fn Drag.is_aimed_at(self, pointer: Pointer, accepts: fn(Node?, Node) -> Bool) -> Bool {
+  gap = @gap_without_branch(pointer.gap(@row_count()))
+  @lifted.is_nearest(@aim?.slot, gap, pointer.x - @start_x, @options.indent_width, accepts)
 }

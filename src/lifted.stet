@@ -1,13 +1,10 @@
 // A node and its subtree, lifted out of an outline so that they can be put down somewhere else.
 // Places are only looked for among the rows that stay behind, so none is inside the subtree.
 
+part proofs/lifted
+
+import ./moves { Move, Place }
 import ./tree { Gap, Row }
-
-// `parent` is none at the top level. `position` counts the parent's children from 0, leaving out
-// the node that's moving, so remove it from its old place before you insert it at the new one.
-pub data Place<Node> { parent: Node?, position: Size }
-
-pub data Move<Node> { node: Node, from: Place<Node>, to: Place<Node> }
 
 // A place for the branch, in terms of the rows that stay behind. It goes in just before `at`.
 pub data Slot { at: Size, depth: Size, parent: Size? }
@@ -107,20 +104,7 @@ pub fn Lifted.nearest_slot(
 ) -> Slot? {
   proved require tree.is_gap(@rest, gap)
 
-  claim if result is some(chosen) {
-    @is_in_gap(chosen, gap) and @may_enter(chosen.parent, accepts)
-  }
-
-  claim every slot: Slot {
-    if @is_in_gap(slot, gap) and @may_enter(slot.parent, accepts) {
-      result is some(chosen) and {
-        pointer = @branch[0].depth * indent_width + sideways
-        chosen_distance = (chosen.depth * indent_width - pointer).abs()
-        distance = (slot.depth * indent_width - pointer).abs()
-        chosen_distance < distance or (chosen_distance == distance and chosen.depth <= slot.depth)
-      }
-    }
-  }
+  claim @is_nearest(result, gap, sideways, indent_width, accepts)
 
   permitted = @slots_in(gap).filter(slot => @may_enter(slot.parent, accepts))
   permitted.min_by(slot => (((slot.depth - @depth()) * indent_width - sideways).abs(), slot.depth))
@@ -129,10 +113,19 @@ pub fn Lifted.nearest_slot(
 fn Lifted.node_at(self, index: Size?) -> Node? { @rest[try index].node }
 
 pub fn Lifted.may_enter(self, parent: Size?, accepts: fn(Node?, Node) -> Bool) -> Bool {
+  claim match parent {
+    some(index) => result == accepts(some(@rest[index].node), @branch[0].node)
+    none => result == accepts(none, @branch[0].node)
+  }
+
   accepts(@node_at(parent), @node())
 }
 
 fn Lifted.place(self, slot: Slot) -> Place<Node> {
+  proved require @fits(slot)
+
+  claim @is_place(slot, result)
+
   first_child = if slot.parent is some(parent) { parent + 1 } else { 0 }
   position = @rest[first_child..slot.at].count(row => row.depth == slot.depth)
   Place { parent: @node_at(slot.parent), position }
@@ -140,13 +133,39 @@ fn Lifted.place(self, slot: Slot) -> Place<Node> {
 
 // Returns none if the slot is where the branch came from.
 pub fn Lifted.move_to(self, slot: Slot) -> Move<Node>? {
+  proved require @fits(slot)
+
+  claim (result is none) == (slot.at == @origin and slot.depth == @branch[0].depth)
+  claim if result is some(move) { move.node == @branch[0].node and @is_place(slot, move.to) }
+
   if slot.at == @origin and slot.depth == @depth() { return none }
   Move { node: @node(), from: @place(@home()), to: @place(slot) }
 }
 
+// Moves the branch to the slot in the rows that it was lifted from, and returns that move.
+pub fn Lifted.land(self, slot: Slot, edit rows: List<Row<Node>>) -> Move<Node>? {
+  proved require @fits(slot) and @came_from(rows)
+  proved require tree.is_tree(rows) and tree.has_no_repeats(rows)
+
+  claim result == @move_to(slot) and tree.is_tree(rows) and tree.has_no_repeats(rows)
+  claim if result is some(move) {
+    moves.is_sound(move, old rows, rows) and @is_put_down(slot, rows)
+  } else {
+    rows == old rows
+  }
+
+  move = try @move_to(slot)
+  rows = @put_down(slot)
+  proof is_at_slot(self, @home(), move.from, old rows)
+  proof is_at_slot(self, slot, move.to, rows)
+  proof follow_every_row(self, slot, old rows, rows)
+  proof parent_is_outside(self, slot, move, old rows)
+  move
+}
+
 // Returns the whole outline with the branch in the slot. The branches around it are opened, so that
 // it can be seen.
-pub fn Lifted.put_down(self, slot: Slot) -> List<Row<Node>> {
+fn Lifted.put_down(self, slot: Slot) -> List<Row<Node>> {
   proved require @fits(slot)
 
   claim @is_put_down(slot, result)
@@ -183,6 +202,29 @@ pub spec fn Lifted.is_in_gap(self, slot: Slot, gap: Gap) -> Bool {
   @fits(slot)
     and slot.depth <= deepest
     and slot.at == if slot.depth == deepest { gap.start } else { gap.end }
+}
+
+// The choice is a permitted slot in the gap, if there's one at all, and no other is nearer.
+pub spec fn Lifted.is_nearest(
+  self,
+  choice: Slot?,
+  gap: Gap,
+  sideways: Int,
+  indent_width: Int,
+  accepts: fn(Node?, Node) -> Bool,
+) -> Bool {
+  chosen = choice else return every slot: Slot {
+    not (@is_in_gap(slot, gap) and @may_enter(slot.parent, accepts))
+  }
+
+  pointer = @branch[0].depth * indent_width + sideways
+  least = (chosen.depth * indent_width - pointer).abs()
+  @is_in_gap(chosen, gap) and @may_enter(chosen.parent, accepts) and every slot: Slot {
+    if @is_in_gap(slot, gap) and @may_enter(slot.parent, accepts) {
+      distance = (slot.depth * indent_width - pointer).abs()
+      least < distance or (least == distance and chosen.depth <= slot.depth)
+    }
+  }
 }
 
 pub spec fn Lifted.came_from(self, rows: [Row<Node>]) -> Bool {

@@ -1,0 +1,31 @@
+// This file is only here for its proofs, and the package's users can't import it.
+//
+// A function that takes a closure is only proved if something calls it. These calls look each
+// answer up in a set that could hold anything, so they stand for every rule about who accepts what.
+import ./outline { Command, Outline, Pointer }
+
+pub type Accepted = Set<(Int?, Int)>
+
+pub type Event =
+  | drag_to(Pointer, Duration)
+  | tick(Duration)
+  | drop
+  | run(Command, Int)
+  | preview(Command, Int)
+
+pub fn send(edit outline: Outline<Int>, event: Event, accepted: Accepted) {
+  match event {
+    :drag_to(pointer, now) =>
+      _ = outline.drag_to(pointer, now, (parent, child) => accepted.has((parent, child)))
+    :tick(now) => _ = outline.tick(now, (parent, child) => accepted.has((parent, child)))
+    :drop => _ = outline.drop((parent, child) => accepted.has((parent, child)))
+    :run(command, node) =>
+      _ = outline.run(command, node, (parent, child) => accepted.has((parent, child)))
+    :preview(command, node) =>
+      _ = outline.preview(command, node, (parent, child) => accepted.has((parent, child)))
+  }
+}
+
+pub fn read(roots: [Int], children: Map<Int, List<Int>>, expanded: Set<Int>) -> Outline<Int> {
+  Outline.from_children(roots, node => children.get(node) else [], node => expanded.has(node))
+}

@@ -1,0 +1,108 @@
+// Why putting a branch down makes the move that's reported.
+
+part of lifted
+
+// Describes a slot as the caller does.
+spec fn Lifted.is_place(self, slot: Slot, place: Place<Node>) -> Bool {
+  @fits(slot) and match slot.parent {
+    some(index) => place.parent == some(@rest[index].node)
+      and place.position == moves.count_at_depth(@rest[index + 1..slot.at], slot.depth)
+    none =>
+      place.parent is none and place.position == moves.count_at_depth(@rest[..slot.at], slot.depth)
+  }
+}
+
+proof fn same_depths_count_alike<Node>(a: [Row<Node>], b: [Row<Node>], depth: Int) {
+  require a.size == b.size, every i in 0..a.size { a[i].depth == b[i].depth }
+
+  claim moves.count_at_depth(a, depth) == moves.count_at_depth(b, depth)
+
+  if a.size > 0 {
+    same_depths_count_alike(a[..a.size - 1], b[..b.size - 1], depth)
+  }
+}
+
+// A node's place depends only on the rows above it.
+proof fn is_at_slot<Node: Key + Copy + Owned>(
+  lifted: Lifted<Node>,
+  slot: Slot,
+  place: Place<Node>,
+  rows: [Row<Node>],
+) {
+  require lifted.is_place(slot, place), slot.at < rows.size
+  require rows[slot.at].node == lifted.branch[0].node and rows[slot.at].depth == slot.depth
+  require every i in 0..slot.at {
+    rows[i].node == lifted.rest[i].node and rows[i].depth == lifted.rest[i].depth
+  }
+
+  claim moves.is_at(rows, lifted.branch[0].node, place)
+
+  first = if slot.parent is some(parent) { parent + 1 } else { 0 }
+  same_depths_count_alike(rows[first..slot.at], lifted.rest[first..slot.at], slot.depth)
+  prove moves.is_place_of(rows, slot.at, slot.parent, place)
+}
+
+// Where the row at this index goes when the branch is put in the slot.
+spec fn Lifted.index_after(self, slot: Slot, index: Int) -> Int {
+  if @origin <= index < @origin + @branch.size { return slot.at + index - @origin }
+  in_rest = if index < @origin { index } else { index - @branch.size }
+  if in_rest < slot.at { in_rest } else { in_rest + @branch.size }
+}
+
+proof fn follow_row<Node: Key + Copy + Owned>(
+  lifted: Lifted<Node>,
+  slot: Slot,
+  before: [Row<Node>],
+  after: [Row<Node>],
+  i: Int,
+) {
+  require lifted.came_from(before), lifted.is_put_down(slot, after), 0 <= i < before.size
+
+  spec j = lifted.index_after(slot, i)
+  claim 0 <= j < after.size and after[j].node == before[i].node
+  claim after[j].is_expanded == (before[i].is_expanded or moves.is_ancestor(after, j, slot.at))
+}
+
+proof fn follow_every_row<Node: Key + Copy + Owned>(
+  lifted: Lifted<Node>,
+  slot: Slot,
+  before: [Row<Node>],
+  after: [Row<Node>],
+) {
+  require lifted.came_from(before), lifted.is_put_down(slot, after), tree.has_no_repeats(after)
+
+  claim moves.keeps_every_node(before, after)
+  claim moves.opens_only_ancestors(lifted.branch[0].node, before, after)
+
+  prove every i in 0..before.size { moves.has_node(after, before[i].node) } by {
+    follow_row(lifted, slot, before, after, i)
+  }
+
+  prove after[slot.at].node == lifted.branch[0].node
+  prove every i in 0..before.size {
+    every j in 0..after.size {
+      if before[i].node == after[j].node {
+        after[j].is_expanded == (before[i].is_expanded or moves.is_ancestor(after, j, slot.at))
+      }
+    }
+  } by {
+    follow_row(lifted, slot, before, after, i)
+  }
+}
+
+proof fn parent_is_outside<Node: Key + Copy + Owned>(
+  lifted: Lifted<Node>,
+  slot: Slot,
+  move: Move<Node>,
+  before: [Row<Node>],
+) {
+  require lifted.came_from(before), tree.has_no_repeats(before)
+  require move.node == lifted.branch[0].node, lifted.is_place(slot, move.to)
+
+  claim moves.stays_out_of_itself(move, before)
+
+  end = lifted.origin + lifted.branch.size
+  prove before[lifted.origin] == lifted.branch[0]
+  prove end == before.size or before[end] == lifted.rest[lifted.origin]
+  prove every i in lifted.origin..end { before[i] == lifted.branch[i - lifted.origin] }
+}
