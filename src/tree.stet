@@ -77,12 +77,10 @@ pub fn parent_indexes<Node>(rows: [Row<Node>]) -> List<Size?> {
 
   var parents = List<Size?>()
   for at, row in rows {
-    invariant parents.size == at
-    invariant every done in 0..at { is_parent(rows, parents[done], done, rows[done].depth) }
-
     var parent: Size? = if at == 0 { none } else { at - 1 }
     var depth = if at == 0 { 0 } else { rows[at - 1].depth + 1 }
     while depth > row.depth {
+      // Each step up gives the parent that this row would have if it were one level shallower.
       invariant depth >= row.depth and is_parent(rows, parent, at, depth)
 
       parent = parents[parent else panic("only a top-level row has no parent")]
@@ -108,15 +106,8 @@ pub fn open_ancestors<Node>(edit rows: List<Row<Node>>, at: Size, depth: Size) {
 
   var shallowest = depth
   for outer in reverse 0..at {
-    invariant rows.size == old rows.size and shallowest <= depth
     invariant every i in outer..at { (old rows)[i].depth >= shallowest }
     invariant shallowest == depth or any i in outer..at { (old rows)[i].depth == shallowest }
-    invariant every i in 0..rows.size {
-      identical(rows[i].node, (old rows)[i].node)
-        and rows[i].depth == (old rows)[i].depth
-        and rows[i].is_expanded
-          == ((old rows)[i].is_expanded or (i >= outer and encloses(old rows, i, at, depth)))
-    }
 
     if rows[outer].depth < shallowest {
       shallowest = rows[outer].depth

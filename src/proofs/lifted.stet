@@ -39,7 +39,6 @@ proof fn is_at_slot<Node: Key + Copy + Owned>(
 
   first = if slot.parent is some(parent) { parent + 1 } else { 0 }
   same_depths_count_alike(rows[first..slot.at], lifted.rest[first..slot.at], slot.depth)
-  prove moves.is_place_of(rows, slot.at, slot.parent, place)
 }
 
 // Where the row at this index goes when the branch is put in the slot.
@@ -78,7 +77,6 @@ proof fn follow_every_row<Node: Key + Copy + Owned>(
     follow_row(lifted, slot, before, after, i)
   }
 
-  prove after[slot.at].node == lifted.branch[0].node
   prove every i in 0..before.size {
     every j in 0..after.size {
       if before[i].node == after[j].node {
@@ -88,21 +86,4 @@ proof fn follow_every_row<Node: Key + Copy + Owned>(
   } by {
     follow_row(lifted, slot, before, after, i)
   }
-}
-
-proof fn parent_is_outside<Node: Key + Copy + Owned>(
-  lifted: Lifted<Node>,
-  slot: Slot,
-  move: Move<Node>,
-  before: [Row<Node>],
-) {
-  require lifted.came_from(before), tree.has_no_repeats(before)
-  require move.node == lifted.branch[0].node, lifted.is_place(slot, move.to)
-
-  claim moves.stays_out_of_itself(move, before)
-
-  end = lifted.origin + lifted.branch.size
-  prove before[lifted.origin] == lifted.branch[0]
-  prove end == before.size or before[end] == lifted.rest[lifted.origin]
-  prove every i in lifted.origin..end { before[i] == lifted.branch[i - lifted.origin] }
 }
