@@ -1,0 +1,29 @@
+// Outlines that are too deep for recursion, and too long for work that grows with the square of
+// their size.
+import outline { DragOptions, Outline, Place, Pointer, Row }
+
+const size = 100_000
+
+test "a drag beneath a very deep branch can reach any of its levels" {
+  var outline = Outline<Int>.from_children(
+    [0, -1],
+    node => if 0 <= node < size - 1 { [node + 1] } else { [] },
+    _ => true,
+  )
+
+  outline.start_drag(-1, 0, DragOptions { indent_width: 10 })
+  outline.drag_to(Pointer(600_000, size * 20, 20), 0s, (_, _) => true)
+  expect outline.drop((_, _) => true)?.to == Place<Int> { parent: 59_999, position: 1 }
+  expect outline.run(:outdent, -1, (parent, _) => parent is none)?.to.position == 1
+}
+
+test "a command can skip a very long branch that refuses the node" {
+  var outline = Outline.new(List.filled_by(size, node => Row<Int> {
+    node,
+    depth: if node == 0 or node == size - 2 { 0 } else { 1 },
+    is_expanded: true,
+  }))
+
+  expect outline.run(:up, size - 1, (parent, _) => parent == size - 2) is none
+  expect outline.run(:up, size - 1, (parent, _) => parent == 1) is none
+}
