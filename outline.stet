@@ -124,7 +124,7 @@ pub fn Outline.drag_to(
   now: Duration,
   accepts: fn(Node?, Node) -> Bool,
 ) -> ignorable DropLine<Node>? {
-  claim @rows == old @rows
+  claim @rows == old @rows and result == @line()
 
   if edit @drag is some(drag) { drag.point_at(pointer, now, accepts) }
   @line()
@@ -136,7 +136,7 @@ pub fn Outline.tick(
   now: Duration,
   accepts: fn(Node?, Node) -> Bool,
 ) -> ignorable DropLine<Node>? {
-  claim @rows == old @rows
+  claim @rows == old @rows and result == @line()
 
   if edit @drag is some(drag) { drag.tick(now, accepts) }
   @line()

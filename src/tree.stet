@@ -9,6 +9,15 @@ pub type InvalidRow<Node> =
   | repeated(Node)       // Two rows with one node couldn't be told apart in a move.
   | has_no_parent(Node)  // It's more than one level deeper than the row above it.
 
+pub InvalidRow<Node: Shown> is Shown {
+  fn text(self) -> Text {
+    match self {
+      :repeated(node) => "{node} is in the outline twice"
+      :has_no_parent(node) => "{node} is too deep for the row above it to be its parent"
+    }
+  }
+}
+
 // The greatest depth that a row can have at this index.
 pub spec fn deepest_at<Node>(rows: [Row<Node>], at: Int) -> Int {
   if 0 < at <= rows.size { rows[at - 1].depth + 1 } else { 0 }

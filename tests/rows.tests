@@ -33,3 +33,12 @@ test "an outline can be read from the caller's own tree" {
 test "a cycle in the caller's tree is refused" {
   expect Outline<Int>.from_children([0], node => [(node + 1) % 3], _ => true) fails :repeated(0)
 }
+
+test "a refusal names the node" {
+  _ = sketch("a b a") catch e {
+    expect "{e}" == "a is in the outline twice"
+    return
+  }
+
+  expect false
+}
