@@ -86,6 +86,10 @@ pub fn parent_indexes<Node>(rows: [Row<Node>]) -> List<Size?> {
 
   var parents = List<Size?>()
   for at, row in rows {
+    // The walk below skips whole subtrees by following the parents that are already known.
+    invariant parents.size == at
+      and every done in 0..at { is_parent(rows, parents[done], done, rows[done].depth) }
+
     var parent: Size? = if at == 0 { none } else { at - 1 }
     var depth = if at == 0 { 0 } else { rows[at - 1].depth + 1 }
     while depth > row.depth {
