@@ -19,3 +19,24 @@
 6. Branches opened by hovering close again unless they received the drop, and a canceled drag
    changes nothing.
 7. A keyboard command only makes a move that a drag could make.
+
+## Other rules
+- When two permitted depths are equally near, the shallower is chosen.
+- If no depth in the nearest gap is permitted, there's no line. It doesn't jump to another gap.
+- A pointer above or below the outline means the first or the last gap.
+- The dragged rows stay where they were until the drop. The gaps above, among and beneath them all
+  count as the node's own gap, and a line that would look as if it were inside them is drawn above
+  them.
+- The node's own place is offered like any other, so its present parent has to accept it too.
+- A node without children can become a parent, unless the caller's function refuses that.
+- If the line's parent refuses the node at the drop, nothing moves. No other depth is tried.
+- A branch that hovering opened stays open until the drag ends. The dragged rows never open.
+- Any closed branch opens on hovering, even one that refuses the node, since a branch inside it may
+  not.
+- Every move opens the branches around the node's new place.
+- Indenting under a closed sibling by keyboard makes the node its last child, as a drag would after
+  hovering over it.
+- Outdenting leaves the node's later siblings with their parent, and does nothing if no ancestor's
+  parent accepts the node.
+- Opening or closing a branch, a keyboard command or a new drag cancels the drag in progress.
+- One node is dragged at a time.
