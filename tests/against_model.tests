@@ -183,3 +183,46 @@ test "every keyboard command in every outline of six rows does what a drag can d
     }
   }
 }
+
+// Tries the command with these parents refusing the node, and returns the move that it made.
+fn expect_first_choice(
+  model: Model,
+  command: Command,
+  node: Int,
+  choices: [Move<Int>],
+  refusing: [Int?],
+) -> Move<Int>? {
+  expected: Move<Int>? = choices.first_where(move => not refusing.has(move.to.parent))
+  var outline = model.outline()
+  expect outline.preview(command, node, (parent, _) => not refusing.has(parent)) == expected
+  expect outline.run(command, node, (parent, _) => not refusing.has(parent)) == expected
+  expect outline.rows == (expected.map(move => model.after(move)) else model).outline().rows
+  expected
+}
+
+// Each parent that the node goes to refuses it the next time, until there's nowhere left.
+fn expect_every_choice(model: Model, command: Command, node: Int) {
+  choices = model.choices(command, node)
+  var refusing = List<Int?>()
+  while expect_first_choice(model, command, node, choices, refusing) is some(move) {
+    refusing.push(move.to.parent)
+  }
+}
+
+test "every keyboard command in every outline of six rows picks the place that the model does" {
+  set_time_limit(120s)
+  model = Model.new(each(all_shapes(6)))
+  for row in model.visible() {
+    for command in Command.all { expect_every_choice(model, command, row.node) }
+  }
+}
+
+// Two staircases of six levels, the second with a pair of siblings on each.
+const deep_shape = [0, 1, 2, 3, 4, 5, 0, 0, 1, 1, 2, 2, 3, 3, 4, 4, 5, 5, 4, 3, 2, 1, 0]
+
+test "keyboard commands pick the model's place at any depth" {
+  closed = each(-1, 2, 11)
+  model = Model.new(List.filled_by(deep_shape.size, node => (deep_shape[node], node != closed)))
+  command = each(Command.all)
+  for row in model.visible() { expect_every_choice(model, command, row.node) }
+}

@@ -12,6 +12,8 @@ test "up and down pass a whole sibling" {
   expect after("a .b ..c x .y", :up) == "x .y a .b ..c"
   expect after("x .y a .b ..c d", :down) == "a .b ..c x .y d"
   expect after("x a+ .b d", :down) == "a+ x d"
+  expect after("a .b ..c ...d ..x", :up) == "a .b ..x ..c ...d"
+  expect after("a .b ..x ..c ...d", :down) == "a .b ..c ...d ..x"
 }
 
 test "past the last sibling, they go into the neighboring branch or out of this one" {
@@ -30,6 +32,7 @@ test "indent makes a last child, even of a closed branch" {
   expect after("a x .y", :indent) == "a .x ..y"
   expect after("a+ .b+ ..c x", :indent) == "a .b+ .x"
   expect after("a+ .b+ ..c x", :indent, refusing: ["a"]) == "a .b ..c ..x"
+  expect after("a+ .b+ ..c x", :indent, refusing: ["a", "b"]) == "a .b ..c ...x"
 }
 
 test "outdent follows the parent, and leaves later siblings where they are" {

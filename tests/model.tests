@@ -1,6 +1,6 @@
 // A slow, plain outline to compare the package with. It keeps a list of children for each parent,
 // as a caller would, and finds what a gap means by trying every move and looking at the picture.
-import outline { Move, Outline, Place, Row }
+import outline { Command, Move, Outline, Place, Row }
 
 pub data Model { children: Map<Int?, List<Int>>, expanded: Set<Int> }
 
@@ -89,6 +89,12 @@ pub fn Model.row_of(self, node: Int) -> Size {
 
 pub fn Model.depth_of(self, place: Place<Int>) -> Size { @lineage(place.parent).size }
 
+// Returns the nodes that would be drawn above the moving one, once it had moved.
+fn Model.above_after(self, move: Move<Int>) -> List<Int> {
+  moved = @after(move)
+  moved.above_gap(moved.row_of(move.node), move.node)
+}
+
 // Returns the move that would have the node drawn in this gap, as near as it can be to `indent`.
 pub fn Model.aim(
   self,
@@ -98,10 +104,41 @@ pub fn Model.aim(
   indent_width: Int,
   accepts: fn(Int?, Int) -> Bool,
 ) -> Move<Int>? {
-  in_gap = @moves(node, accepts).filter(move => {
-    moved = @after(move)
-    moved.above_gap(moved.row_of(node), node) == @above_gap(gap, node)
-  })
-
+  in_gap = @moves(node, accepts).filter(move => @above_after(move) == @above_gap(gap, node))
   in_gap.min_by(move => ((@depth_of(move.to) * indent_width - indent).abs(), @depth_of(move.to)))
+}
+
+// Returns the moves that a command tries, in order. It makes the first whose parent accepts.
+pub fn Model.choices(self, command: Command, node: Int) -> List<Move<Int>> {
+  from = @place_of(node)
+  match command {
+    :up => @moves_no_deeper(node, -1)
+    :down => @moves_no_deeper(node, 1)
+    :indent => {
+      var moves = List<Move<Int>>(), next = @children_of(from.parent).get(from.position - 1)
+      while next is some(parent) {
+        moves.push(Move { node, from, to: Place { parent, position: @children_of(parent).size } })
+        next = @children_of(parent).last()
+      }
+
+      moves
+    }
+    :outdent => @lineage(from.parent).map(ancestor => {
+      place = @place_of(ancestor)
+      Move { node, from, to: Place { ..place, position: place.position + 1 } }
+    })
+  }
+}
+
+// Returns the moves that pass some of the rows on the screen in this direction, and go no deeper.
+// Those that pass the fewest come first, and among them the deepest.
+fn Model.moves_no_deeper(self, node: Int, direction: Int) -> List<Move<Int>> {
+  shown = @visible().map(row => row.node)
+  @moves(node, (_, _) => true)
+    .filter(move => @depth_of(move.to) <= @depth_of(move.from))
+    .filter(move => @above_after(move).all(above => shown.has(above)))
+    .map(move => (move, direction * (@above_after(move).size - @row_of(node))))
+    .filter(((_, passed)) => passed > 0)
+    .sorted_by(((move, passed)) => (passed, -@depth_of(move.to)))
+    .map(((move, _)) => move)
 }
