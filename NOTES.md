@@ -18,7 +18,8 @@
 5. The drop lands exactly where the line showed, and the move that's reported says the same.
 6. Branches opened by hovering close again unless they received the drop, and a canceled drag
    changes nothing.
-7. A keyboard command only makes a move that a drag could make.
+7. A keyboard command only makes a move that a drag could make, and `preview` gives that same move.
+8. A call that fails changes nothing, so a drag that's in progress goes on.
 
 ## Other rules
 - When two permitted depths are equally near, the shallower is chosen.
@@ -38,5 +39,8 @@
   hovering over it.
 - Outdenting leaves the node's later siblings with their parent, and does nothing if no ancestor's
   parent accepts the node.
-- Opening or closing a branch, a keyboard command or a new drag cancels the drag in progress.
+- Opening or closing a branch, a keyboard command or a new drag cancels the drag in progress, even
+  if the branch was in that state already or the command has nowhere to go.
+- A node that's only on the screen because of hovering counts as hidden for a command or a new drag,
+  since either would close its branch again.
 - One node is dragged at a time.

@@ -98,6 +98,12 @@ pub fn Outline.visible_rows(self) -> List<VisibleRow<Node>> {
 // Opens or closes a branch. The branches inside it keep their own states. This cancels any drag,
 // since its line would no longer be in the right place.
 pub fn Outline.set_expanded(edit self, node: Node, is_expanded: Bool) fails NodeError {
+  claim succeeds == moves.has_node(old @rows, node)
+  claim if succeeds { @drag is none } else { identical(self, old self) }
+  claim @rows.size == old @rows.size and every at, row in old @rows {
+    @rows[at] == if row.node == node { Row { ..row, is_expanded } } else { row }
+  }
+
   at = @index_of(node)
   @drag = none
   @rows[at].is_expanded = is_expanded
@@ -109,6 +115,8 @@ pub fn Outline.start_drag(edit self, node: Node, x: Pixels, options: DragOptions
   claim @rows == old @rows
   claim if succeeds {
     @drag is some(drag) and drag.lifted.node() == node and drag.aim is none
+  } else {
+    identical(self, old self)
   }
 
   @drag = Drag.new(@rows, @visible_index_of(node), x, options)
@@ -197,6 +205,8 @@ pub fn Outline.run(
   } else {
     @rows == old @rows
   }
+
+  claim if succeeds { @drag is none } else { identical(self, old self) }
 
   branch = Lifted.new(@rows, @visible_index_of(node))
   @drag = none
