@@ -24,6 +24,8 @@
 ## Other rules
 - When two permitted depths are equally near, the shallower is chosen.
 - If no depth in the nearest gap is permitted, there's no line. It doesn't jump to another gap.
+- The pointer is at the center of its pixel, and if that's halfway between two gaps, it means the
+  lower. So where a row is one cell high, as in a terminal, it means the gap beneath the row.
 - A pointer above or below the outline means the first or the last gap.
 - The dragged rows stay where they were until the drop. The gaps above, among and beneath them all
   count as the node's own gap, and a line that would look as if it were inside them is drawn above

@@ -27,3 +27,27 @@ internal fn Pointer.hovered_row(self, row_count: Size) -> Size? {
   row = @quarter.floor_div(4)
   if 0 <= row < row_count and @quarter.floor_mod(4) is 1 | 2 { row } else { none }
 }
+
+// No gap is nearer to the center of the pointer's pixel, and a tie goes to the lower one. Distances
+// are doubled, to keep them whole.
+pub proof fn means_nearest_gap(x: Pixels, y: Pixels, height: Length, row: Size, row_count: Size) {
+  spec center = 2 * (row * height + y) + 1
+  spec gap = Pointer(x, y, height, row).gap(row_count)
+
+  claim Pointer(x, y, height, row).x == x and gap <= row_count
+  claim every other in 0..=row_count {
+    least = (2 * gap * height - center).abs()
+    distance = (2 * other * height - center).abs()
+    least < distance or (least == distance and other <= gap)
+  }
+}
+
+// The pointer is on a row just when its pixel's center is from 1/4 to 3/4 of the way down that row.
+pub proof fn means_middle_half(x: Pixels, y: Pixels, height: Length, row: Size, row_count: Size) {
+  spec center = 2 * (row * height + y) + 1
+
+  claim every other: Size {
+    (Pointer(x, y, height, row).hovered_row(row_count) == some(other))
+      == (other < row_count and (4 * other + 1) * height <= 2 * center < (4 * other + 3) * height)
+  }
+}
