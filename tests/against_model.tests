@@ -11,9 +11,8 @@ type Refusals = Int where 0 <= it < 512
 
 fn accepts(refusals: Refusals, parent: Int?) -> Bool { (refusals >> (parent else 8)) % 2 == 0 }
 
-fn expect_same_picture(outline: Outline<Int>, model: Model) {
-  expect outline.visible_rows().map(row => (row.node, row.depth))
-    == model.visible().map(row => (row.node, row.depth))
+fn expect_same_picture(outline: Outline<Int>, model: Model, dragged: Int? = none) {
+  expect outline.visible_rows() == model.picture(dragged)
 }
 
 // `shown` is the model as it's drawn, with the branches that hovering has opened.
@@ -74,6 +73,16 @@ test "every drag in every outline of six rows lands where the model says" {
   }
 }
 
+test "picking up any row of any outline of six marks just its branch as dragged" {
+  model = Model.new(each(all_shapes(6)))
+  var outline = model.outline()
+  expect_same_picture(outline, model)
+  for row in model.visible() {
+    outline.start_drag(row.node, 0, options)
+    expect_same_picture(outline, model, row.node)
+  }
+}
+
 // These are the little Schröder numbers, which count such trees.
 expect [1, 2, 3, 4, 5, 6].map(all_shapes).map(shapes => shapes.size) == [1, 3, 11, 45, 197, 903]
 
@@ -111,7 +120,12 @@ fn perform(edit outline: Outline<Int>, model: Model, gesture: Gesture) -> Model 
         shown = shown.with_open([branch])
       }
 
-      expect_same_picture(outline, shown)
+      is_waiting = under is some(branch)
+        and shown.disclosure(branch) is :closed
+        and not shown.lineage(branch).has(node)
+      expect outline.next_tick() == if is_waiting { some(since + 2s) } else { none }
+
+      expect_same_picture(outline, shown, node)
       gap = (y + 2).floor_div(4).clamp(0, shown.visible().size)
       expect_right_line(outline, shown, node, gap, sideways, motion.refusals)
     }

@@ -1,6 +1,6 @@
 // A slow, plain outline to compare the package with. It keeps a list of children for each parent,
 // as a caller would, and finds what a gap means by trying every move and looking at the picture.
-import outline { Command, Move, Outline, Place, Row }
+import outline { Command, Disclosure, Move, Outline, Place, Row, VisibleRow }
 
 pub data Model { children: Map<Int?, List<Int>>, expanded: Set<Int> }
 
@@ -55,6 +55,19 @@ pub fn Model.visible(self, parent: Int? = none, depth: Size = 0) -> List<Row<Int
     is_expanded = @expanded.has(node)
     inside: List<Row<Int>> = if is_expanded { @visible(node, depth + 1) } else { [] }
     [Row { node, depth, is_expanded }].list() + inside
+  })
+}
+
+pub fn Model.disclosure(self, node: Int) -> Disclosure {
+  if @children_of(node).is_empty() { :leaf } else if @expanded.has(node) { :open } else { :closed }
+}
+
+pub fn Model.picture(self, dragged: Int?) -> List<VisibleRow<Int>> {
+  @visible().map(row => VisibleRow {
+    node: row.node,
+    depth: row.depth,
+    disclosure: @disclosure(row.node),
+    is_dragged: @lineage(row.node).any(node => dragged == node),
   })
 }
 
