@@ -159,6 +159,8 @@ pub fn Lifted.land(self, slot: Slot, edit rows: List<Row<Node>>) -> Move<Node>? 
   proof is_at_slot(self, @home(), move.from, old rows)
   proof is_at_slot(self, slot, move.to, rows)
   proof follow_every_row(self, slot, old rows, rows)
+  proof follow_branch(self, slot, old rows, rows)
+  proof follow_every_parent(self, slot, old rows, rows)
   move
 }
 

@@ -16,6 +16,8 @@ pub spec fn is_sound<Node: Equal + Copy>(
 ) -> Bool {
   stays_out_of_itself(move, before)
     and keeps_every_node(before, after)
+    and moves_only_its_branch(move.node, before, after)
+    and keeps_other_parents(move.node, before, after)
     and is_at(before, move.node, move.from)
     and is_at(after, move.node, move.to)
     and opens_only_ancestors(move.node, before, after)
@@ -34,6 +36,73 @@ pub spec fn stays_out_of_itself<Node: Equal + Copy>(move: Move<Node>, rows: [Row
 
 pub spec fn keeps_every_node<Node: Equal>(before: [Row<Node>], after: [Row<Node>]) -> Bool {
   after.size == before.size and every i in 0..before.size { has_node(after, before[i].node) }
+}
+
+// The node's subtree is cut out of the rows and put in again whole.
+pub spec fn moves_only_its_branch<Node: Equal>(
+  node: Node,
+  before: [Row<Node>],
+  after: [Row<Node>],
+) -> Bool {
+  any from in 0..before.size {
+    any to in 0..after.size {
+      any size in 1..=before.size {
+        before[from].node == node and is_branch_moved(before, after, from, to, size)
+      }
+    }
+  }
+}
+
+// The subtree of `size` rows that began at `from` now begins at `to`, and has the same shape. The
+// other rows keep their order and depths.
+pub spec fn is_branch_moved<Node: Equal>(
+  before: [Row<Node>],
+  after: [Row<Node>],
+  from: Int,
+  to: Int,
+  size: Int,
+) -> Bool {
+  after.size == before.size
+    and tree.is_subtree(before, from, from + size)
+    and tree.is_subtree(after, to, to + size)
+    and (every i in from..from + size {
+      moved = after[i - from + to]
+      moved.node == before[i].node
+        and moved.depth - after[to].depth == before[i].depth - before[from].depth
+    })
+    and every i in 0..before.size - size {
+      was = before[if i < from { i } else { i + size }]
+      now = after[if i < to { i } else { i + size }]
+      now.node == was.node and now.depth == was.depth
+    }
+}
+
+// No other node changes its parent, whether it's inside the subtree or outside it.
+pub spec fn keeps_other_parents<Node: Equal>(
+  node: Node,
+  before: [Row<Node>],
+  after: [Row<Node>],
+) -> Bool {
+  every i in 0..before.size {
+    every j in 0..after.size {
+      if before[i].node == after[j].node and before[i].node != node {
+        has_same_parent(before, i, after, j)
+      }
+    }
+  }
+}
+
+pub spec fn has_same_parent<Node: Equal>(a: [Row<Node>], i: Int, b: [Row<Node>], j: Int) -> Bool {
+  0 <= i < a.size
+    and 0 <= j < b.size
+    and (a[i].depth == 0) == (b[j].depth == 0)
+    and every p in 0..i {
+      if tree.is_parent(a, p, i, a[i].depth) {
+        any q in 0..j {
+          tree.is_parent(b, q, j, b[j].depth) and a[p].node == b[q].node
+        }
+      }
+    }
 }
 
 // The node is in the rows, with that parent and that many siblings before it.

@@ -49,6 +49,13 @@ pub spec fn is_parent<Node>(rows: [Row<Node>], parent: Size?, at: Int, depth: In
   }
 }
 
+// The rows from `start` to `end` are one node and all of its descendants.
+pub spec fn is_subtree<Node>(rows: [Row<Node>], start: Int, end: Int) -> Bool {
+  0 <= start < end <= rows.size
+    and (every at in start + 1..end { rows[at].depth > rows[start].depth })
+    and (end == rows.size or rows[end].depth <= rows[start].depth)
+}
+
 pub fn validate<Node: Key + Copy + Owned>(rows: [Row<Node>]) fails InvalidRow<Node> {
   claim succeeds == (is_tree(rows) and has_no_repeats(rows))
 

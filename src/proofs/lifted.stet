@@ -87,3 +87,72 @@ proof fn follow_every_row<Node: Key + Copy + Owned>(
     follow_row(lifted, slot, before, after, i)
   }
 }
+
+proof fn follow_branch<Node: Key + Copy + Owned>(
+  lifted: Lifted<Node>,
+  slot: Slot,
+  before: [Row<Node>],
+  after: [Row<Node>],
+) {
+  require lifted.came_from(before), lifted.fits(slot), lifted.is_put_down(slot, after)
+
+  claim moves.moves_only_its_branch(lifted.branch[0].node, before, after)
+
+  prove tree.is_subtree(before, lifted.origin, lifted.origin + lifted.branch.size)
+  prove tree.is_subtree(after, slot.at, slot.at + lifted.branch.size)
+  prove moves.is_branch_moved(before, after, lifted.origin, slot.at, lifted.branch.size)
+}
+
+proof fn follow_parent<Node: Key + Copy + Owned>(
+  lifted: Lifted<Node>,
+  slot: Slot,
+  before: [Row<Node>],
+  after: [Row<Node>],
+  i: Size,
+  parent: Size,
+) {
+  require lifted.came_from(before), lifted.fits(slot), lifted.is_put_down(slot, after)
+  require i < before.size, i != lifted.origin, tree.is_parent(before, parent, i, before[i].depth)
+
+  spec j = lifted.index_after(slot, i)
+  spec q = lifted.index_after(slot, parent)
+  claim 0 <= q < j < after.size and after[q].node == before[parent].node
+  claim tree.is_parent(after, q, j, after[j].depth)
+}
+
+proof fn follow_every_parent<Node: Key + Copy + Owned>(
+  lifted: Lifted<Node>,
+  slot: Slot,
+  before: [Row<Node>],
+  after: [Row<Node>],
+) {
+  require lifted.came_from(before), lifted.fits(slot), lifted.is_put_down(slot, after)
+  require tree.has_no_repeats(after)
+
+  claim moves.keeps_other_parents(lifted.branch[0].node, before, after)
+
+  prove every i in 0..before.size {
+    if i != lifted.origin {
+      moves.has_same_parent(before, i, after, lifted.index_after(slot, i))
+    }
+  } by {
+    prove every p in 0..i {
+      if tree.is_parent(before, p, i, before[i].depth) {
+        j = lifted.index_after(slot, i)
+        any q in 0..j {
+          tree.is_parent(after, q, j, after[j].depth) and before[p].node == after[q].node
+        }
+      }
+    } by {
+      follow_parent(lifted, slot, before, after, i, p)
+    }
+  }
+
+  prove every i in 0..before.size {
+    every j in 0..after.size {
+      if before[i].node == after[j].node { j == lifted.index_after(slot, i) }
+    }
+  } by {
+    follow_row(lifted, slot, before, after, i)
+  }
+}
