@@ -79,7 +79,15 @@ pub fn Outline.from_children(
 
 // Returns the rows to draw, from the top down. Hovering can change them during a drag.
 pub fn Outline.visible_rows(self) -> List<VisibleRow<Node>> {
-  opened = if @drag is some(drag) { drag.opened } else { Set<Node>() }
+  claim result.size == tree.drawn_above(@rows, @opened(), @rows.size)
+  claim every at in 0..@rows.size {
+    if tree.is_visible(@rows, @opened(), at) {
+      number = tree.drawn_above(@rows, @opened(), at)
+      number < result.size and @is_drawn_as(at, result[number])
+    }
+  }
+
+  opened = @opened()
   tree.visible_indexes(@rows, opened).map(at => {
     row = @rows[at]
     disclosure: Disclosure = if not tree.has_children(@rows, at) {
@@ -112,7 +120,7 @@ pub fn Outline.set_expanded(edit self, node: Node, is_expanded: Bool) fails Node
 // Picks up a visible node, in place of any that's being dragged. `x` is where the pointer went
 // down.
 pub fn Outline.start_drag(edit self, node: Node, x: Pixels, options: DragOptions) fails NodeError {
-  claim @rows == old @rows
+  claim succeeds == (old self).can_move(node) and @rows == old @rows
   claim if succeeds {
     @drag is some(drag) and drag.lifted.node() == node and drag.aim is none
   } else {
@@ -200,6 +208,7 @@ pub fn Outline.run(
   node: Node,
   accepts: fn(Node?, Node) -> Bool,
 ) -> Move<Node>? fails NodeError {
+  claim succeeds == (old self).can_move(node)
   claim if succeeds and result is some(move) {
     move.node == node and accepts(move.to.parent, node) and moves.is_sound(move, old @rows, @rows)
   } else {
@@ -220,8 +229,15 @@ pub fn Outline.preview(
   node: Node,
   accepts: fn(Node?, Node) -> Bool,
 ) -> Move<Node>? fails NodeError {
+  claim succeeds == @can_move(node)
+
   branch = Lifted.new(@rows, @visible_index_of(node))
   branch.move_to(try keyboard.slot_for(branch, command, accepts))
+}
+
+// Returns the branches that hovering is holding open.
+fn Outline.opened(self) -> Set<Node> {
+  if @drag is some(drag) { drag.opened } else { Set() }
 }
 
 fn Outline.index_of(self, node: Node) -> Size fails NodeError {
@@ -229,7 +245,32 @@ fn Outline.index_of(self, node: Node) -> Size fails NodeError {
 }
 
 fn Outline.visible_index_of(self, node: Node) -> Size fails NodeError {
+  claim succeeds == @can_move(node)
+  claim if succeeds {
+    tree.is_visible(@rows, Set(), result) and @rows[result].node == node
+  }
+
   at = @index_of(node)
   if not tree.visible_indexes(@rows, Set()).has(at) { fail :hidden }
   at
+}
+
+// The node is visible, and would be even if hovering had opened nothing.
+spec fn Outline.can_move(self, node: Node) -> Bool {
+  any at in 0..@rows.size { @rows[at].node == node and tree.is_visible(@rows, Set(), at) }
+}
+
+spec fn Outline.is_drawn_as(self, at: Int, drawn: VisibleRow<Node>) -> Bool {
+  0 <= at < @rows.size
+    and drawn.node == @rows[at].node
+    and drawn.depth == @rows[at].depth
+    and drawn.is_dragged
+      == (@drag is some(drag) and moves.is_in_branch(@rows, at, drag.lifted.node()))
+    and match drawn.disclosure {
+      :leaf => not moves.is_ancestor(@rows, at, at + 1)
+      :open => moves.is_ancestor(@rows, at, at + 1)
+        and (@rows[at].is_expanded or @opened().has(drawn.node))
+      :closed => moves.is_ancestor(@rows, at, at + 1)
+        and not (@rows[at].is_expanded or @opened().has(drawn.node))
+    }
 }

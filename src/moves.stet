@@ -153,3 +153,10 @@ pub spec fn has_node<Node: Equal>(rows: [Row<Node>], node: Node) -> Bool {
 pub spec fn is_ancestor<Node>(rows: [Row<Node>], outer: Int, inner: Int) -> Bool {
   0 <= inner < rows.size and tree.encloses(rows, outer, inner, rows[inner].depth)
 }
+
+// The row is that node, or one of its descendants.
+pub spec fn is_in_branch<Node: Equal>(rows: [Row<Node>], at: Int, node: Node) -> Bool {
+  any top in 0..rows.size {
+    rows[top].node == node and (top == at or is_ancestor(rows, top, at))
+  }
+}

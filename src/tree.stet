@@ -1,6 +1,8 @@
 // An outline as a flat list of rows in reading order, each with its depth. A node's subtree is then
 // one run of rows, and nothing needs recursion, however deep the outline is.
 
+part proofs/tree
+
 // A row's parent is the nearest row above it that's one level shallower. Top-level rows have
 // depth 0.
 pub data Row<Node> { node: Node, depth: Size = 0, is_expanded: Bool = false }
@@ -152,15 +154,60 @@ pub fn is_open<Node: Key>(row: Row<Node>, opened: Set<Node>) -> Bool {
   row.is_expanded or opened.has(row.node)
 }
 
+// Every branch around the row is open.
+pub spec fn is_visible<Node: Key>(rows: [Row<Node>], opened: Set<Node>, at: Int) -> Bool {
+  0 <= at < rows.size and every outer in 0..at {
+    if encloses(rows, outer, at, rows[at].depth) {
+      rows[outer].is_expanded or opened.has(rows[outer].node)
+    }
+  }
+}
+
+// How many rows are drawn above this index. For a visible row, that's its number on the screen.
+pub spec fn drawn_above<Node: Key>(rows: [Row<Node>], opened: Set<Node>, at: Int) -> Int {
+  claim 0 <= result <= max(at, 0)
+
+  if at <= 0 { return 0 }
+  drawn_above(rows, opened, at - 1) + if is_visible(rows, opened, at - 1) { 1 } else { 0 }
+}
+
+// The gap has a visible row or an end of the outline on each side, and only hidden rows inside.
+pub spec fn is_visible_gap<Node: Key>(rows: [Row<Node>], opened: Set<Node>, gap: Gap) -> Bool {
+  is_gap(rows, gap)
+    and (gap.start == 0 or is_visible(rows, opened, gap.start - 1))
+    and (gap.end == rows.size or is_visible(rows, opened, gap.end))
+    and every at in gap.start..gap.end { not is_visible(rows, opened, at) }
+}
+
+// These are all the gaps on the screen, from the top down.
+pub spec fn are_visible_gaps<Node: Key>(rows: [Row<Node>], opened: Set<Node>, gaps: [Gap]) -> Bool {
+  gaps.size == drawn_above(rows, opened, rows.size) + 1 and every number, gap in gaps {
+    is_visible_gap(rows, opened, gap)
+      and drawn_above(rows, opened, gap.start) == number
+      and drawn_above(rows, opened, gap.end) == number
+  }
+}
+
 // Returns the gaps from the top down. There's one more than there are visible rows.
 pub fn visible_gaps<Node: Key>(rows: [Row<Node>], opened: Set<Node>) -> List<Gap> {
   proved require is_tree(rows)
 
   claim result.size > 0 and every gap in result { is_gap(rows, gap) }
+  claim are_visible_gaps(rows, opened, result)
 
   var gaps: List<Gap> = [Gap { start: 0, end: 0 }], at: Size = 0
   while at < rows.size {
+    invariant at <= rows.size and (at == rows.size or is_visible(rows, opened, at))
+    invariant gaps.size == drawn_above(rows, opened, at) + 1
+    invariant every number, gap in gaps {
+      is_visible_gap(rows, opened, gap)
+        and drawn_above(rows, opened, gap.start) == number
+        and drawn_above(rows, opened, gap.end) == number
+    }
+
     end = if is_open(rows[at], opened) { at + 1 } else { branch_end(rows, at) }
+    proof next_visible_row(rows, opened, at, end)
+    proof hidden_rows_add_nothing(rows, opened, at + 1, end)
     gaps.push(Gap { start: at + 1, end })
     at = end
   }
@@ -172,5 +219,17 @@ pub fn visible_gaps<Node: Key>(rows: [Row<Node>], opened: Set<Node>) -> List<Gap
 pub fn visible_indexes<Node: Key>(rows: [Row<Node>], opened: Set<Node>) -> List<Size> {
   proved require is_tree(rows)
 
+  claim result.size == drawn_above(rows, opened, rows.size)
+  claim every number, at in result {
+    is_visible(rows, opened, at) and drawn_above(rows, opened, at) == number
+  }
+
+  claim every at in 0..rows.size {
+    if is_visible(rows, opened, at) {
+      drawn_above(rows, opened, at) < result.size and result[drawn_above(rows, opened, at)] == at
+    }
+  }
+
+  proof visible_rows_are_numbered(rows, opened)
   visible_gaps(rows, opened)[1..].map(gap => gap.start - 1)
 }
