@@ -45,7 +45,7 @@ pub type Outline<Node: Key + Copy + Owned> {
   drag: Drag<Node>? = none,
 }
   claim tree.is_tree(@rows) and tree.has_no_repeats(@rows)
-  claim if @drag is some(drag) { drag.lifted.came_from(@rows) }
+  claim if @drag is some(drag) { drag.is_over(@rows) }
 
 // Makes an outline from all of its rows, in reading order.
 pub fn Outline.new(take rows: List<Row<Node>>) -> Outline<Node> fails InvalidRow<Node> {

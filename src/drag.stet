@@ -1,6 +1,8 @@
 // A drag in progress. The dragged rows stay on the screen where they were, so the caller's gaps are
 // numbered with them, while the slots are found without them.
 
+part proofs/drag
+
 import ./lifted { Lifted, Slot }
 import ./moves { Move }
 import ./pointer { Length, Pixels, Pointer }
@@ -28,16 +30,20 @@ pub type Drag<Node: Key + Copy + Owned> {
   pub readonly lifted: Lifted<Node>,
   pub readonly aim: Aim?,
   pub readonly opened: Set<Node> = Set(),
-  pointer: Pointer? = none,
+  pub readonly pointer: Pointer? = none,
+  pub readonly start_x: Pixels,
+  pub readonly options: DragOptions,
   hover: Hover? = none,
   gaps: List<Gap>,
   home: Size,
   own_rows: Size,
-  start_x: Pixels,
-  options: DragOptions,
 }
-  claim every gap in @gaps { tree.is_gap(@lifted.rest, gap) }
+  claim tree.are_visible_gaps(@lifted.rest, @opened, @gaps)
+  claim @home < @gaps.size and @gaps[@home].end == @lifted.origin
+  claim @own_rows == tree.drawn_above(@lifted.branch, Set(), @lifted.branch.size)
+  claim every row in @lifted.branch { not @opened.has(row.node) }
   claim if @aim is some(aim) { @lifted.fits(aim.slot) }
+  claim if @pointer is none { @aim is none }
 
 // Picks up the row at `start`, which has to be visible.
 pub fn Drag.new(
@@ -47,18 +53,21 @@ pub fn Drag.new(
   options: DragOptions,
 ) -> Drag<Node> {
   proved require tree.is_tree(rows) and tree.has_no_repeats(rows)
+  proved require tree.is_visible(rows, Set(), start)
 
   claim result.lifted.origin == start and result.lifted.came_from(rows) and result.aim is none
+  claim result.is_over(rows)
 
   lifted = Lifted.new(rows, start)
   gaps = tree.visible_gaps(lifted.rest, Set())
   home = lifted.home_gap(gaps)
+  proof same_screen(lifted, rows, Set())
   own_rows = tree.visible_gaps(rows, Set()).size - gaps.size
   Drag { lifted, aim: none, gaps, home, own_rows, start_x, options }
 }
 
 pub fn Drag.point_at(edit self, pointer: Pointer, now: Duration, accepts: fn(Node?, Node) -> Bool) {
-  claim @lifted == old @lifted
+  claim @continues(old self)
   claim @pointer == pointer and @is_aimed_at(pointer, accepts)
 
   @pointer = pointer
@@ -71,7 +80,7 @@ pub fn Drag.point_at(edit self, pointer: Pointer, now: Duration, accepts: fn(Nod
 }
 
 pub fn Drag.tick(edit self, now: Duration, accepts: fn(Node?, Node) -> Bool) {
-  claim @lifted == old @lifted
+  claim @continues(old self) and @pointer == old @pointer
   claim if @pointer is some(pointer) { @is_aimed_at(pointer, accepts) }
 
   if @pointer is some(pointer) { @point_at(pointer, now, accepts) }
@@ -135,4 +144,17 @@ fn Drag.gap_to_draw(self, gap: Size, depth: Size) -> Size {
 spec fn Drag.is_aimed_at(self, pointer: Pointer, accepts: fn(Node?, Node) -> Bool) -> Bool {
   gap = @gap_without_branch(pointer.gap(@row_count()))
   @lifted.is_nearest(@aim?.slot, gap, pointer.x - @start_x, @options.indent_width, accepts)
+}
+
+// These are the rows that the node was picked up from, and it could be seen in them.
+pub spec fn Drag.is_over(self, rows: [Row<Node>]) -> Bool {
+  @lifted.came_from(rows) and tree.is_visible(rows, Set(), @lifted.origin)
+}
+
+// This is the same drag as `earlier`, and no branch that it had opened has closed.
+pub spec fn Drag.continues(self, earlier: Drag<Node>) -> Bool {
+  @lifted == earlier.lifted
+    and @start_x == earlier.start_x
+    and @options == earlier.options
+    and every node in earlier.opened { @opened.has(node) }
 }

@@ -228,6 +228,11 @@ pub spec fn Lifted.is_nearest(
   }
 }
 
+// The index that this row of `rest` has in the whole outline.
+pub spec fn Lifted.index_before(self, i: Int) -> Int {
+  if i < @origin { i } else { i + @branch.size }
+}
+
 pub spec fn Lifted.came_from(self, rows: [Row<Node>]) -> Bool {
   rows.size == @rest.size + @branch.size
     and (every i in 0..@branch.size { @branch[i] == rows[@origin + i] })

@@ -156,3 +156,12 @@ proof fn follow_every_parent<Node: Key + Copy + Owned>(
     follow_row(lifted, slot, before, after, i)
   }
 }
+
+// This is `came_from` the other way around, for a proof that starts from an index of `rows`.
+internal proof fn Lifted.where_rows_are(self, rows: [Row<Node>]) {
+  require @came_from(rows)
+
+  claim every at in 0..@origin { rows[at] == @rest[at] }
+  claim every at in @origin..@origin + @branch.size { rows[at] == @branch[at - @origin] }
+  claim every at in @origin + @branch.size..rows.size { rows[at] == @rest[at - @branch.size] }
+}

@@ -57,3 +57,26 @@ proof fn visible_rows_are_numbered<Node: Key>(rows: [Row<Node>], opened: Set<Nod
     numbers_rise(rows, opened, at, below)
   }
 }
+
+// Two runs of rows take up the same room on the screen if the same ones are visible in each.
+internal proof fn same_room<Node: Key>(
+  a: [Row<Node>],
+  a_opened: Set<Node>,
+  a_start: Int,
+  b: [Row<Node>],
+  b_opened: Set<Node>,
+  b_start: Int,
+  size: Int,
+) {
+  require a_start >= 0, b_start >= 0, size >= 0
+  require every i in b_start..b_start + size {
+    is_visible(a, a_opened, i - b_start + a_start) == is_visible(b, b_opened, i)
+  }
+
+  claim drawn_above(a, a_opened, a_start + size) - drawn_above(a, a_opened, a_start)
+    == drawn_above(b, b_opened, b_start + size) - drawn_above(b, b_opened, b_start)
+
+  if size > 0 {
+    same_room(a, a_opened, a_start, b, b_opened, b_start, size - 1)
+  }
+}

@@ -1,0 +1,117 @@
+// Why the gaps of the rows that stay behind line up with those on the screen.
+
+part of drag
+
+proof fn same_ancestor<Node: Key + Copy + Owned>(
+  lifted: Lifted<Node>,
+  rows: [Row<Node>],
+  outer: Int,
+  i: Int,
+) {
+  require lifted.came_from(rows), 0 <= outer < i < lifted.rest.size
+
+  spec at = lifted.index_before(i)
+  claim tree.encloses(lifted.rest, outer, i, lifted.rest[i].depth)
+    == tree.encloses(rows, lifted.index_before(outer), at, rows[at].depth)
+
+  lifted.where_rows_are(rows)
+}
+
+proof fn staying_row_shows_alike<Node: Key + Copy + Owned>(
+  lifted: Lifted<Node>,
+  rows: [Row<Node>],
+  opened: Set<Node>,
+  i: Int,
+) {
+  require lifted.came_from(rows), 0 <= i < lifted.rest.size
+
+  spec at = lifted.index_before(i)
+  claim tree.is_visible(rows, opened, at) == tree.is_visible(lifted.rest, opened, i)
+
+  lifted.where_rows_are(rows)
+  prove every outer in 0..i {
+    tree.encloses(lifted.rest, outer, i, lifted.rest[i].depth)
+      == tree.encloses(rows, lifted.index_before(outer), at, rows[at].depth)
+  } by {
+    same_ancestor(lifted, rows, outer, i)
+  }
+
+  prove every outer in lifted.origin..lifted.origin + lifted.branch.size {
+    not tree.encloses(rows, outer, at, rows[at].depth)
+  }
+}
+
+proof fn dragged_row_shows_alike<Node: Key + Copy + Owned>(
+  lifted: Lifted<Node>,
+  rows: [Row<Node>],
+  opened: Set<Node>,
+  i: Int,
+) {
+  require lifted.came_from(rows), tree.is_visible(rows, Set(), lifted.origin)
+  require 0 <= i < lifted.branch.size, every row in lifted.branch { not opened.has(row.node) }
+
+  spec at = lifted.origin + i
+  claim tree.is_visible(rows, opened, at) == tree.is_visible(lifted.branch, Set(), i)
+
+  prove every outer in 0..i {
+    tree.encloses(lifted.branch, outer, i, lifted.branch[i].depth)
+      == tree.encloses(rows, lifted.origin + outer, at, rows[at].depth)
+  }
+
+  prove every outer in 0..lifted.origin {
+    if tree.encloses(rows, outer, at, rows[at].depth) {
+      tree.encloses(rows, outer, lifted.origin, rows[lifted.origin].depth)
+    }
+  }
+}
+
+// The screen has the rows that stay behind, with the dragged ones where they were.
+proof fn same_screen<Node: Key + Copy + Owned>(
+  lifted: Lifted<Node>,
+  rows: [Row<Node>],
+  opened: Set<Node>,
+) {
+  require lifted.came_from(rows), tree.is_visible(rows, Set(), lifted.origin)
+  require every row in lifted.branch { not opened.has(row.node) }
+
+  spec rest = lifted.rest
+  spec origin = lifted.origin
+  spec size = lifted.branch.size
+  spec own_rows = tree.drawn_above(lifted.branch, Set(), size)
+  claim every i in 0..rest.size {
+    tree.is_visible(rows, opened, lifted.index_before(i)) == tree.is_visible(rest, opened, i)
+  }
+
+  claim every i in 0..=rest.size {
+    tree.drawn_above(rows, opened, lifted.index_before(i))
+      == tree.drawn_above(rest, opened, i) + if i < origin { 0 } else { own_rows }
+  }
+
+  claim tree.drawn_above(rows, opened, rows.size)
+    == tree.drawn_above(rest, opened, rest.size) + own_rows
+
+  prove every i in 0..rest.size {
+    tree.is_visible(rows, opened, lifted.index_before(i)) == tree.is_visible(rest, opened, i)
+  } by {
+    staying_row_shows_alike(lifted, rows, opened, i)
+  }
+
+  prove every i in 0..size {
+    tree.is_visible(rows, opened, origin + i) == tree.is_visible(lifted.branch, Set(), i)
+  } by {
+    dragged_row_shows_alike(lifted, rows, opened, i)
+  }
+
+  prove every i in 0..=origin {
+    tree.drawn_above(rows, opened, i) == tree.drawn_above(rest, opened, i)
+  } by {
+    tree.same_room(rows, opened, 0, rest, opened, 0, i)
+  }
+
+  tree.same_room(rows, opened, origin, lifted.branch, Set(), 0, size)
+  prove every i in origin..=rest.size {
+    tree.drawn_above(rows, opened, i + size) == tree.drawn_above(rest, opened, i) + own_rows
+  } by {
+    tree.same_room(rows, opened, origin + size, rest, opened, origin, i - origin)
+  }
+}
