@@ -122,7 +122,13 @@ pub fn Outline.set_expanded(edit self, node: Node, is_expanded: Bool) fails Node
 pub fn Outline.start_drag(edit self, node: Node, x: Pixels, options: DragOptions) fails NodeError {
   claim succeeds == (old self).can_move(node) and @rows == old @rows
   claim if succeeds {
-    @drag is some(drag) and drag.lifted.node() == node and drag.aim is none
+    @drag is some(drag)
+      and drag.lifted.node() == node
+      and drag.start_x == x
+      and drag.options == options
+      and drag.opened.is_empty()
+      and drag.pointer is none
+      and @line() is none
   } else {
     identical(self, old self)
   }
@@ -141,8 +147,18 @@ pub fn Outline.drag_to(
   accepts: fn(Node?, Node) -> Bool,
 ) -> ignorable DropLine<Node>? {
   claim @rows == old @rows and result == @line()
+  claim @continues(old self)
+  claim if @drag is some(drag) {
+    drag.pointer == pointer and drag.is_nearest_line(result, @rows, accepts)
+  } else {
+    result is none
+  }
 
-  if edit @drag is some(drag) { drag.point_at(pointer, now, accepts) }
+  if edit @drag is some(drag) {
+    drag.point_at(pointer, now, accepts)
+    proof drag.line_is_nearest(@rows, accepts)
+  }
+
   @line()
 }
 
@@ -153,8 +169,18 @@ pub fn Outline.tick(
   accepts: fn(Node?, Node) -> Bool,
 ) -> ignorable DropLine<Node>? {
   claim @rows == old @rows and result == @line()
+  claim @continues(old self)
+  claim if @drag is some(drag) {
+    drag.pointer == (old @drag)?.pointer and drag.is_nearest_line(result, @rows, accepts)
+  } else {
+    result is none
+  }
 
-  if edit @drag is some(drag) { drag.tick(now, accepts) }
+  if edit @drag is some(drag) {
+    drag.tick(now, accepts)
+    proof drag.line_is_nearest(@rows, accepts)
+  }
+
   @line()
 }
 
@@ -273,4 +299,10 @@ spec fn Outline.is_drawn_as(self, at: Int, drawn: VisibleRow<Node>) -> Bool {
       :closed => moves.is_ancestor(@rows, at, at + 1)
         and not (@rows[at].is_expanded or @opened().has(drawn.node))
     }
+}
+
+// No drag has begun or ended.
+spec fn Outline.continues(self, earlier: Outline<Node>) -> Bool {
+  before = earlier.drag else return @drag is none
+  @drag is some(drag) and drag.continues(before)
 }

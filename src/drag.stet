@@ -42,7 +42,9 @@ pub type Drag<Node: Key + Copy + Owned> {
   claim @home < @gaps.size and @gaps[@home].end == @lifted.origin
   claim @own_rows == tree.drawn_above(@lifted.branch, Set(), @lifted.branch.size)
   claim every row in @lifted.branch { not @opened.has(row.node) }
-  claim if @aim is some(aim) { @lifted.fits(aim.slot) }
+  claim if @aim is some(aim) {
+    aim.gap < @gaps.size + @own_rows and @lifted.is_in_gap(aim.slot, @gaps[@staying_above(aim.gap)])
+  }
   claim if @pointer is none { @aim is none }
 
 // Picks up the row at `start`, which has to be visible.
@@ -56,7 +58,8 @@ pub fn Drag.new(
   proved require tree.is_visible(rows, Set(), start)
 
   claim result.lifted.origin == start and result.lifted.came_from(rows) and result.aim is none
-  claim result.is_over(rows)
+  claim result.is_over(rows) and result.pointer is none and result.opened.is_empty()
+  claim result.start_x == start_x and result.options == options
 
   lifted = Lifted.new(rows, start)
   gaps = tree.visible_gaps(lifted.rest, Set())
@@ -113,6 +116,8 @@ fn Drag.follow_hover(edit self, pointer: Pointer, now: Duration) {
     return
   }
 
+  // Opening a branch renumbers the gaps, so the last aim is out of date.
+  @aim = none
   @hover = none
   @opened.add(@lifted.rest[at].node)
   @gaps = tree.visible_gaps(@lifted.rest, @opened)
@@ -142,9 +147,14 @@ fn Drag.gap_to_draw(self, gap: Size, depth: Size) -> Size {
 }
 
 spec fn Drag.is_aimed_at(self, pointer: Pointer, accepts: fn(Node?, Node) -> Bool) -> Bool {
-  gap = @gap_without_branch(pointer.gap(@row_count()))
-  @lifted.is_nearest(@aim?.slot, gap, pointer.x - @start_x, @options.indent_width, accepts)
+  index = @staying_above(pointer.gap(@row_count()))
+  sideways = pointer.x - @start_x
+  @lifted.is_nearest(@aim?.slot, @gaps[index], sideways, @options.indent_width, accepts)
+    and if @aim is some(aim) { @staying_above(aim.gap) == index } else { true }
 }
+
+// How many of the rows above this gap on the screen aren't being dragged.
+spec fn Drag.staying_above(self, gap: Int) -> Int { gap - (gap - @home).clamp(0, @own_rows) }
 
 // These are the rows that the node was picked up from, and it could be seen in them.
 pub spec fn Drag.is_over(self, rows: [Row<Node>]) -> Bool {
@@ -157,4 +167,47 @@ pub spec fn Drag.continues(self, earlier: Drag<Node>) -> Bool {
     and @start_x == earlier.start_x
     and @options == earlier.options
     and every node in earlier.opened { @opened.has(node) }
+}
+
+// The line is at the permitted depth that's nearest the pointer, in the screen's gap that's nearest
+// the pointer. There's no line only if that gap has no permitted depth, or there's no pointer yet.
+pub spec fn Drag.is_nearest_line(
+  self,
+  line: DropLine<Node>?,
+  rows: [Row<Node>],
+  accepts: fn(Node?, Node) -> Bool,
+) -> Bool {
+  pointer = @pointer else return line is none
+  number = pointer.gap(tree.drawn_above(rows, @opened, rows.size))
+  sideways = pointer.x - @start_x
+  any gap: Gap {
+    @is_screen_gap(rows, number, gap) and any slot: Slot? {
+      @lifted.is_nearest(slot, gap, sideways, @options.indent_width, accepts) and match line {
+        some(drawn) =>
+          slot is some(chosen) and @shows(drawn, chosen) and @is_screen_gap(rows, drawn.gap, gap)
+        none => slot is none
+      }
+    }
+  }
+}
+
+// The line has the slot's depth, and promises the move to it.
+spec fn Drag.shows(self, line: DropLine<Node>, slot: Slot) -> Bool {
+  line.depth == slot.depth
+    and line.indent == slot.depth * @options.indent_width
+    and @lifted.fits(slot)
+    and line.move == @lifted.move_to(slot)
+}
+
+// Of the rows that stay behind, those above this gap are the ones that are drawn above the screen's
+// gap with this number.
+spec fn Drag.is_screen_gap(self, rows: [Row<Node>], number: Int, gap: Gap) -> Bool {
+  number <= tree.drawn_above(rows, @opened, rows.size)
+    and tree.is_visible_gap(@lifted.rest, @opened, gap)
+    and every i in 0..@lifted.rest.size {
+      at = @lifted.index_before(i)
+      if tree.is_visible(rows, @opened, at) {
+        (i < gap.start) == (tree.drawn_above(rows, @opened, at) < number)
+      }
+    }
 }

@@ -115,3 +115,32 @@ proof fn same_screen<Node: Key + Copy + Owned>(
     tree.same_room(rows, opened, origin + size, rest, opened, origin, i - origin)
   }
 }
+
+proof fn Drag.finds_screen_gap(self, rows: [Row<Node>], number: Int) {
+  require @is_over(rows), 0 <= number < @gaps.size + @own_rows
+
+  spec gap = @gaps[@staying_above(number)]
+  claim @is_screen_gap(rows, number, gap)
+
+  same_screen(@lifted, rows, @opened)
+  tree.visible_rows_are_numbered(@lifted.rest, @opened)
+  prove every i in 0..@lifted.rest.size {
+    if tree.is_visible(@lifted.rest, @opened, i) {
+      (i < gap.start) == (tree.drawn_above(@lifted.rest, @opened, i) < @staying_above(number))
+        and (i < @lifted.origin) == (tree.drawn_above(@lifted.rest, @opened, i) < @home)
+    }
+  } by {
+    if i >= gap.start { tree.numbers_rise(@lifted.rest, @opened, gap.start, i) }
+    if i >= @lifted.origin { tree.numbers_rise(@lifted.rest, @opened, @lifted.origin, i) }
+  }
+}
+
+pub proof fn Drag.line_is_nearest(self, rows: [Row<Node>], accepts: fn(Node?, Node) -> Bool) {
+  require @is_over(rows), if @pointer is some(pointer) { @is_aimed_at(pointer, accepts) }
+
+  claim @is_nearest_line(@line(), rows, accepts)
+
+  same_screen(@lifted, rows, @opened)
+  if @pointer is some(pointer) { @finds_screen_gap(rows, pointer.gap(@row_count())) }
+  if @aim is some(aim) { @finds_screen_gap(rows, aim.gap) }
+}

@@ -46,7 +46,7 @@ internal proof fn numbers_rise<Node: Key>(
 }
 
 // Each visible row has a number of its own.
-proof fn visible_rows_are_numbered<Node: Key>(rows: [Row<Node>], opened: Set<Node>) {
+internal proof fn visible_rows_are_numbered<Node: Key>(rows: [Row<Node>], opened: Set<Node>) {
   claim every at in 0..rows.size {
     every below in at + 1..=rows.size {
       if is_visible(rows, opened, at) {
