@@ -206,9 +206,10 @@ pub fn Outline.drop(edit self, accepts: fn(Node?, Node) -> Bool) -> Move<Node>? 
   }
 
   claim if result is some(move) and (old self).line() is some(line) {
-    every row in @rows {
-      if row.node == move.node { row.depth == line.depth }
-    }
+    moves.lands_at_line(move.node, line.gap, old @rows, (old self).opened(), @rows)
+      and every row in @rows {
+        if row.node == move.node { row.depth == line.depth }
+      }
   }
 
   claim @drag is none
@@ -216,7 +217,9 @@ pub fn Outline.drop(edit self, accepts: fn(Node?, Node) -> Bool) -> Move<Node>? 
   drag = try @drag.take()
   slot = (try drag.aim).slot
   if not drag.lifted.may_enter(slot.parent, accepts) { return none }
-  drag.lifted.land(slot, edit @rows)
+  move = try drag.lifted.land(slot, edit @rows)
+  proof drag.lands_at_line(old @rows, @rows)
+  move
 }
 
 // Ends the drag, and leaves the outline as it was before.

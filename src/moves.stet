@@ -142,6 +142,32 @@ pub spec fn opens_only_ancestors<Node: Equal>(
   }
 }
 
+// The node appears right at a line that was drawn beneath `gap` rows. Of the other rows that were
+// on the screen, just those above the line come before it, and no hidden row has appeared above it.
+pub spec fn lands_at_line<Node: Key>(
+  node: Node,
+  gap: Int,
+  before: [Row<Node>],
+  opened: Set<Node>,
+  after: [Row<Node>],
+) -> Bool {
+  every moved in 0..after.size {
+    every i in 0..before.size {
+      every j in 0..after.size {
+        if after[moved].node == node
+            and before[i].node == after[j].node
+            and not is_in_branch(before, i, node) {
+          if tree.is_visible(before, opened, i) {
+            (j < moved) == (tree.drawn_above(before, opened, i) < gap)
+          } else {
+            j > moved or not tree.is_visible(after, Set(), j)
+          }
+        }
+      }
+    }
+  }
+}
+
 pub spec fn count_at_depth<Node>(rows: [Row<Node>], depth: Int) -> Int {
   rows.count(row => row.depth == depth)
 }

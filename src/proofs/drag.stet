@@ -144,3 +144,70 @@ pub proof fn Drag.line_is_nearest(self, rows: [Row<Node>], accepts: fn(Node?, No
   if @pointer is some(pointer) { @finds_screen_gap(rows, pointer.gap(@row_count())) }
   if @aim is some(aim) { @finds_screen_gap(rows, aim.gap) }
 }
+
+// Opening the branches around the slot shows no row above it that was hidden.
+proof fn shows_nothing_above<Node: Key + Copy + Owned>(
+  lifted: Lifted<Node>,
+  opened: Set<Node>,
+  gap: Gap,
+  slot: Slot,
+  after: [Row<Node>],
+  i: Int,
+) {
+  require tree.is_visible_gap(lifted.rest, opened, gap), lifted.is_in_gap(slot, gap)
+  require lifted.is_put_down(slot, after), 0 <= i < slot.at, tree.is_visible(after, Set(), i)
+
+  claim tree.is_visible(lifted.rest, opened, i)
+
+  spec rest = lifted.rest
+  prove every outer in 0..i {
+    if tree.encloses(rest, outer, i, rest[i].depth) { tree.is_open(rest[outer], opened) }
+  } by {
+    prove tree.encloses(after, outer, i, after[i].depth)
+    prove if tree.encloses(rest, outer, slot.at, slot.depth) {
+      tree.encloses(rest, outer, gap.start - 1, rest[gap.start - 1].depth)
+    }
+  }
+}
+
+pub proof fn Drag.lands_at_line(self, before: [Row<Node>], after: [Row<Node>]) {
+  require @is_over(before), tree.has_no_repeats(after)
+  require @aim is some(aim) and @lifted.is_put_down(aim.slot, after)
+
+  claim if @aim is some(aim) {
+    moves.lands_at_line(@lifted.branch[0].node, aim.gap, before, @opened, after)
+  }
+
+  aim = @aim else return
+  gap = @gaps[@staying_above(aim.gap)]
+  prove every i in 0..before.size {
+    every j in 0..after.size {
+      if before[i].node == after[j].node
+          and not moves.is_in_branch(before, i, @lifted.branch[0].node) {
+        if tree.is_visible(before, @opened, i) {
+          (j < aim.slot.at) == (tree.drawn_above(before, @opened, i) < aim.gap)
+        } else {
+          j > aim.slot.at or not tree.is_visible(after, Set(), j)
+        }
+      }
+    }
+  } by {
+    @lifted.where_rows_are(before)
+    prove if @lifted.origin < i < @lifted.origin + @lifted.branch.size {
+      moves.is_ancestor(before, @lifted.origin, i)
+    }
+
+    prove not (@lifted.origin <= i < @lifted.origin + @lifted.branch.size)
+    in_rest = if i < @lifted.origin { i } else { i - @lifted.branch.size }
+    prove after[if in_rest < aim.slot.at { in_rest } else { in_rest + @lifted.branch.size }].node
+      == before[i].node
+    prove j == if in_rest < aim.slot.at { in_rest } else { in_rest + @lifted.branch.size }
+    @finds_screen_gap(before, aim.gap)
+    staying_row_shows_alike(@lifted, before, @opened, in_rest)
+    if j < aim.slot.at and tree.is_visible(after, Set(), j) {
+      shows_nothing_above(@lifted, @opened, gap, aim.slot, after, j)
+    }
+  }
+
+  prove after[aim.slot.at].node == @lifted.branch[0].node
+}
