@@ -244,7 +244,11 @@ pub fn Outline.run(
     @rows == old @rows
   }
 
-  claim if succeeds { @drag is none } else { identical(self, old self) }
+  claim if succeeds {
+    result == (old self).preview(command, node, accepts) and @drag is none
+  } else {
+    identical(self, old self)
+  }
 
   branch = Lifted.new(@rows, @visible_index_of(node))
   @drag = none
