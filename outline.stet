@@ -263,6 +263,9 @@ pub fn Outline.preview(
   accepts: fn(Node?, Node) -> Bool,
 ) -> Move<Node>? fails NodeError {
   claim succeeds == @can_move(node)
+  claim if succeeds {
+    keyboard.is_command_move(result, command, node, @rows, accepts)
+  }
 
   branch = Lifted.new(@rows, @visible_index_of(node))
   branch.move_to(try keyboard.slot_for(branch, command, accepts))

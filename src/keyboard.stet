@@ -1,8 +1,11 @@
 // Keyboard commands. Each picks one of the slots that a drag offers, under the same rule about
 // which parents accept the node.
 
+part proofs/keyboard
+
 import ./lifted { Lifted, Slot }
-import ./tree { Gap }
+import ./moves { Move }
+import ./tree { Gap, Row }
 
 // `up` and `down` go to the next gap where the node needn't go deeper, and keep as much of its
 // depth as they can. That's past a sibling if there's one, and otherwise into a neighboring branch
@@ -13,20 +16,25 @@ import ./tree { Gap }
 // follow.
 pub type Command = up | down | indent | outdent
 
-// Returns none if the command has nowhere to go. The lifted node has to have been visible.
+// Returns none if the command has nowhere to go.
 pub fn slot_for<Node: Key + Copy + Owned>(
   lifted: Lifted<Node>,
   command: Command,
   accepts: fn(Node?, Node) -> Bool,
 ) -> Slot? {
+  proved require lifted.was_visible()
+
   claim if result is some(slot) { lifted.fits(slot) and lifted.may_enter(slot.parent, accepts) }
+  claim is_first_choice(result, lifted, command, accepts)
 
   match command {
     :up | :down => {
       gaps = tree.visible_gaps(lifted.rest, Set())
       home = lifted.home_gap(gaps)
       ahead = if command is :up { gaps[..home].reversed() } else { gaps[home + 1..].list() }
-      first_no_deeper(lifted, ahead, accepts)
+      slot = first_no_deeper(lifted, ahead, accepts)
+      proof searches_in_order(lifted, command, gaps, home, ahead, slot, accepts)
+      slot
     }
     :indent => indented(lifted, accepts)
     :outdent => outdented(lifted, accepts)
@@ -38,7 +46,15 @@ fn first_no_deeper<Node: Key + Copy + Owned>(
   gaps: [Gap],
   accepts: fn(Node?, Node) -> Bool,
 ) -> Slot? {
-  for gap in gaps {
+  proved require every gap in gaps { tree.is_gap(lifted.rest, gap) }
+
+  claim is_first_no_deeper(result, lifted, gaps, accepts)
+
+  for number, gap in gaps {
+    invariant every earlier in 0..number {
+      has_none_deeper_than(-1, lifted, gaps[earlier], accepts)
+    }
+
     for slot in lifted.slots_in(gap) {
       if slot.depth <= lifted.depth() and lifted.may_enter(slot.parent, accepts) { return slot }
     }
@@ -53,6 +69,8 @@ fn indented<Node: Key + Copy + Owned>(
   lifted: Lifted<Node>,
   accepts: fn(Node?, Node) -> Bool,
 ) -> Slot? {
+  claim is_first_choice(result, lifted, :indent, accepts)
+
   slots = lifted.slots_in(Gap { start: lifted.origin, end: lifted.origin })
   slots.last_where(slot => slot.depth > lifted.depth() and lifted.may_enter(slot.parent, accepts))
 }
@@ -61,8 +79,20 @@ fn outdented<Node: Key + Copy + Owned>(
   lifted: Lifted<Node>,
   accepts: fn(Node?, Node) -> Bool,
 ) -> Slot? {
+  claim is_first_choice(result, lifted, :outdent, accepts)
+
   var ancestor = lifted.home().parent
   while ancestor is some(at) {
+    invariant if ancestor is some(outer) {
+      tree.encloses(lifted.rest, outer, lifted.origin, lifted.branch[0].depth)
+    }
+
+    invariant every slot: Slot {
+      if is_choice(slot, lifted, :outdent) and lifted.may_enter(slot.parent, accepts) {
+        ancestor is some(outer) and slot.depth <= lifted.rest[outer].depth
+      }
+    }
+
     ancestor = lifted.parents[at]
     if lifted.may_enter(ancestor, accepts) {
       return lifted.slot(tree.branch_end(lifted.rest, at), lifted.rest[at].depth)
@@ -70,4 +100,85 @@ fn outdented<Node: Key + Copy + Owned>(
   }
 
   none
+}
+
+// The move takes the node to the command's first choice among these rows.
+pub spec fn is_command_move<Node: Key + Copy + Owned>(
+  move: Move<Node>?,
+  command: Command,
+  node: Node,
+  rows: [Row<Node>],
+  accepts: fn(Node?, Node) -> Bool,
+) -> Bool {
+  any lifted: Lifted<Node> {
+    lifted.came_from(rows) and lifted.branch[0].node == node and any choice: Slot? {
+      is_first_choice(choice, lifted, command, accepts) and match choice {
+        some(slot) => move is not none and move == lifted.move_to(slot)
+        none => move is none
+      }
+    }
+  }
+}
+
+// The command takes the first of its choices whose parent accepts the node, if there's one at all.
+pub spec fn is_first_choice<Node: Key + Copy + Owned>(
+  choice: Slot?,
+  lifted: Lifted<Node>,
+  command: Command,
+  accepts: fn(Node?, Node) -> Bool,
+) -> Bool {
+  chosen = choice else return every slot: Slot {
+    not (is_choice(slot, lifted, command) and lifted.may_enter(slot.parent, accepts))
+  }
+
+  is_choice(chosen, lifted, command)
+    and lifted.may_enter(chosen.parent, accepts)
+    and every slot: Slot {
+      if is_choice(slot, lifted, command) and lifted.may_enter(slot.parent, accepts) {
+        not is_tried_before(slot, chosen, lifted, command)
+      }
+    }
+}
+
+// The slots that a command may move the node to.
+spec fn is_choice<Node: Key + Copy + Owned>(
+  slot: Slot,
+  lifted: Lifted<Node>,
+  command: Command,
+) -> Bool {
+  depth = lifted.branch[0].depth
+  lifted.fits(slot) and match command {
+    :up => slot.at < lifted.origin and slot.depth <= depth and is_on_screen(slot, lifted)
+    :down => slot.at > lifted.origin and slot.depth <= depth and is_on_screen(slot, lifted)
+    :indent => slot.at == lifted.origin and slot.depth > depth
+    :outdent => any outer in 0..lifted.origin {
+      tree.encloses(lifted.rest, outer, lifted.origin, depth)
+        and tree.is_subtree(lifted.rest, outer, slot.at)
+        and slot.depth == lifted.rest[outer].depth
+    }
+  }
+}
+
+// A drag can reach the slot without opening anything.
+spec fn is_on_screen<Node: Key + Copy + Owned>(slot: Slot, lifted: Lifted<Node>) -> Bool {
+  any gap: Gap {
+    tree.is_visible_gap(lifted.rest, Set(), gap) and lifted.is_in_gap(slot, gap)
+  }
+}
+
+// The slot that passes fewer rows on the screen comes first, and then the one that's nearer in
+// depth.
+spec fn is_tried_before<Node: Key + Copy + Owned>(
+  a: Slot,
+  b: Slot,
+  lifted: Lifted<Node>,
+  command: Command,
+) -> Bool {
+  lower = tree.drawn_above(lifted.rest, Set(), a.at) - tree.drawn_above(lifted.rest, Set(), b.at)
+  match command {
+    :up => lower > 0 or (lower == 0 and a.depth > b.depth)
+    :down => lower < 0 or (lower == 0 and a.depth > b.depth)
+    :indent => a.depth < b.depth
+    :outdent => a.depth > b.depth
+  }
 }

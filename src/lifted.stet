@@ -29,6 +29,7 @@ pub fn Lifted.new(rows: [Row<Node>], start: Size) -> Lifted<Node> {
   proved require tree.is_tree(rows) and tree.has_no_repeats(rows)
 
   claim result.origin == start and result.came_from(rows)
+  claim if tree.is_visible(rows, Set(), start) { result.was_visible() }
 
   end = tree.branch_end(rows, start)
   rest = rows[..start] + rows[end..]
@@ -75,12 +76,14 @@ pub fn Lifted.slots_in(self, gap: Gap) -> List<Slot> {
   proved require tree.is_gap(@rest, gap)
 
   claim every slot: Slot { result.has(slot) == @is_in_gap(slot, gap) }
+  claim every i in 0..result.size { result[i].depth == result[0].depth - i }
 
   shallowest = if @rest.get(gap.end) is some(below) { below.depth } else { 0 }
   deepest = if gap.start == 0 { 0 } else { @rest[gap.start - 1].depth + 1 }
   var slot = @slot(gap.start, deepest), slots: List<Slot> = [slot]
   while slot.depth > shallowest {
-    invariant @is_in_gap(slot, gap)
+    invariant @is_in_gap(slot, gap) and slot.depth == deepest - (slots.size - 1)
+    invariant every i in 0..slots.size { slots[i].depth == deepest - i }
     invariant every other: Slot {
       slots.has(other) == (@is_in_gap(other, gap) and other.depth >= slot.depth)
     }
@@ -225,6 +228,13 @@ pub spec fn Lifted.is_nearest(
       distance = (slot.depth * indent_width - pointer).abs()
       least < distance or (least == distance and chosen.depth <= slot.depth)
     }
+  }
+}
+
+// Every branch that was around the node is open.
+pub spec fn Lifted.was_visible(self) -> Bool {
+  every outer in 0..@origin {
+    if tree.encloses(@rest, outer, @origin, @branch[0].depth) { @rest[outer].is_expanded }
   }
 }
 

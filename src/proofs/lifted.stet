@@ -158,7 +158,7 @@ proof fn follow_every_parent<Node: Key + Copy + Owned>(
 }
 
 // This is `came_from` the other way around, for a proof that starts from an index of `rows`.
-internal proof fn Lifted.where_rows_are(self, rows: [Row<Node>]) {
+pub proof fn Lifted.where_rows_are(self, rows: [Row<Node>]) {
   require @came_from(rows)
 
   claim every at in 0..@origin { rows[at] == @rest[at] }

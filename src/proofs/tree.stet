@@ -29,12 +29,7 @@ proof fn hidden_rows_add_nothing<Node: Key>(
   if start < end { hidden_rows_add_nothing(rows, opened, start, end - 1) }
 }
 
-internal proof fn numbers_rise<Node: Key>(
-  rows: [Row<Node>],
-  opened: Set<Node>,
-  at: Int,
-  below: Int,
-) {
+pub proof fn numbers_rise<Node: Key>(rows: [Row<Node>], opened: Set<Node>, at: Int, below: Int) {
   require 0 <= at <= below
 
   claim drawn_above(rows, opened, at) <= drawn_above(rows, opened, below)
@@ -46,7 +41,7 @@ internal proof fn numbers_rise<Node: Key>(
 }
 
 // Each visible row has a number of its own.
-internal proof fn visible_rows_are_numbered<Node: Key>(rows: [Row<Node>], opened: Set<Node>) {
+pub proof fn visible_rows_are_numbered<Node: Key>(rows: [Row<Node>], opened: Set<Node>) {
   claim every at in 0..rows.size {
     every below in at + 1..=rows.size {
       if is_visible(rows, opened, at) {
@@ -59,7 +54,7 @@ internal proof fn visible_rows_are_numbered<Node: Key>(rows: [Row<Node>], opened
 }
 
 // Two runs of rows take up the same room on the screen if the same ones are visible in each.
-internal proof fn same_room<Node: Key>(
+pub proof fn same_room<Node: Key>(
   a: [Row<Node>],
   a_opened: Set<Node>,
   a_start: Int,
@@ -79,4 +74,17 @@ internal proof fn same_room<Node: Key>(
   if size > 0 {
     same_room(a, a_opened, a_start, b, b_opened, b_start, size - 1)
   }
+}
+
+pub proof fn has_every_gap<Node: Key>(rows: [Row<Node>], opened: Set<Node>, gaps: [Gap], gap: Gap) {
+  require are_visible_gaps(rows, opened, gaps), is_visible_gap(rows, opened, gap)
+
+  spec number = drawn_above(rows, opened, gap.start)
+  claim number == drawn_above(rows, opened, gap.end) and number < gaps.size and gaps[number] == gap
+
+  hidden_rows_add_nothing(rows, opened, gap.start, gap.end)
+  numbers_rise(rows, opened, gap.end, rows.size)
+  listed = gaps[number]
+  numbers_rise(rows, opened, min(gap.end, listed.end), max(gap.end, listed.end))
+  prove listed.end == gap.end
 }
