@@ -129,6 +129,7 @@ pub fn Outline.start_drag(edit self, node: Node, x: Pixels, options: DragOptions
       and drag.opened.is_empty()
       and drag.pointer is none
       and @line() is none
+      and @next_tick() is none
   } else {
     identical(self, old self)
   }
@@ -147,7 +148,7 @@ pub fn Outline.drag_to(
   accepts: fn(Node?, Node) -> Bool,
 ) -> ignorable DropLine<Node>? {
   claim @rows == old @rows and result == @line()
-  claim @continues(old self)
+  claim @continues(old self, now)
   claim if @drag is some(drag) {
     drag.pointer == pointer and drag.is_nearest_line(result, @rows, accepts)
   } else {
@@ -155,8 +156,10 @@ pub fn Outline.drag_to(
   }
 
   if edit @drag is some(drag) {
+    spec earlier = drag
     drag.point_at(pointer, now, accepts)
     proof drag.line_is_nearest(@rows, accepts)
+    proof drag.hovers_rightly(earlier, @rows, now)
   }
 
   @line()
@@ -169,7 +172,7 @@ pub fn Outline.tick(
   accepts: fn(Node?, Node) -> Bool,
 ) -> ignorable DropLine<Node>? {
   claim @rows == old @rows and result == @line()
-  claim @continues(old self)
+  claim @continues(old self, now)
   claim if @drag is some(drag) {
     drag.pointer == (old @drag)?.pointer and drag.is_nearest_line(result, @rows, accepts)
   } else {
@@ -177,15 +180,21 @@ pub fn Outline.tick(
   }
 
   if edit @drag is some(drag) {
+    spec earlier = drag
     drag.tick(now, accepts)
     proof drag.line_is_nearest(@rows, accepts)
+    proof drag.hovers_rightly(earlier, @rows, now)
   }
 
   @line()
 }
 
 // Returns when `tick` should be called, if a branch is waiting to open.
-pub fn Outline.next_tick(self) -> Duration? { (try @drag).next_tick() }
+pub fn Outline.next_tick(self) -> Duration? {
+  claim result == if @drag is some(drag) { drag.next_tick() } else { none }
+
+  (try @drag).next_tick()
+}
 
 // Returns the line that the last event returned.
 pub fn Outline.line(self) -> DropLine<Node>? { (try @drag).line() }
@@ -311,8 +320,8 @@ spec fn Outline.is_drawn_as(self, at: Int, drawn: VisibleRow<Node>) -> Bool {
     }
 }
 
-// No drag has begun or ended.
-spec fn Outline.continues(self, earlier: Outline<Node>) -> Bool {
+// No drag has begun or ended, and only hovering has changed what's on the screen.
+spec fn Outline.continues(self, earlier: Outline<Node>, now: Duration) -> Bool {
   before = earlier.drag else return @drag is none
-  @drag is some(drag) and drag.continues(before)
+  @drag is some(drag) and drag.continues(before) and drag.has_hovered(before, @rows, now)
 }

@@ -59,7 +59,7 @@ pub fn Drag.new(
 
   claim result.lifted.origin == start and result.lifted.came_from(rows) and result.aim is none
   claim result.is_over(rows) and result.pointer is none and result.opened.is_empty()
-  claim result.start_x == start_x and result.options == options
+  claim result.start_x == start_x and result.options == options and result.next_tick() is none
 
   lifted = Lifted.new(rows, start)
   gaps = tree.visible_gaps(lifted.rest, Set())
@@ -72,6 +72,7 @@ pub fn Drag.new(
 pub fn Drag.point_at(edit self, pointer: Pointer, now: Duration, accepts: fn(Node?, Node) -> Bool) {
   claim @continues(old self)
   claim @pointer == pointer and @is_aimed_at(pointer, accepts)
+  claim @has_rested_on((old self).closed_branch_under(pointer), old self, now)
 
   @pointer = pointer
   @follow_hover(pointer, now)
@@ -84,7 +85,12 @@ pub fn Drag.point_at(edit self, pointer: Pointer, now: Duration, accepts: fn(Nod
 
 pub fn Drag.tick(edit self, now: Duration, accepts: fn(Node?, Node) -> Bool) {
   claim @continues(old self) and @pointer == old @pointer
-  claim if @pointer is some(pointer) { @is_aimed_at(pointer, accepts) }
+  claim if @pointer is some(pointer) {
+    @is_aimed_at(pointer, accepts)
+      and @has_rested_on((old self).closed_branch_under(pointer), old self, now)
+  } else {
+    identical(self, old self)
+  }
 
   if @pointer is some(pointer) { @point_at(pointer, now, accepts) }
 }
@@ -210,4 +216,44 @@ spec fn Drag.is_screen_gap(self, rows: [Row<Node>], number: Int, gap: Gap) -> Bo
         (i < gap.start) == (tree.drawn_above(rows, @opened, at) < number)
       }
     }
+}
+
+// Hovering has done what it should since `earlier`, for the row that was under the pointer then.
+pub spec fn Drag.has_hovered(self, earlier: Drag<Node>, rows: [Row<Node>], now: Duration) -> Bool {
+  pointer = @pointer else return identical(self, earlier)
+  any under: Size? {
+    @has_rested_on(under, earlier, now) and every i: Size {
+      (under == some(i)) == earlier.is_on_closed_branch(pointer, rows, i)
+    }
+  }
+}
+
+// The pointer is in the middle of this row of those that stay behind, which is a closed branch.
+spec fn Drag.is_on_closed_branch(self, pointer: Pointer, rows: [Row<Node>], i: Int) -> Bool {
+  at = @lifted.index_before(i)
+  0 <= i < @lifted.rest.size
+    and tree.is_visible(rows, @opened, at)
+    and pointer.hovered_row(tree.drawn_above(rows, @opened, rows.size)) is some(number)
+    and number == tree.drawn_above(rows, @opened, at)
+    and moves.is_ancestor(rows, at, at + 1)
+    and not (rows[at].is_expanded or @opened.has(rows[at].node))
+}
+
+// The wait begins when the pointer arrives on a closed branch, and is forgotten when it leaves.
+// That branch opens once the wait is over, and nothing else ever does.
+spec fn Drag.has_rested_on(self, under: Size?, earlier: Drag<Node>, now: Duration) -> Bool {
+  at = under else return @next_tick() is none and @opened == earlier.opened
+  due = if earlier.hover?.at == some(at) {
+    earlier.next_tick()
+  } else {
+    some(now + @options.hover_delay)
+  }
+
+  if due is some(time) and now < time {
+    @hover?.at == some(at) and @next_tick() == due and @opened == earlier.opened
+  } else {
+    @next_tick() is none and at < @lifted.rest.size and every node: Node {
+      @opened.has(node) == (earlier.opened.has(node) or node == @lifted.rest[at].node)
+    }
+  }
 }

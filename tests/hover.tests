@@ -73,3 +73,21 @@ test "the delay is the caller's choice" {
   outline.drag_to(on_row(0), 5s, anything)
   expect drawn(outline) == "a .b x"
 }
+
+test "a short or a long delay is kept to the millisecond" {
+  hover_delay = each(1ms, 250ms, 1h)
+  var outline = sketch("a+ .b x")
+  outline.start_drag("x", 100, DragOptions { indent_width: 10, hover_delay })
+  outline.drag_to(on_row(0), 5s, anything)
+  outline.tick(5s + hover_delay - 1ms, anything)
+  expect drawn(outline) == "a+ x" and outline.next_tick() == 5s + hover_delay
+  outline.tick(5s + hover_delay, anything)
+  expect drawn(outline) == "a .b x"
+}
+
+test "a branch opens even where there's no line" {
+  var outline = dragging("a+ .b x", "x")
+  expect outline.drag_to(on_row(0), 0s, (parent, _) => parent == "b") is none
+  outline.tick(600ms, (parent, _) => parent == "b")
+  expect drawn(outline) == "a .b x"
+}

@@ -211,3 +211,45 @@ pub proof fn Drag.lands_at_line(self, before: [Row<Node>], after: [Row<Node>]) {
 
   prove after[aim.slot.at].node == @lifted.branch[0].node
 }
+
+proof fn Drag.finds_closed_branch(self, pointer: Pointer, rows: [Row<Node>], i: Size) {
+  require @is_over(rows)
+
+  claim (@closed_branch_under(pointer) == some(i)) == @is_on_closed_branch(pointer, rows, i)
+
+  spec rest = @lifted.rest
+  spec at = @lifted.index_before(i)
+  spec number = tree.drawn_above(rest, @opened, i)
+  same_screen(@lifted, rows, @opened)
+  @lifted.where_rows_are(rows)
+  if i < rest.size and tree.is_visible(rest, @opened, i) {
+    tree.numbers_rise(rest, @opened, i, rest.size)
+    tree.numbers_rise(rest, @opened, min(i, @lifted.origin), max(i, @lifted.origin))
+    prove (i < @lifted.origin) == (number < @home)
+    spec beneath = @gaps[number + 1]
+    tree.numbers_rise(rest, @opened, min(i, beneath.start - 1), max(i, beneath.start - 1))
+    prove beneath.start == i + 1
+    tree.closed_branch_hides_rows(rest, @opened, beneath)
+    prove (beneath.start < beneath.end)
+      == (moves.is_ancestor(rows, at, at + 1) and not tree.is_open(rows[at], @opened))
+  }
+}
+
+pub proof fn Drag.hovers_rightly(self, earlier: Drag<Node>, rows: [Row<Node>], now: Duration) {
+  require earlier.is_over(rows)
+  require if @pointer is some(pointer) {
+    @has_rested_on(earlier.closed_branch_under(pointer), earlier, now)
+  } else {
+    identical(self, earlier)
+  }
+
+  claim @has_hovered(earlier, rows, now)
+
+  pointer = @pointer else return
+  prove every i: Size {
+    (earlier.closed_branch_under(pointer) == some(i))
+      == earlier.is_on_closed_branch(pointer, rows, i)
+  } by {
+    earlier.finds_closed_branch(pointer, rows, i)
+  }
+}

@@ -88,3 +88,16 @@ pub proof fn has_every_gap<Node: Key>(rows: [Row<Node>], opened: Set<Node>, gaps
   numbers_rise(rows, opened, min(gap.end, listed.end), max(gap.end, listed.end))
   prove listed.end == gap.end
 }
+
+pub proof fn closed_branch_hides_rows<Node: Key>(rows: [Row<Node>], opened: Set<Node>, gap: Gap) {
+  require is_tree(rows), is_visible_gap(rows, opened, gap), gap.start > 0
+
+  spec above = gap.start - 1
+  spec has_child = gap.start < rows.size and rows[gap.start].depth > rows[above].depth
+  claim (gap.start < gap.end) == (has_child and not is_open(rows[above], opened))
+
+  if has_child {
+    prove encloses(rows, above, gap.start, rows[gap.start].depth)
+    if is_open(rows[above], opened) { next_visible_row(rows, opened, above, gap.start) }
+  }
+}
