@@ -153,10 +153,11 @@ fn Drag.gap_to_draw(self, gap: Size, depth: Size) -> Size {
 }
 
 spec fn Drag.is_aimed_at(self, pointer: Pointer, accepts: fn(Node?, Node) -> Bool) -> Bool {
-  index = @staying_above(pointer.gap(@row_count()))
+  number = pointer.gap(@row_count())
+  index = @staying_above(number)
   sideways = pointer.x - @start_x
   @lifted.is_nearest(@aim?.slot, @gaps[index], sideways, @options.indent_width, accepts)
-    and if @aim is some(aim) { @staying_above(aim.gap) == index } else { true }
+    and if @aim is some(aim) { aim.gap == @gap_to_draw(number, aim.slot.depth) } else { true }
 }
 
 // How many of the rows above this gap on the screen aren't being dragged.
@@ -189,8 +190,10 @@ pub spec fn Drag.is_nearest_line(
   any gap: Gap {
     @is_screen_gap(rows, number, gap) and any slot: Slot? {
       @lifted.is_nearest(slot, gap, sideways, @options.indent_width, accepts) and match line {
-        some(drawn) =>
-          slot is some(chosen) and @shows(drawn, chosen) and @is_screen_gap(rows, drawn.gap, gap)
+        some(drawn) => slot is some(chosen)
+          and @shows(drawn, chosen)
+          and @is_screen_gap(rows, drawn.gap, gap)
+          and @is_clear_of_branch(drawn, rows, number)
         none => slot is none
       }
     }
@@ -203,6 +206,21 @@ spec fn Drag.shows(self, line: DropLine<Node>, slot: Slot) -> Bool {
     and line.indent == slot.depth * @options.indent_width
     and @lifted.fits(slot)
     and line.move == @lifted.move_to(slot)
+}
+
+// The line is in the gap with this number, unless it would look as if it were inside the dragged
+// rows. Then it's just above them.
+spec fn Drag.is_clear_of_branch(
+  self,
+  line: DropLine<Node>,
+  rows: [Row<Node>],
+  number: Int,
+) -> Bool {
+  top = tree.drawn_above(rows, @opened, @lifted.origin)
+  bottom = tree.drawn_above(rows, @opened, @lifted.origin + @lifted.branch.size)
+  is_clear =
+    number <= top or number > bottom or (number == bottom and line.depth <= @lifted.branch[0].depth)
+  line.gap == if is_clear { number } else { top }
 }
 
 // Of the rows that stay behind, those above this gap are the ones that are drawn above the screen's

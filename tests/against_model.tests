@@ -35,6 +35,12 @@ fn expect_right_line(
   expect line.depth == shown.depth_of(move.to) and line.indent == line.depth * 4
   expect shown.above_gap(line.gap, node) == shown.above_gap(gap, node)
 
+  // The line is only drawn away from the pointer's gap to keep it out of the dragged node.
+  dragged = shown.picture(node).map(row => row.is_dragged)
+  is_inside = dragged.get(gap - 1) == true
+    and (dragged.get(gap) == true or line.depth > shown.depth_of(move.from))
+  expect line.gap == if is_inside { shown.row_of(node) } else { gap }
+
   // The line mustn't even look as if it's inside the dragged node.
   above = shown.visible().get(line.gap - 1) else return
   if shown.lineage(above.node).has(node) {

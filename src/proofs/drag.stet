@@ -87,6 +87,9 @@ proof fn same_screen<Node: Key + Copy + Owned>(
       == tree.drawn_above(rest, opened, i) + if i < origin { 0 } else { own_rows }
   }
 
+  claim tree.drawn_above(rows, opened, origin) == tree.drawn_above(rest, opened, origin)
+  claim tree.drawn_above(rows, opened, origin + size)
+    == tree.drawn_above(rest, opened, origin) + own_rows
   claim tree.drawn_above(rows, opened, rows.size)
     == tree.drawn_above(rest, opened, rest.size) + own_rows
 
