@@ -57,5 +57,6 @@ test "a command cancels a drag, and a preview doesn't" {
 
 test "a command needs a visible node" {
   expect after("a+ .x", :outdent) fails :hidden
+  expect after(each("a+ .b ..c ...x", "a .b ..c+ ...x"), :outdent) fails :hidden
   expect after("a", :outdent) fails :unknown
 }

@@ -27,3 +27,27 @@ test "a command can skip a very long branch that refuses the node" {
   expect outline.run(:up, size - 1, (parent, _) => parent == size - 2) is none
   expect outline.run(:up, size - 1, (parent, _) => parent == 1) is none
 }
+
+test "a command finds the one parent that accepts the node, however far away it is" {
+  var outline =
+    Outline.new(List.filled_by(size, node => Row<Int> { node, depth: node % 2, is_expanded: true }))
+  expect outline.run(:up, size - 1, (parent, _) => parent == 0)?.to
+    == Place<Int> { parent: 0, position: 1 }
+  expect outline.run(:down, size - 1, (parent, _) => parent == size - 2)?.to
+    == Place<Int> { parent: size - 2, position: 0 }
+}
+
+test "a node beneath a very long closed branch can be dragged into the end of it" {
+  var outline = Outline.new(List.filled_by(size, node => Row<Int> {
+    node,
+    depth: if node == 0 or node == size - 1 { 0 } else { 1 },
+  }))
+
+  expect outline.preview(:up, size - 1, (_, _) => true)?.to
+    == Place<Int> { parent: none, position: 0 }
+  outline.start_drag(size - 1, 0, DragOptions { indent_width: 10, hover_delay: 0s })
+  outline.drag_to(Pointer(10, 10, 20), 0s, (_, _) => true)
+  expect outline.visible_rows().size == size
+  expect outline.drag_to(Pointer(10, size * 20, 20), 0s, (_, _) => true)?.gap == size - 1
+  expect outline.drop((_, _) => true)?.to == Place<Int> { parent: 0, position: size - 2 }
+}
