@@ -49,6 +49,7 @@ pub type Outline<Node: Key + Copy + Owned> {
 
 // Makes an outline from all of its rows, in reading order.
 pub fn Outline.new(take rows: List<Row<Node>>) -> Outline<Node> fails InvalidRow<Node> {
+  claim never panics
   claim succeeds == (tree.is_tree(old rows) and tree.has_no_repeats(old rows))
   claim if succeeds { result.rows == old rows }
 
@@ -79,6 +80,7 @@ pub fn Outline.from_children(
 
 // Returns the rows to draw, from the top down. Hovering can change them during a drag.
 pub fn Outline.visible_rows(self) -> List<VisibleRow<Node>> {
+  claim never panics
   claim result.size == tree.drawn_above(@rows, @opened(), @rows.size)
   claim every at in 0..@rows.size {
     if tree.is_visible(@rows, @opened(), at) {
@@ -106,6 +108,7 @@ pub fn Outline.visible_rows(self) -> List<VisibleRow<Node>> {
 // Opens or closes a branch. The branches inside it keep their own states. This cancels any drag,
 // since its line would no longer be in the right place.
 pub fn Outline.set_expanded(edit self, node: Node, is_expanded: Bool) fails NodeError {
+  claim never panics
   claim succeeds == moves.has_node(old @rows, node)
   claim if succeeds { @drag is none } else { identical(self, old self) }
   claim @rows.size == old @rows.size and every at, row in old @rows {
@@ -120,6 +123,7 @@ pub fn Outline.set_expanded(edit self, node: Node, is_expanded: Bool) fails Node
 // Picks up a visible node, in place of any that's being dragged. `x` is where the pointer went
 // down.
 pub fn Outline.start_drag(edit self, node: Node, x: Pixels, options: DragOptions) fails NodeError {
+  claim never panics
   claim succeeds == (old self).can_move(node) and @rows == old @rows
   claim if succeeds {
     @drag is some(drag)
@@ -147,6 +151,8 @@ pub fn Outline.drag_to(
   now: Duration,
   accepts: fn(Node?, Node) -> Bool,
 ) -> ignorable DropLine<Node>? {
+  // An indent in pixels could overflow, but only in an outline that's billions of levels deep.
+  claim never panics except [Drag.line, Lifted.nearest_slot, prelude.Int.abs]
   claim @rows == old @rows and result == @line()
   claim @continues(old self, now)
   claim if @drag is some(drag) {
@@ -171,6 +177,8 @@ pub fn Outline.tick(
   now: Duration,
   accepts: fn(Node?, Node) -> Bool,
 ) -> ignorable DropLine<Node>? {
+  // An indent in pixels could overflow, but only in an outline that's billions of levels deep.
+  claim never panics except [Drag.line, Lifted.nearest_slot, prelude.Int.abs]
   claim @rows == old @rows and result == @line()
   claim @continues(old self, now)
   claim if @drag is some(drag) {
@@ -206,6 +214,7 @@ pub fn Outline.line(self) -> DropLine<Node>? { (try @drag).line() }
 pub fn Outline.drop(edit self, accepts: fn(Node?, Node) -> Bool) -> Move<Node>? {
   spec promised = (old self).line()?.move
 
+  claim never panics
   claim result
     == if promised is some(move) and accepts(move.to.parent, move.node) { promised } else { none }
   claim if result is some(move) {
@@ -246,6 +255,7 @@ pub fn Outline.run(
   node: Node,
   accepts: fn(Node?, Node) -> Bool,
 ) -> Move<Node>? fails NodeError {
+  claim never panics
   claim succeeds == (old self).can_move(node)
   claim if succeeds and result is some(move) {
     move.node == node and accepts(move.to.parent, node) and moves.is_sound(move, old @rows, @rows)
@@ -271,6 +281,7 @@ pub fn Outline.preview(
   node: Node,
   accepts: fn(Node?, Node) -> Bool,
 ) -> Move<Node>? fails NodeError {
+  claim never panics
   claim succeeds == @can_move(node)
   claim if succeeds {
     keyboard.is_command_move(result, command, node, @rows, accepts)

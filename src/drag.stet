@@ -39,7 +39,7 @@ pub type Drag<Node: Key + Copy + Owned> {
   own_rows: Size,
 }
   claim tree.are_visible_gaps(@lifted.rest, @opened, @gaps)
-  claim @home < @gaps.size and @gaps[@home].end == @lifted.origin
+  claim @lifted.was_visible() and @home < @gaps.size and @gaps[@home].end == @lifted.origin
   claim @own_rows == tree.drawn_above(@lifted.branch, Set(), @lifted.branch.size)
   claim every row in @lifted.branch { not @opened.has(row.node) }
   claim if @aim is some(aim) {
@@ -63,6 +63,7 @@ pub fn Drag.new(
 
   lifted = Lifted.new(rows, start)
   gaps = tree.visible_gaps(lifted.rest, Set())
+  proof lifted.leaves_a_gap(Set(), gaps)
   home = lifted.home_gap(gaps)
   proof same_screen(lifted, rows, Set())
   own_rows = tree.visible_gaps(rows, Set()).size - gaps.size
@@ -127,6 +128,7 @@ fn Drag.follow_hover(edit self, pointer: Pointer, now: Duration) {
   @hover = none
   @opened.add(@lifted.rest[at].node)
   @gaps = tree.visible_gaps(@lifted.rest, @opened)
+  proof @lifted.leaves_a_gap(@opened, @gaps)
   @home = @lifted.home_gap(@gaps)
 }
 

@@ -30,6 +30,7 @@ pub fn slot_for<Node: Key + Copy + Owned>(
   match command {
     :up | :down => {
       gaps = tree.visible_gaps(lifted.rest, Set())
+      proof lifted.leaves_a_gap(Set(), gaps)
       home = lifted.home_gap(gaps)
       ahead = if command is :up { gaps[..home].reversed() } else { gaps[home + 1..].list() }
       slot = first_no_deeper(lifted, ahead, accepts)

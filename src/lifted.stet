@@ -67,6 +67,8 @@ pub fn Lifted.home(self) -> Slot { @slot(@origin, @depth()) }
 
 // Returns the number of the gap that the branch came from, which has to have been visible.
 pub fn Lifted.home_gap(self, gaps: [Gap]) -> Size {
+  proved require any gap in gaps { gap.end == @origin }
+
   gaps.find_where(gap => gap.end == @origin) else panic("only a visible node is moved")
 }
 

@@ -6,11 +6,14 @@ pub type Length = Pixels where it > 0
 
 // `quarter` counts quarters of a row down from the top of the first visible row.
 pub type Pointer { pub readonly x: Pixels, quarter: Int }
+  claim @quarter.abs() < 1 << 60  // Any row and y give less, so rounding it can't overflow.
 
 // `y` is measured down from the top of the visible row numbered `row`. If your rows are all one
 // height, leave `row` out and measure from the top of the outline. Otherwise give the row that's
 // under the pointer, and that row's height.
 pub fn Pointer.new(x: Pixels, y: Pixels, row_height: Length, row: Size = 0) -> Pointer {
+  claim never panics
+
   // The 2 measures to the center of the pixel, so that a row's two halves are the same size.
   Pointer { x, quarter: 4 * row + (4 * y + 2).floor_div(row_height) }
 }

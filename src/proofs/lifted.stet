@@ -165,3 +165,17 @@ pub proof fn Lifted.where_rows_are(self, rows: [Row<Node>]) {
   claim every at in @origin..@origin + @branch.size { rows[at] == @branch[at - @origin] }
   claim every at in @origin + @branch.size..rows.size { rows[at] == @rest[at - @branch.size] }
 }
+
+// A node that was visible leaves a gap on the screen.
+pub proof fn Lifted.leaves_a_gap(self, opened: Set<Node>, gaps: [Gap]) {
+  require @was_visible(), tree.are_visible_gaps(@rest, opened, gaps)
+
+  claim any gap in gaps { gap.end == @origin }
+
+  prove @origin == @rest.size or tree.is_visible(@rest, opened, @origin)
+
+  tree.numbers_rise(@rest, opened, @origin, @rest.size)
+  gap = gaps[tree.drawn_above(@rest, opened, @origin)]
+  tree.numbers_rise(@rest, opened, min(gap.end, @origin), max(gap.end, @origin))
+  prove gap.end == @origin
+}
