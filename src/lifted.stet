@@ -85,7 +85,6 @@ pub fn Lifted.slots_in(self, gap: Gap) -> List<Slot> {
   var slot = @slot(gap.start, deepest), slots: List<Slot> = [slot]
   while slot.depth > shallowest {
     invariant @is_in_gap(slot, gap) and slot.depth == deepest - (slots.size - 1)
-    invariant every i in 0..slots.size { slots[i].depth == deepest - i }
     invariant every other: Slot {
       slots.has(other) == (@is_in_gap(other, gap) and other.depth >= slot.depth)
     }

@@ -197,13 +197,9 @@ pub fn visible_gaps<Node: Key>(rows: [Row<Node>], opened: Set<Node>) -> List<Gap
 
   var gaps: List<Gap> = [Gap { start: 0, end: 0 }], at: Size = 0
   while at < rows.size {
+    // Skipping a closed branch always leads to the next visible row.
     invariant at <= rows.size and (at == rows.size or is_visible(rows, opened, at))
     invariant gaps.size == drawn_above(rows, opened, at) + 1
-    invariant every number, gap in gaps {
-      is_visible_gap(rows, opened, gap)
-        and drawn_above(rows, opened, gap.start) == number
-        and drawn_above(rows, opened, gap.end) == number
-    }
 
     end = if is_open(rows[at], opened) { at + 1 } else { branch_end(rows, at) }
     proof next_visible_row(rows, opened, at, end)

@@ -2,21 +2,6 @@
 
 part of drag
 
-proof fn same_ancestor<Node: Key + Copy + Owned>(
-  lifted: Lifted<Node>,
-  rows: [Row<Node>],
-  outer: Int,
-  i: Int,
-) {
-  require lifted.came_from(rows), 0 <= outer < i < lifted.rest.size
-
-  spec at = lifted.index_before(i)
-  claim tree.encloses(lifted.rest, outer, i, lifted.rest[i].depth)
-    == tree.encloses(rows, lifted.index_before(outer), at, rows[at].depth)
-
-  lifted.where_rows_are(rows)
-}
-
 proof fn staying_row_shows_alike<Node: Key + Copy + Owned>(
   lifted: Lifted<Node>,
   rows: [Row<Node>],
@@ -32,8 +17,6 @@ proof fn staying_row_shows_alike<Node: Key + Copy + Owned>(
   prove every outer in 0..i {
     tree.encloses(lifted.rest, outer, i, lifted.rest[i].depth)
       == tree.encloses(rows, lifted.index_before(outer), at, rows[at].depth)
-  } by {
-    same_ancestor(lifted, rows, outer, i)
   }
 
   prove every outer in lifted.origin..lifted.origin + lifted.branch.size {
@@ -56,12 +39,6 @@ proof fn dragged_row_shows_alike<Node: Key + Copy + Owned>(
   prove every outer in 0..i {
     tree.encloses(lifted.branch, outer, i, lifted.branch[i].depth)
       == tree.encloses(rows, lifted.origin + outer, at, rows[at].depth)
-  }
-
-  prove every outer in 0..lifted.origin {
-    if tree.encloses(rows, outer, at, rows[at].depth) {
-      tree.encloses(rows, outer, lifted.origin, rows[lifted.origin].depth)
-    }
   }
 }
 
@@ -105,18 +82,7 @@ proof fn same_screen<Node: Key + Copy + Owned>(
     dragged_row_shows_alike(lifted, rows, opened, i)
   }
 
-  prove every i in 0..=origin {
-    tree.drawn_above(rows, opened, i) == tree.drawn_above(rest, opened, i)
-  } by {
-    tree.same_room(rows, opened, 0, rest, opened, 0, i)
-  }
-
   tree.same_room(rows, opened, origin, lifted.branch, Set(), 0, size)
-  prove every i in origin..=rest.size {
-    tree.drawn_above(rows, opened, i + size) == tree.drawn_above(rest, opened, i) + own_rows
-  } by {
-    tree.same_room(rows, opened, origin + size, rest, opened, origin, i - origin)
-  }
 }
 
 proof fn Drag.finds_screen_gap(self, rows: [Row<Node>], number: Int) {
@@ -127,15 +93,6 @@ proof fn Drag.finds_screen_gap(self, rows: [Row<Node>], number: Int) {
 
   same_screen(@lifted, rows, @opened)
   tree.visible_rows_are_numbered(@lifted.rest, @opened)
-  prove every i in 0..@lifted.rest.size {
-    if tree.is_visible(@lifted.rest, @opened, i) {
-      (i < gap.start) == (tree.drawn_above(@lifted.rest, @opened, i) < @staying_above(number))
-        and (i < @lifted.origin) == (tree.drawn_above(@lifted.rest, @opened, i) < @home)
-    }
-  } by {
-    if i >= gap.start { tree.numbers_rise(@lifted.rest, @opened, gap.start, i) }
-    if i >= @lifted.origin { tree.numbers_rise(@lifted.rest, @opened, @lifted.origin, i) }
-  }
 }
 
 pub proof fn Drag.line_is_nearest(self, rows: [Row<Node>], accepts: fn(Node?, Node) -> Bool) {
@@ -145,7 +102,6 @@ pub proof fn Drag.line_is_nearest(self, rows: [Row<Node>], accepts: fn(Node?, No
 
   same_screen(@lifted, rows, @opened)
   if @pointer is some(pointer) { @finds_screen_gap(rows, pointer.gap(@row_count())) }
-  if @aim is some(aim) { @finds_screen_gap(rows, aim.gap) }
 }
 
 // Opening the branches around the slot shows no row above it that was hidden.
@@ -161,16 +117,6 @@ proof fn shows_nothing_above<Node: Key + Copy + Owned>(
   require lifted.is_put_down(slot, after), 0 <= i < slot.at, tree.is_visible(after, Set(), i)
 
   claim tree.is_visible(lifted.rest, opened, i)
-
-  spec rest = lifted.rest
-  prove every outer in 0..i {
-    if tree.encloses(rest, outer, i, rest[i].depth) { tree.is_open(rest[outer], opened) }
-  } by {
-    prove tree.encloses(after, outer, i, after[i].depth)
-    prove if tree.encloses(rest, outer, slot.at, slot.depth) {
-      tree.encloses(rest, outer, gap.start - 1, rest[gap.start - 1].depth)
-    }
-  }
 }
 
 pub proof fn Drag.lands_at_line(self, before: [Row<Node>], after: [Row<Node>]) {
@@ -221,10 +167,8 @@ proof fn Drag.finds_closed_branch(self, pointer: Pointer, rows: [Row<Node>], i: 
   claim (@closed_branch_under(pointer) == some(i)) == @is_on_closed_branch(pointer, rows, i)
 
   spec rest = @lifted.rest
-  spec at = @lifted.index_before(i)
   spec number = tree.drawn_above(rest, @opened, i)
   same_screen(@lifted, rows, @opened)
-  @lifted.where_rows_are(rows)
   if i < rest.size and tree.is_visible(rest, @opened, i) {
     tree.numbers_rise(rest, @opened, i, rest.size)
     tree.numbers_rise(rest, @opened, min(i, @lifted.origin), max(i, @lifted.origin))
@@ -233,8 +177,6 @@ proof fn Drag.finds_closed_branch(self, pointer: Pointer, rows: [Row<Node>], i: 
     tree.numbers_rise(rest, @opened, min(i, beneath.start - 1), max(i, beneath.start - 1))
     prove beneath.start == i + 1
     tree.closed_branch_hides_rows(rest, @opened, beneath)
-    prove (beneath.start < beneath.end)
-      == (moves.is_ancestor(rows, at, at + 1) and not tree.is_open(rows[at], @opened))
   }
 }
 

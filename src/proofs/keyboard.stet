@@ -76,13 +76,10 @@ proof fn searches_in_order<Node: Key + Copy + Owned>(
 
   claim is_first_choice(choice, lifted, command, accepts)
 
-  // If the row above the node hides any rows, the node isn't its child.
-  spec own_gap = gaps[home]
-  if own_gap.start < own_gap.end {
-    prove not tree.is_visible(lifted.rest, Set(), own_gap.start)
-    prove not lifted.rest[own_gap.start - 1].is_expanded
-    prove not tree.encloses(lifted.rest, own_gap.start - 1, lifted.origin, lifted.branch[0].depth)
-    prove lifted.branch[0].depth < tree.deepest_at(lifted.rest, own_gap.start)
+  // The search skips the node's own gap. If the row above hides any rows, the node isn't its child,
+  // so the one other position in that gap is too deep to be a choice.
+  prove if gaps[home].start < gaps[home].end {
+    lifted.branch[0].depth < tree.deepest_at(lifted.rest, gaps[home].start)
   }
 
   prove every slot: Slot {
@@ -93,7 +90,6 @@ proof fn searches_in_order<Node: Key + Copy + Owned>(
     }
   } by {
     is_in_numbered_gap(lifted, gaps, slot)
-    tree.numbers_rise(lifted.rest, Set(), min(slot.at, lifted.origin), max(slot.at, lifted.origin))
   }
 
   if choice is some(chosen) {

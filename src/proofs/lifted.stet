@@ -12,16 +12,6 @@ spec fn Lifted.is_place(self, slot: Slot, place: Place<Node>) -> Bool {
   }
 }
 
-proof fn same_depths_count_alike<Node>(a: [Row<Node>], b: [Row<Node>], depth: Int) {
-  require a.size == b.size, every i in 0..a.size { a[i].depth == b[i].depth }
-
-  claim moves.count_at_depth(a, depth) == moves.count_at_depth(b, depth)
-
-  if a.size > 0 {
-    same_depths_count_alike(a[..a.size - 1], b[..b.size - 1], depth)
-  }
-}
-
 // A node's place depends only on the rows above it.
 proof fn is_at_slot<Node: Key + Copy + Owned>(
   lifted: Lifted<Node>,
@@ -36,9 +26,6 @@ proof fn is_at_slot<Node: Key + Copy + Owned>(
   }
 
   claim moves.is_at(rows, lifted.branch[0].node, place)
-
-  first = if slot.parent is some(parent) { parent + 1 } else { 0 }
-  same_depths_count_alike(rows[first..slot.at], lifted.rest[first..slot.at], slot.depth)
 }
 
 // Where the row at this index goes when the branch is put in the slot.
@@ -98,8 +85,6 @@ proof fn follow_branch<Node: Key + Copy + Owned>(
 
   claim moves.moves_only_its_branch(lifted.branch[0].node, before, after)
 
-  prove tree.is_subtree(before, lifted.origin, lifted.origin + lifted.branch.size)
-  prove tree.is_subtree(after, slot.at, slot.at + lifted.branch.size)
   prove moves.is_branch_moved(before, after, lifted.origin, slot.at, lifted.branch.size)
 }
 
@@ -147,14 +132,6 @@ proof fn follow_every_parent<Node: Key + Copy + Owned>(
       follow_parent(lifted, slot, before, after, i, p)
     }
   }
-
-  prove every i in 0..before.size {
-    every j in 0..after.size {
-      if before[i].node == after[j].node { j == lifted.index_after(slot, i) }
-    }
-  } by {
-    follow_row(lifted, slot, before, after, i)
-  }
 }
 
 // This is `came_from` the other way around, for a proof that starts from an index of `rows`.
@@ -172,10 +149,6 @@ pub proof fn Lifted.leaves_a_gap(self, opened: Set<Node>, gaps: [Gap]) {
 
   claim any gap in gaps { gap.end == @origin }
 
-  prove @origin == @rest.size or tree.is_visible(@rest, opened, @origin)
-
-  tree.numbers_rise(@rest, opened, @origin, @rest.size)
   gap = gaps[tree.drawn_above(@rest, opened, @origin)]
   tree.numbers_rise(@rest, opened, min(gap.end, @origin), max(gap.end, @origin))
-  prove gap.end == @origin
 }

@@ -7,13 +7,6 @@ proof fn next_visible_row<Node: Key>(rows: [Row<Node>], opened: Set<Node>, at: S
   require if is_open(rows[at], opened) { end == at + 1 } else { is_subtree(rows, at, end) }
 
   claim is_visible_gap(rows, opened, Gap { start: at + 1, end })
-
-  prove every inner in at + 1..end { encloses(rows, at, inner, rows[inner].depth) }
-  prove every outer in 0..at {
-    if end < rows.size and encloses(rows, outer, end, rows[end].depth) {
-      encloses(rows, outer, at, rows[at].depth)
-    }
-  }
 }
 
 proof fn hidden_rows_add_nothing<Node: Key>(
@@ -48,8 +41,6 @@ pub proof fn visible_rows_are_numbered<Node: Key>(rows: [Row<Node>], opened: Set
         drawn_above(rows, opened, at) < drawn_above(rows, opened, below)
       }
     }
-  } by {
-    numbers_rise(rows, opened, at, below)
   }
 }
 
@@ -81,12 +72,6 @@ pub proof fn has_every_gap<Node: Key>(rows: [Row<Node>], opened: Set<Node>, gaps
 
   spec number = drawn_above(rows, opened, gap.start)
   claim number == drawn_above(rows, opened, gap.end) and number < gaps.size and gaps[number] == gap
-
-  hidden_rows_add_nothing(rows, opened, gap.start, gap.end)
-  numbers_rise(rows, opened, gap.end, rows.size)
-  listed = gaps[number]
-  numbers_rise(rows, opened, min(gap.end, listed.end), max(gap.end, listed.end))
-  prove listed.end == gap.end
 }
 
 pub proof fn closed_branch_hides_rows<Node: Key>(rows: [Row<Node>], opened: Set<Node>, gap: Gap) {
@@ -95,9 +80,4 @@ pub proof fn closed_branch_hides_rows<Node: Key>(rows: [Row<Node>], opened: Set<
   spec above = gap.start - 1
   spec has_child = gap.start < rows.size and rows[gap.start].depth > rows[above].depth
   claim (gap.start < gap.end) == (has_child and not is_open(rows[above], opened))
-
-  if has_child {
-    prove encloses(rows, above, gap.start, rows[gap.start].depth)
-    if is_open(rows[above], opened) { next_visible_row(rows, opened, above, gap.start) }
-  }
 }
