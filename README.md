@@ -74,29 +74,62 @@ program, which hovers, uses the keyboard and makes each move in its own data.
 
 If a parent refuses the node, a command carries on to the next place in the same direction.
 
+A call fails if its node is unknown, or if it would move a node that's hidden. It then changes
+nothing.
+
 Each call takes at most linear time, and nothing recurses. With a million rows, a pointer move took
 1 to 10 ms, and starting a drag, dropping or a command took 10 to 35 ms.
 
 ## What's proved
-The proofs are checked for Int nodes and any rule about who accepts what, for calls that return.
-- A drop or a command never puts a node inside its own subtree, or under a parent that refuses it.
-- It never loses or repeats a node. The subtree keeps its shape, and the other rows keep their order
-  and depths.
+These are claims on the calls that you make. They're checked for Int nodes, and for any rule about
+who accepts what that gives the same answer to the same question during a call.
+
+**Moves,** by `drop` or `run`:
+- A node never goes inside its own subtree, or under a parent that refuses it.
+- No node is lost or repeated, and no other node changes its parent. The subtree keeps its shape,
+  and the other rows keep their order and depths.
 - The move that's returned gives the node's true parent and position, before and after.
-- Of the places in a gap, the drag chooses the permitted one whose depth is nearest the pointer, and
-  finds none only if none is permitted.
-- A drop makes exactly the move that came with the last line, at that line's depth, as long as the
-  parent still accepts the node.
-- After a move, the branches around the node are open, and every other has the state that it had
-  before the drag. A drag that's canceled or moves nothing leaves every row as it was.
+- Afterward, the branches around the node are open, and every other has the state that it had before
+  the drag. A drag that's canceled or moves nothing leaves every row as it was.
+
+**Drags:**
+- `drag_to` and `tick` take the gap on the screen that's nearest the pointer. Of its places, they
+  return the permitted one whose depth is nearest the pointer, and none only if none is permitted.
+- The line has that depth and its indent. It's drawn in that gap, or just above the dragged rows if
+  it would look as if it were inside them.
+- A drop makes exactly the move that came with the last line, as long as the parent still accepts
+  the node. The node appears at the line's depth, after just those other rows that were above the
+  line, and no hidden row appears above it.
+- Hovering opens only the closed branch that the pointer is on, at the first event after it has
+  rested there for `hover_delay`. `next_tick` gives that time.
+
+**Commands:**
+- `run` makes the move that `preview` gives. That's the first place in the command's direction whose
+  parent accepts the node, and none only if there's no such place.
+
+**Rows and failures:**
+- `visible_rows` has just the rows that no closed branch hides, in order, with the right `depth`,
+  `disclosure` and `is_dragged`. `set_expanded` changes only its own row.
+- `Outline.new` accepts just the rows that form a tree without repeats. `set_expanded` fails just
+  for an unknown node, and `start_drag`, `run` and `preview` just for an unknown or hidden one.
+- A call that fails changes nothing, so a drag goes on. A `drop`, `run` or `set_expanded` that
+  succeeds ends the drag, even if nothing moves.
+- `Outline.new`, `Pointer`, `visible_rows`, `set_expanded`, `start_drag`, `drop`, `run` and
+  `preview` never panic, unless your function does or memory runs out.
 
 ## What's only tested
-- Which rows are visible, which gap the pointer means, and the gap and indent at which the line is
-  drawn, so that the node appears right at the line.
-- When hovering opens a branch.
-- Which place each keyboard command picks, and that a drag could make the same move.
-- Reading your tree with `from_children`.
+- That a drag could make each move that a command makes.
+- That `from_children` reads your tree correctly. Whatever it returns is proved to be a tree.
+- Which error a failure gives, its message, and the default `hover_delay`.
+- That each call ends, and is fast on outlines of 100,000 rows.
+- Nodes of types other than Int. The tests use Text too.
 
-The tests compare the package with a plain model, on every outline of six rows and on generated
-drags with hovering and changing rules. Indexes and arithmetic that aren't proved safe are checked
-at run time.
+The tests also compare the package with a plain model: drags and commands on every outline of six
+rows, commands on deeper ones, and generated drags with hovering and changing rules.
+
+## What's checked at run time
+`drag_to` and `tick` are proved not to panic except where they choose the nearest depth and make the
+line. An indent in pixels could overflow there, but only in an outline that's billions of levels
+deep. That, and the arithmetic in `from_children`, is checked as it runs.
+
+So are the ranges of the numbers that you pass in, such as a row height of at least 1.
