@@ -293,6 +293,11 @@ pub fn Outline.preview(
 
 // Returns the branches that hovering is holding open.
 fn Outline.opened(self) -> Set<Node> {
+  // The claims about what's on the screen call this too, so they wouldn't notice a slip here.
+  claim every node: Node {
+    result.has(node) == (@drag is some(drag) and drag.opened.has(node))
+  }
+
   if @drag is some(drag) { drag.opened } else { Set() }
 }
 
