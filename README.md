@@ -111,7 +111,8 @@ who accepts what that gives the same answer to the same question during a call.
 - `visible_rows` has just the rows that no closed branch hides, in order, with the right `depth`,
   `disclosure` and `is_dragged`. `set_expanded` changes only its own row.
 - `Outline.new` accepts just the rows that form a tree without repeats. `set_expanded` fails just
-  for an unknown node, and `start_drag`, `run` and `preview` just for an unknown or hidden one.
+  for an unknown node, and `start_drag`, `run` and `preview` just for an unknown or hidden one. The
+  error says which of the two it was.
 - A call that fails changes nothing, so a drag goes on. A `drop`, `run` or `set_expanded` that
   succeeds ends the drag, even if nothing moves.
 - `Outline.new`, `Pointer`, `visible_rows`, `set_expanded`, `start_drag`, `drop`, `run` and
@@ -120,7 +121,7 @@ who accepts what that gives the same answer to the same question during a call.
 ## What's only tested
 - That a drag could make each move that a command makes.
 - That `from_children` reads your tree correctly. Whatever it returns is proved to be a tree.
-- Which error a failure gives, its message, and the default `hover_delay`.
+- Which error `new` and `from_children` give, each error's message, and the default `hover_delay`.
 - That each call ends, and is fast on outlines of 100,000 rows.
 - Nodes of types other than Int. The tests use Text too.
 

@@ -109,7 +109,7 @@ pub fn Outline.visible_rows(self) -> List<VisibleRow<Node>> {
 // since its line would no longer be in the right place.
 pub fn Outline.set_expanded(edit self, node: Node, is_expanded: Bool) fails NodeError {
   claim never panics
-  claim succeeds == moves.has_node(old @rows, node)
+  claim if moves.has_node(old @rows, node) { succeeds } else { fails :unknown }
   claim if succeeds { @drag is none } else { identical(self, old self) }
   claim @rows.size == old @rows.size and every at, row in old @rows {
     @rows[at] == if row.node == node { Row { ..row, is_expanded } } else { row }
@@ -125,6 +125,7 @@ pub fn Outline.set_expanded(edit self, node: Node, is_expanded: Bool) fails Node
 pub fn Outline.start_drag(edit self, node: Node, x: Pixels, options: DragOptions) fails NodeError {
   claim never panics
   claim succeeds == (old self).can_move(node) and @rows == old @rows
+  claim (fails :unknown) == not moves.has_node(old @rows, node)
   claim if succeeds {
     @drag is some(drag)
       and drag.lifted.node() == node
@@ -257,6 +258,7 @@ pub fn Outline.run(
 ) -> Move<Node>? fails NodeError {
   claim never panics
   claim succeeds == (old self).can_move(node)
+  claim (fails :unknown) == not moves.has_node(old @rows, node)
   claim if succeeds and result is some(move) {
     move.node == node and accepts(move.to.parent, node) and moves.is_sound(move, old @rows, @rows)
   } else {
@@ -283,6 +285,7 @@ pub fn Outline.preview(
 ) -> Move<Node>? fails NodeError {
   claim never panics
   claim succeeds == @can_move(node)
+  claim (fails :unknown) == not moves.has_node(@rows, node)
   claim if succeeds {
     keyboard.is_command_move(result, command, node, @rows, accepts)
   }
@@ -307,6 +310,7 @@ fn Outline.index_of(self, node: Node) -> Size fails NodeError {
 
 fn Outline.visible_index_of(self, node: Node) -> Size fails NodeError {
   claim succeeds == @can_move(node)
+  claim (fails :unknown) == not moves.has_node(@rows, node)
   claim if succeeds {
     tree.is_visible(@rows, Set(), result) and @rows[result].node == node
   }
