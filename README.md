@@ -117,12 +117,14 @@ who accepts what that gives the same answer to the same question during a call.
   succeeds ends the drag, even if nothing moves.
 - `Outline.new`, `Pointer`, `visible_rows`, `set_expanded`, `start_drag`, `drop`, `run` and
   `preview` never panic, unless your function does or memory runs out.
+- `Outline.new`, `visible_rows`, `set_expanded`, `start_drag`, `drag_to`, `tick`, `drop`, `run` and
+  `preview` always end, if your function does.
 
 ## What's only tested
 - That a drag could make each move that a command makes.
 - That `from_children` reads your tree correctly. Whatever it returns is proved to be a tree.
 - Which error `new` and `from_children` give, each error's message, and the default `hover_delay`.
-- That each call ends, and is fast on outlines of 100,000 rows.
+- That `from_children` ends, and that each call is fast on outlines of 100,000 rows.
 - Nodes of types other than Int. The tests use Text too.
 
 The tests also compare the package with a plain model: drags and commands on every outline of six

@@ -50,6 +50,7 @@ pub type Outline<Node: Key + Copy + Owned> {
 // Makes an outline from all of its rows, in reading order.
 pub fn Outline.new(take rows: List<Row<Node>>) -> Outline<Node> fails InvalidRow<Node> {
   claim never panics
+  claim terminates
   claim succeeds == (tree.is_tree(old rows) and tree.has_no_repeats(old rows))
   claim if succeeds { result.rows == old rows }
 
@@ -81,6 +82,7 @@ pub fn Outline.from_children(
 // Returns the rows to draw, from the top down. Hovering can change them during a drag.
 pub fn Outline.visible_rows(self) -> List<VisibleRow<Node>> {
   claim never panics
+  claim terminates
   claim result.size == tree.drawn_above(@rows, @opened(), @rows.size)
   claim every at in 0..@rows.size {
     if tree.is_visible(@rows, @opened(), at) {
@@ -109,6 +111,7 @@ pub fn Outline.visible_rows(self) -> List<VisibleRow<Node>> {
 // since its line would no longer be in the right place.
 pub fn Outline.set_expanded(edit self, node: Node, is_expanded: Bool) fails NodeError {
   claim never panics
+  claim terminates
   claim if moves.has_node(old @rows, node) { succeeds } else { fails :unknown }
   claim if succeeds { @drag is none } else { identical(self, old self) }
   claim @rows.size == old @rows.size and every at, row in old @rows {
@@ -124,6 +127,7 @@ pub fn Outline.set_expanded(edit self, node: Node, is_expanded: Bool) fails Node
 // down.
 pub fn Outline.start_drag(edit self, node: Node, x: Pixels, options: DragOptions) fails NodeError {
   claim never panics
+  claim terminates
   claim succeeds == (old self).can_move(node) and @rows == old @rows
   claim (fails :unknown) == not moves.has_node(old @rows, node)
   claim if succeeds {
@@ -154,6 +158,7 @@ pub fn Outline.drag_to(
 ) -> ignorable DropLine<Node>? {
   // An indent in pixels could overflow, but only in an outline that's billions of levels deep.
   claim never panics except [Drag.line, Lifted.nearest_slot, prelude.Int.abs]
+  claim terminates
   claim @rows == old @rows and result == @line()
   claim @continues(old self, now)
   claim if @drag is some(drag) {
@@ -180,6 +185,7 @@ pub fn Outline.tick(
 ) -> ignorable DropLine<Node>? {
   // An indent in pixels could overflow, but only in an outline that's billions of levels deep.
   claim never panics except [Drag.line, Lifted.nearest_slot, prelude.Int.abs]
+  claim terminates
   claim @rows == old @rows and result == @line()
   claim @continues(old self, now)
   claim if @drag is some(drag) {
@@ -216,6 +222,7 @@ pub fn Outline.drop(edit self, accepts: fn(Node?, Node) -> Bool) -> Move<Node>? 
   spec promised = (old self).line()?.move
 
   claim never panics
+  claim terminates
   claim result
     == if promised is some(move) and accepts(move.to.parent, move.node) { promised } else { none }
   claim if result is some(move) {
@@ -257,6 +264,7 @@ pub fn Outline.run(
   accepts: fn(Node?, Node) -> Bool,
 ) -> Move<Node>? fails NodeError {
   claim never panics
+  claim terminates
   claim succeeds == (old self).can_move(node)
   claim (fails :unknown) == not moves.has_node(old @rows, node)
   claim if succeeds and result is some(move) {
@@ -284,6 +292,7 @@ pub fn Outline.preview(
   accepts: fn(Node?, Node) -> Bool,
 ) -> Move<Node>? fails NodeError {
   claim never panics
+  claim terminates
   claim succeeds == @can_move(node)
   claim (fails :unknown) == not moves.has_node(@rows, node)
   claim if succeeds {

@@ -84,6 +84,7 @@ fn outdented<Node: Key + Copy + Owned>(
 
   var ancestor = lifted.home().parent
   while ancestor is some(at) {
+    decreases if ancestor is some(outer) { outer + 1 } else { 0 }
     invariant if ancestor is some(outer) {
       tree.encloses(lifted.rest, outer, lifted.origin, lifted.branch[0].depth)
     }

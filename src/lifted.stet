@@ -49,6 +49,7 @@ pub fn Lifted.slot(self, at: Size, depth: Size) -> Slot {
 
   var parent: Size? = if at == 0 { none } else { at - 1 }
   while parent is some(outer) and @rest[outer].depth >= depth {
+    decreases if parent is some(index) { index + 1 } else { 0 }
     invariant match parent {
       some(index) => index < at
         and @rest[index].depth + 1 >= depth
