@@ -4,12 +4,12 @@
 
 pub module
 
-import ./src/drag { Drag }
-import ./src/keyboard
-import ./src/lifted { Lifted }
-import ./src/moves
-import ./src/pointer
-import ./src/tree
+import ./drag { Drag }
+import ./keyboard
+import ./lifted { Lifted }
+import ./moves
+import ./pointer
+import ./tree
 
 pub type Row<Node> = tree.Row<Node>
 pub type InvalidRow<Node> = tree.InvalidRow<Node>
