@@ -20,6 +20,8 @@
    changes nothing.
 7. A keyboard command only makes a move that a drag could make, and `preview` gives that same move.
 8. A call that fails changes nothing, so a drag that's in progress goes on.
+9. A program that imports the package can be released without proving the package's claims, whatever
+   its `accepts` does. So a function with a `proved require` is `internal` or private, never `pub`.
 
 ## Other rules
 - When two permitted depths are equally near, the shallower is chosen.

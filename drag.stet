@@ -48,7 +48,7 @@ pub type Drag<Node: Key + Copy + Owned> {
   claim if @pointer is none { @aim is none }
 
 // Picks up the row at `start`, which has to be visible.
-pub fn Drag.new(
+internal fn Drag.new(
   rows: [Row<Node>],
   start: Size,
   start_x: Pixels,

@@ -17,7 +17,7 @@ import ./tree { Gap, Row }
 pub type Command = up | down | indent | outdent
 
 // Returns none if the command has nowhere to go.
-pub fn slot_for<Node: Key + Copy + Owned>(
+internal fn slot_for<Node: Key + Copy + Owned>(
   lifted: Lifted<Node>,
   command: Command,
   accepts: fn(Node?, Node) -> Bool,

@@ -24,7 +24,7 @@ pub type Lifted<Node: Key + Copy + Owned> {
   claim @parents.size == @rest.size
   claim every at in 0..@rest.size { tree.is_parent(@rest, @parents[at], at, @rest[at].depth) }
 
-pub fn Lifted.new(rows: [Row<Node>], start: Size) -> Lifted<Node> {
+internal fn Lifted.new(rows: [Row<Node>], start: Size) -> Lifted<Node> {
   require start < rows.size
   proved require tree.is_tree(rows) and tree.has_no_repeats(rows)
 
@@ -42,7 +42,7 @@ pub fn Lifted.node(self) -> read Node { @branch[0].node }
 pub fn Lifted.depth(self) -> Size { @branch[0].depth }
 
 // Returns the slot with this depth just before `at`.
-pub fn Lifted.slot(self, at: Size, depth: Size) -> Slot {
+internal fn Lifted.slot(self, at: Size, depth: Size) -> Slot {
   proved require has_room(@rest, at, depth)
 
   claim result.at == at and result.depth == depth and @fits(result)
@@ -67,7 +67,7 @@ pub fn Lifted.slot(self, at: Size, depth: Size) -> Slot {
 pub fn Lifted.home(self) -> Slot { @slot(@origin, @depth()) }
 
 // Returns the number of the gap that the branch came from, which has to have been visible.
-pub fn Lifted.home_gap(self, gaps: [Gap]) -> Size {
+internal fn Lifted.home_gap(self, gaps: [Gap]) -> Size {
   proved require any gap in gaps { gap.end == @origin }
 
   gaps.find_where(gap => gap.end == @origin) else panic("only a visible node is moved")
@@ -75,7 +75,7 @@ pub fn Lifted.home_gap(self, gaps: [Gap]) -> Size {
 
 // Returns every slot that a line in this gap could mean, from the deepest to the shallowest. The
 // first is the first child of the row above. The others follow that row or one of its ancestors.
-pub fn Lifted.slots_in(self, gap: Gap) -> List<Slot> {
+internal fn Lifted.slots_in(self, gap: Gap) -> List<Slot> {
   proved require tree.is_gap(@rest, gap)
 
   claim every slot: Slot { result.has(slot) == @is_in_gap(slot, gap) }
@@ -100,7 +100,7 @@ pub fn Lifted.slots_in(self, gap: Gap) -> List<Slot> {
 
 // Returns the permitted slot in the gap that's nearest to where the branch would be if it slid
 // `sideways` pixels to the right. Of two that are equally near, it returns the shallower.
-pub fn Lifted.nearest_slot(
+internal fn Lifted.nearest_slot(
   self,
   gap: Gap,
   sideways: Int,
@@ -137,7 +137,7 @@ fn Lifted.place(self, slot: Slot) -> Place<Node> {
 }
 
 // Returns none if the slot is where the branch came from.
-pub fn Lifted.move_to(self, slot: Slot) -> Move<Node>? {
+internal fn Lifted.move_to(self, slot: Slot) -> Move<Node>? {
   proved require @fits(slot)
 
   claim (result is none) == (slot.at == @origin and slot.depth == @branch[0].depth)
@@ -148,7 +148,7 @@ pub fn Lifted.move_to(self, slot: Slot) -> Move<Node>? {
 }
 
 // Moves the branch to the slot in the rows that it was lifted from, and returns that move.
-pub fn Lifted.land(self, slot: Slot, edit rows: List<Row<Node>>) -> Move<Node>? {
+internal fn Lifted.land(self, slot: Slot, edit rows: List<Row<Node>>) -> Move<Node>? {
   proved require @fits(slot) and @came_from(rows)
   proved require tree.is_tree(rows) and tree.has_no_repeats(rows)
 

@@ -87,7 +87,7 @@ pub fn branch_end<Node>(rows: [Row<Node>], start: Size) -> Size {
 }
 
 // Returns the index of each row's parent, in linear time.
-pub fn parent_indexes<Node>(rows: [Row<Node>]) -> List<Size?> {
+internal fn parent_indexes<Node>(rows: [Row<Node>]) -> List<Size?> {
   proved require is_tree(rows)
 
   claim result.size == rows.size
@@ -189,7 +189,7 @@ pub spec fn are_visible_gaps<Node: Key>(rows: [Row<Node>], opened: Set<Node>, ga
 }
 
 // Returns the gaps from the top down. There's one more than there are visible rows.
-pub fn visible_gaps<Node: Key>(rows: [Row<Node>], opened: Set<Node>) -> List<Gap> {
+internal fn visible_gaps<Node: Key>(rows: [Row<Node>], opened: Set<Node>) -> List<Gap> {
   proved require is_tree(rows)
 
   claim result.size > 0 and every gap in result { is_gap(rows, gap) }
@@ -212,7 +212,7 @@ pub fn visible_gaps<Node: Key>(rows: [Row<Node>], opened: Set<Node>) -> List<Gap
 }
 
 // Returns the indexes of the rows that no closed branch hides.
-pub fn visible_indexes<Node: Key>(rows: [Row<Node>], opened: Set<Node>) -> List<Size> {
+internal fn visible_indexes<Node: Key>(rows: [Row<Node>], opened: Set<Node>) -> List<Size> {
   proved require is_tree(rows)
 
   claim result.size == drawn_above(rows, opened, rows.size)
