@@ -115,8 +115,8 @@ who accepts what that gives the same answer to the same question during a call.
   error says which of the two it was.
 - A call that fails changes nothing, so a drag goes on. A `drop`, `run` or `set_expanded` that
   succeeds ends the drag, even if nothing moves.
-- `Outline.new`, `Pointer`, `visible_rows`, `set_expanded`, `start_drag`, `drop`, `run` and
-  `preview` never panic, unless your function does or memory runs out.
+- `Pointer` and the calls in the table, apart from `from_children`, never panic, unless your function
+  does, memory runs out or an indent overflows (see below).
 - `Outline.new`, `visible_rows`, `set_expanded`, `start_drag`, `drag_to`, `tick`, `drop`, `run` and
   `preview` always end, if your function does.
 
@@ -131,8 +131,8 @@ The tests also compare the package with a plain model: drags and commands on eve
 rows, commands on deeper ones, and generated drags with hovering and changing rules.
 
 ## What's checked at run time
-`drag_to` and `tick` are proved not to panic except where they choose the nearest depth and make the
-line. An indent in pixels could overflow there, but only in an outline that's billions of levels
-deep. That, and the arithmetic in `from_children`, is checked as it runs.
+`drag_to`, `tick` and `line` multiply the line's depth by `indent_width`. That could overflow, but
+only in an outline that's billions of levels deep. That, and the arithmetic in `from_children`, is
+checked as it runs.
 
 So are the ranges of the numbers that you pass in, such as a row height of at least 1.

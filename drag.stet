@@ -100,9 +100,13 @@ pub fn Drag.next_tick(self) -> Duration? { @hover?.opens_at }
 
 pub fn Drag.line(self) -> DropLine<Node>? {
   Aim { slot, gap } = try @aim
-  indent = slot.depth * @options.indent_width
+  indent = indent_of(slot.depth, @options.indent_width)
   DropLine { gap, depth: slot.depth, indent, move: @lifted.move_to(slot) }
 }
+
+// This could overflow, but only in an outline that's billions of levels deep. The claims on panics
+// let it off, so keep everything else out of it.
+internal fn indent_of(depth: Size, indent_width: Length) -> Int { depth * indent_width }
 
 fn Drag.row_count(self) -> Size { @gaps.size - 1 + @own_rows }
 

@@ -112,7 +112,8 @@ internal fn Lifted.nearest_slot(
   claim @is_nearest(result, gap, sideways, indent_width, accepts)
 
   permitted = @slots_in(gap).filter(slot => @may_enter(slot.parent, accepts))
-  permitted.min_by(slot => (((slot.depth - @depth()) * indent_width - sideways).abs(), slot.depth))
+  indent = i128(@depth()) * indent_width + sideways
+  permitted.min_by(slot => ((i128(slot.depth) * indent_width - indent).abs(), slot.depth))
 }
 
 fn Lifted.node_at(self, index: Size?) -> Node? { @rest[try index].node }

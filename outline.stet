@@ -156,8 +156,7 @@ pub fn Outline.drag_to(
   now: Duration,
   accepts: fn(Node?, Node) -> Bool,
 ) -> ignorable DropLine<Node>? {
-  // An indent in pixels could overflow, but only in an outline that's billions of levels deep.
-  claim never panics except [Drag.line, Lifted.nearest_slot, prelude.Int.abs]
+  claim never panics except [drag.indent_of]
   claim terminates
   claim @rows == old @rows and result == @line()
   claim @continues(old self, now)
@@ -183,8 +182,7 @@ pub fn Outline.tick(
   now: Duration,
   accepts: fn(Node?, Node) -> Bool,
 ) -> ignorable DropLine<Node>? {
-  // An indent in pixels could overflow, but only in an outline that's billions of levels deep.
-  claim never panics except [Drag.line, Lifted.nearest_slot, prelude.Int.abs]
+  claim never panics except [drag.indent_of]
   claim terminates
   claim @rows == old @rows and result == @line()
   claim @continues(old self, now)
@@ -206,13 +204,18 @@ pub fn Outline.tick(
 
 // Returns when `tick` should be called, if a branch is waiting to open.
 pub fn Outline.next_tick(self) -> Duration? {
+  claim never panics
   claim result == if @drag is some(drag) { drag.next_tick() } else { none }
 
   (try @drag).next_tick()
 }
 
 // Returns the line that the last event returned.
-pub fn Outline.line(self) -> DropLine<Node>? { (try @drag).line() }
+pub fn Outline.line(self) -> DropLine<Node>? {
+  claim never panics except [drag.indent_of]
+
+  (try @drag).line()
+}
 
 // Ends the drag, moves the node to the line, and returns the move for you to make in your own data.
 // It takes no pointer, so that the node can't land anywhere but where the user saw the line.
@@ -250,6 +253,7 @@ pub fn Outline.drop(edit self, accepts: fn(Node?, Node) -> Bool) -> Move<Node>? 
 
 // Ends the drag, and leaves the outline as it was before.
 pub fn Outline.cancel_drag(edit self) {
+  claim never panics
   claim @rows == old @rows and @drag is none
 
   @drag = none

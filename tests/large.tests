@@ -17,6 +17,15 @@ test "a drag beneath a very deep branch can reach any of its levels" {
   expect outline.run(:outdent, -1, (parent, _) => parent is none)?.to.position == 1
 }
 
+test "the widest indent and the longest slide don't overflow in a very deep branch" {
+  var outline =
+    Outline.new(List.filled_by(size, node => Row<Int> { node, depth: node, is_expanded: true }))
+  widest = (1 << 31) - 1
+  outline.start_drag(size - 1, widest, DragOptions { indent_width: widest })
+  expect outline.drag_to(Pointer(-(1 << 31), 0, 20, row: size), 0s, (_, _) => true)?.indent
+    == (size - 3) * widest
+}
+
 test "a command can skip a very long branch that refuses the node" {
   var outline = Outline.new(List.filled_by(size, node => Row<Int> {
     node,
