@@ -110,9 +110,10 @@ who accepts what that gives the same answer to the same question during a call.
 **Rows and failures:**
 - `visible_rows` has just the rows that no closed branch hides, in order, with the right `depth`,
   `disclosure` and `is_dragged`. `set_expanded` changes only its own row.
-- `Outline.new` accepts just the rows that form a tree without repeats. `set_expanded` fails just
-  for an unknown node, and `start_drag`, `run` and `preview` just for an unknown or hidden one. The
-  error says which of the two it was.
+- `Outline.new` accepts just the rows that form a tree without repeats. Its error names a node that
+  really is repeated, or too deep, as it says.
+- `set_expanded` fails just for an unknown node, and `start_drag`, `run` and `preview` just for an
+  unknown or hidden one. The error says which of the two it was.
 - A call that fails changes nothing, so a drag goes on. A `drop`, `run` or `set_expanded` that
   succeeds ends the drag, even if nothing moves.
 - `Pointer` and the calls in the table, apart from `from_children`, never panic, unless your function
@@ -123,7 +124,7 @@ who accepts what that gives the same answer to the same question during a call.
 ## What's only tested
 - That a drag could make each move that a command makes.
 - That `from_children` reads your tree correctly. Whatever it returns is proved to be a tree.
-- Which error `new` and `from_children` give, each error's message, and the default `hover_delay`.
+- Which error `from_children` gives, each error's message, and the default `hover_delay`.
 - That `from_children` ends, and that each call is fast on outlines of 100,000 rows.
 - Nodes of types other than Int. The tests use Text too.
 

@@ -53,6 +53,8 @@ pub fn Outline.new(take rows: List<Row<Node>>) -> Outline<Node> fails InvalidRow
   claim terminates
   claim succeeds == (tree.is_tree(old rows) and tree.has_no_repeats(old rows))
   claim if succeeds { result.rows == old rows }
+  claim if fails :repeated(node) { tree.is_repeated(old rows, node) }
+  claim if fails :has_no_parent(node) { tree.is_too_deep(old rows, node) }
 
   tree.validate(rows)
   Outline { rows }

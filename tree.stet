@@ -36,6 +36,18 @@ pub spec fn has_no_repeats<Node: Equal>(rows: [Row<Node>]) -> Bool {
   }
 }
 
+pub spec fn is_repeated<Node: Equal>(rows: [Row<Node>], node: Node) -> Bool {
+  any i in 0..rows.size {
+    any j in 0..i { rows[i].node == node and rows[j].node == node }
+  }
+}
+
+pub spec fn is_too_deep<Node: Equal>(rows: [Row<Node>], node: Node) -> Bool {
+  any at in 0..rows.size {
+    rows[at].node == node and rows[at].depth > deepest_at(rows, at)
+  }
+}
+
 // The row at `outer` would be an ancestor of a row with this depth that was inserted at `at`.
 pub spec fn encloses<Node>(rows: [Row<Node>], outer: Int, at: Int, depth: Int) -> Bool {
   0 <= outer < at <= rows.size
@@ -60,9 +72,15 @@ pub spec fn is_subtree<Node>(rows: [Row<Node>], start: Int, end: Int) -> Bool {
 
 pub fn validate<Node: Key + Copy + Owned>(rows: [Row<Node>]) fails InvalidRow<Node> {
   claim succeeds == (is_tree(rows) and has_no_repeats(rows))
+  claim if fails :repeated(node) { is_repeated(rows, node) }
+  claim if fails :has_no_parent(node) { is_too_deep(rows, node) }
 
   var seen = Set<Node>()
   for at, row in rows {
+    invariant every node: Node {
+      seen.has(node) == any i in 0..at { rows[i].node == node }
+    }
+
     deepest = if at == 0 { 0 } else { rows[at - 1].depth + 1 }
     if row.depth > deepest { fail :has_no_parent(row.node) }
     if not seen.add(row.node) { fail :repeated(row.node) }
