@@ -116,15 +116,18 @@ who accepts what that gives the same answer to the same question during a call.
   unknown or hidden one. The error says which of the two it was.
 - A call that fails changes nothing, so a drag goes on. A `drop`, `run` or `set_expanded` that
   succeeds ends the drag, even if nothing moves.
-- `Pointer` and the calls in the table, apart from `from_children`, never panic, unless your function
-  does, memory runs out or an indent overflows (see below).
+- If `from_children` succeeds, it returns a tree that has each of your nodes once, with its expanded
+  state.
+- `Pointer` and the calls in the table never panic, unless your function does, memory runs out or an
+  indent overflows (see below).
 - `Outline.new`, `visible_rows`, `set_expanded`, `start_drag`, `drag_to`, `tick`, `drop`, `run` and
   `preview` always end, if your function does.
 
 ## What's only tested
 - That a drag could make each move that a command makes.
-- That `from_children` reads your tree correctly. Whatever it returns is proved to be a tree.
-- Which error `from_children` gives, each error's message, and the default `hover_delay`.
+- That `from_children` gives each node the right parent and position, adds no others, and fails just
+  for a repeated node.
+- Each error's message, and the default `hover_delay`.
 - That `from_children` ends, and that each call is fast on outlines of 100,000 rows.
 - Nodes of types other than Int. The tests use Text too.
 
@@ -133,7 +136,6 @@ rows, commands on deeper ones, and generated drags with hovering and changing ru
 
 ## What's checked at run time
 `drag_to`, `tick` and `line` multiply the line's depth by `indent_width`. That could overflow, but
-only in an outline that's billions of levels deep. That, and the arithmetic in `from_children`, is
-checked as it runs.
+only in an outline that's billions of levels deep, and is checked as it runs.
 
 So are the ranges of the numbers that you pass in, such as a row height of at least 1.

@@ -67,9 +67,29 @@ pub fn Outline.from_children(
   children_of: fn(Node) -> List<Node>,
   is_expanded: fn(Node) -> Bool,
 ) -> Outline<Node> fails InvalidRow<Node> {
+  claim never panics
+  claim if succeeds {
+    every root in roots { moves.has_node(result.rows, root) }
+  }
+
+  claim if succeeds {
+    every row in result.rows {
+      row.is_expanded == is_expanded(row.node)
+        and every child in children_of(row.node) { moves.has_node(result.rows, child) }
+    }
+  }
+
   var rows = List<Row<Node>>(), seen = Set<Node>()
   var pending = roots.reversed().map(node => Row<Node> { node })
   while pending.pop() is some(row) {
+    invariant every waiting in pending { waiting.depth <= rows.size }
+    invariant every root in roots { moves.has_node(rows, root) or moves.has_node(pending, root) }
+    invariant every done in rows {
+      done.is_expanded == is_expanded(done.node) and every child in children_of(done.node) {
+        moves.has_node(rows, child) or moves.has_node(pending, child)
+      }
+    }
+
     if not seen.add(row.node) { fail :repeated(row.node) }
     for child in reverse children_of(row.node) {
       pending.push(Row { node: child, depth: row.depth + 1 })
