@@ -246,3 +246,27 @@ test "keyboard commands pick the model's place at any depth" {
   command = each(Command.all)
   for row in model.visible() { expect_every_choice(model, command, row.node) }
 }
+
+type LongShape = List<(Small, Bool)> where it.size <= 20
+
+// The first two rows are there so that no outline is empty, and each has a closed branch.
+fn long_model(shape: LongShape) -> Model {
+  Model.new([(0, false), (1, false)].list() + shape.map(row => (Int(row.0), row.1)))
+}
+
+test "a drag can make each move of a command in a longer outline" (
+  shape: LongShape,
+  pick: u8,
+  command: Command,
+) {
+  model = long_model(shape)
+  node = model.visible()[pick % model.visible().size].node
+  var refusing = List<Int?>()
+  loop {
+    var by_key = model.outline(), by_drag = model.outline()
+    move = by_key.run(command, node, (parent, _) => not refusing.has(parent)) else break
+    drag_by_hand(edit by_drag, model, move, 0)
+    expect by_key.rows == by_drag.rows
+    refusing.push(move.to.parent)
+  }
+}
