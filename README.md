@@ -82,7 +82,7 @@ Each call takes at most linear time, and nothing recurses. With a million rows, 
 
 ## What's proved
 These are claims on the calls that you make. They're checked for Int nodes, and for any rule about
-who accepts what that gives the same answer to the same question during a call.
+who accepts what that only reads its data. Your own release doesn't have to prove them again.
 
 **Moves,** by `drop` or `run`:
 - A node never goes inside its own subtree, or under a parent that refuses it.
@@ -129,7 +129,10 @@ who accepts what that gives the same answer to the same question during a call.
   for a repeated node.
 - Each error's message, and the default `hover_delay`.
 - That `from_children` ends, and that each call is fast on outlines of 100,000 rows.
-- Nodes of types other than Int. The tests use Text too.
+- Nodes of types other than Int. The tests use Text, a record and an optional too.
+- That a move is still sound if your function keeps state or uses a port, as a cache does. The tests
+  give it answers that keep changing.
+- That a program that imports the package can be released, whatever its function does.
 
 The tests also compare the package with a plain model: drags and commands on every outline of six
 rows, commands on deeper ones, and generated drags with hovering and changing rules.

@@ -270,3 +270,57 @@ test "a drag can make each move of a command in a longer outline" (
     refusing.push(move.to.parent)
   }
 }
+
+// A rule that keeps state, which the proofs don't cover. It may answer one question both ways.
+data Fickle { answers: u32, asked: Size = 0, accepted: Set<Int?> = Set() }
+
+fn Fickle.accepts(edit self, parent: Int?) -> Bool {
+  answer = (@answers >> (@asked % 32)) % 2 == 1
+  @asked += 1
+  if answer { @accepted.add(parent) }
+  answer
+}
+
+fn expect_sound(outline: Outline<Int>, model: Model, made: Move<Int>?, rule: Fickle) {
+  if made is some(move) {
+    expect model.moves(move.node, (parent, _) => rule.accepted.has(parent)).has(move)
+  }
+
+  expect outline.rows == (made.map(move => model.after(move)) else model).outline().rows
+}
+
+test "a drop is sound even if the rule's answers keep changing" (
+  shape: LongShape,
+  pick: u8,
+  row: u8,
+  sideways: i8,
+  answers: u32,
+) {
+  model = long_model(shape)
+  node = model.visible()[pick % model.visible().size].node
+  gap = row % (model.visible().size + 1)
+  var outline = model.outline(), rule = Fickle { answers }
+  outline.start_drag(node, 0, options)
+  line =
+    outline.drag_to(Pointer(sideways % 32, 4 * gap, 4), 0s, (parent, _) => rule.accepts(parent))
+
+  // Only the answer that's given at the drop counts.
+  rule.accepted = Set()
+  dropped = outline.drop((parent, _) => rule.accepts(parent))
+  expect dropped == if rule.accepted.is_empty() { none } else { line?.move }
+  expect_sound(outline, model, dropped, rule)
+}
+
+test "a command is sound even if the rule's answers keep changing" (
+  shape: LongShape,
+  pick: u8,
+  command: Command,
+  answers: u32,
+) {
+  model = long_model(shape)
+  node = model.visible()[pick % model.visible().size].node
+  var outline = model.outline(), rule = Fickle { answers }
+  made = outline.run(command, node, (parent, _) => rule.accepts(parent))
+  expect (made is none) == rule.accepted.is_empty()
+  expect_sound(outline, model, made, rule)
+}
