@@ -8,6 +8,13 @@
   first child and open the branch, because only then does it appear exactly at the line.
 - **Is "nearest the pointer" measured from the pointer's tip, or by how far it has moved?** By how
   far it has moved sideways since the drag began, so a row can be picked up anywhere along its text.
+- **How should a drag reach the very top when rows are one cell high?** A cell means the gap beneath
+  it, so the pointer has to go above the first row. If the outline starts on a terminal's top line,
+  only `:up` gets there. The alternative is for a row above the dragged one to mean the gap
+  above it.
+- **Should `:down` take the outline's last node out of its branch?** We say no, since it would pass
+  no row, and `:outdent` does that. But `:up` does take a first child out, so the two aren't mirror
+  images.
 
 ## Rules that must always hold
 1. A node is never dropped inside its own subtree.

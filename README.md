@@ -72,13 +72,16 @@ program, which hovers, uses the keyboard and makes each move in its own data.
 | `:indent` | Tab | To the end of the sibling above it. |
 | `:outdent` | Shift+Tab | Just after its parent. |
 
-If a parent refuses the node, a command carries on to the next place in the same direction.
+If a parent refuses the node, a command carries on to the next place in the same direction. `:up`
+and `:down` always pass at least one row, so `:down` does nothing if there's no row beneath the
+node's subtree, even where `:outdent` would move it.
 
 A call fails if its node is unknown, or if it would move a node that's hidden. It then changes
 nothing.
 
 Each call takes at most linear time, and nothing recurses. With a million rows, a pointer move took
-1 to 10 ms, and starting a drag, dropping or a command took 10 to 35 ms.
+up to 10 ms, or 30 ms if they were a million levels deep. Starting a drag, dropping or a command
+took 10 to 45 ms.
 
 ## What's proved
 These are claims on the calls that you make. They're checked for Int nodes, and for any rule about

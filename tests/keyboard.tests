@@ -43,6 +43,7 @@ test "outdent follows the parent, and leaves later siblings where they are" {
 test "a command with nowhere to go does nothing" {
   expect after("x .y", each(Command.all)) is none
   expect after("a .x .b", :indent) is none
+  expect after("a .x ..y", :down) is none
   expect after("a .b .x .c d", each(Command.all), refusing: ["top", "a", "b", "c", "d"]) is none
 }
 
