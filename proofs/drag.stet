@@ -19,6 +19,7 @@ proof fn staying_row_shows_alike<Node: Key + Copy + Owned>(
       == tree.encloses(rows, lifted.index_before(outer), at, rows[at].depth)
   }
 
+  // No dragged row is an ancestor of one that stays, so it can't hide it.
   prove every outer in lifted.origin..lifted.origin + lifted.branch.size {
     not tree.encloses(rows, outer, at, rows[at].depth)
   }
@@ -172,7 +173,6 @@ proof fn Drag.finds_closed_branch(self, pointer: Pointer, rows: [Row<Node>], i: 
   if i < rest.size and tree.is_visible(rest, @opened, i) {
     tree.numbers_rise(rest, @opened, i, rest.size)
     tree.numbers_rise(rest, @opened, min(i, @lifted.origin), max(i, @lifted.origin))
-    prove (i < @lifted.origin) == (number < @home)
     spec beneath = @gaps[number + 1]
     tree.numbers_rise(rest, @opened, min(i, beneath.start - 1), max(i, beneath.start - 1))
     prove beneath.start == i + 1
