@@ -1,20 +1,10 @@
 # Notes
 
 ## Open questions about the spec
-- **Does a branch "receive the drop" when the node lands deeper inside it?** We say yes. Every
-  branch around the landing place stays open, since closing one would hide the node that was
-  just dropped.
-- **Where does a node go when it's dropped into a branch that's still closed?** We make it the
-  first child and open the branch, because only then does it appear exactly at the line.
-- **Is "nearest the pointer" measured from the pointer's tip, or by how far it has moved?** By how
-  far it has moved sideways since the drag began, so a row can be picked up anywhere along its text.
 - **How should a drag reach the very top when rows are one cell high?** A cell means the gap beneath
   it, so the pointer has to go above the first row. If the outline starts on a terminal's top line,
   only `:up` gets there. The alternative is for a row above the dragged one to mean the gap
   above it.
-- **Should `:down` take the outline's last node out of its branch?** We say no, since it would pass
-  no row, and `:outdent` does that. But `:up` does take a first child out, so the two aren't mirror
-  images.
 
 ## Rules that must always hold
 1. A node is never dropped inside its own subtree.
@@ -31,6 +21,8 @@
    its `accepts` does. So a function with a `proved require` is `internal` or private, never `pub`.
 
 ## Other rules
+- The depth follows how far the pointer has moved sideways since the drag began, so a row can be
+  picked up anywhere along its text.
 - When two permitted depths are equally near, the shallower is chosen.
 - If no depth in the nearest gap is permitted, there's no line. It doesn't jump to another gap.
 - The pointer is at the center of its pixel, and if that's halfway between two gaps, it means the
@@ -41,11 +33,16 @@
   them.
 - The node's own place is offered like any other, so its present parent has to accept it too.
 - A node without children can become a parent, unless the caller's function refuses that.
+- A drop into a branch that's still closed makes the node its first child and opens the branch,
+  because only then does it appear exactly at the line.
 - If the line's parent refuses the node at the drop, nothing moves. No other depth is tried.
 - A branch that hovering opened stays open until the drag ends. The dragged rows never open.
 - Any closed branch opens on hovering, even one that refuses the node, since a branch inside it may
   not.
-- Every move opens the branches around the node's new place.
+- Every branch around the landing place counts as receiving the drop. So every move opens them all,
+  since closing one would hide the node.
+- `:down` does nothing when there's no row beneath the node's subtree, although `:up` takes a first
+  child out of its branch.
 - Indenting under a closed sibling by keyboard makes the node its last child, as a drag would after
   hovering over it.
 - Outdenting leaves the node's later siblings with their parent, and does nothing if no ancestor's
