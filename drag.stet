@@ -191,7 +191,7 @@ pub spec fn Drag.is_nearest_line(
   accepts: fn(Node?, Node) -> Bool,
 ) -> Bool {
   pointer = @pointer else return line is none
-  number = pointer.gap(tree.drawn_above(rows, @opened, rows.size))
+  number = @gap_meant_by(pointer, rows)
   sideways = pointer.x - @start_x
   any gap: Gap {
     @is_screen_gap(rows, number, gap) and any slot: Slot? {
@@ -202,6 +202,30 @@ pub spec fn Drag.is_nearest_line(
           and @is_clear_of_branch(drawn, rows, number)
         none => slot is none
       }
+    }
+  }
+}
+
+// The number of the gap on the screen that the pointer means.
+spec fn Drag.gap_meant_by(self, pointer: Pointer, rows: [Row<Node>]) -> Int {
+  pointer.gap(tree.drawn_above(rows, @opened, rows.size))
+}
+
+// However high each row on the screen is, every gap that the node could go in is meant by some
+// pixel of some row. So the pointer never has to go above the first row or below the last.
+pub proof fn Drag.reaches_every_gap(
+  self,
+  rows: [Row<Node>],
+  heights: [Length],
+  gap: Gap,
+  x: Pixels,
+) {
+  require @is_over(rows), heights.size == tree.drawn_above(rows, @opened, rows.size)
+  require tree.is_visible_gap(@lifted.rest, @opened, gap)
+
+  claim any row in 0..heights.size {
+    any y in 0..heights[row] {
+      @is_screen_gap(rows, @gap_meant_by(Pointer(x, y, heights[row], row), rows), gap)
     }
   }
 }

@@ -1,4 +1,4 @@
-import outline { Command, DragOptions, Move, Outline, Pointer }
+import outline { Command, DragOptions, Move, Outline, Place, Pointer }
 import ./model { Model }
 
 const options = DragOptions { indent_width: 4, hover_delay: 2s }
@@ -269,6 +269,65 @@ test "a drag can make each move of a command in a longer outline" (
     expect by_key.rows == by_drag.rows
     refusing.push(move.to.parent)
   }
+}
+
+// Tries every depth at every pixel of every row. No time passes, so hovering opens nothing more.
+fn expect_every_place_in_reach(
+  edit outline: Outline<Int>,
+  shown: Model,
+  node: Int,
+  height_of: fn(Int) -> Int,
+) {
+  home = shown.place_of(node)
+  depth = shown.depth_of(home)
+  deepest = shown.visible().map(row => row.depth + 1).max() else 0
+  var reached = Set<Place<Int>>()
+  for row in 0..shown.visible().size {
+    for y in 0..height_of(row) {
+      for level in 0..=deepest {
+        pointer = Pointer(4 * (level - depth), y, height_of(row), row)
+        if outline.drag_to(pointer, 0s, (_, _) => true) is some(line) {
+          reached.add(line.move?.to else home)
+        }
+      }
+    }
+  }
+
+  expect reached == Set.of(shown.moves_on_screen(node).map(move => move.to))
+}
+
+test "every place in every outline of six rows can be reached without leaving the rows" {
+  set_time_limit(120s)
+  model = Model.new(each(all_shapes(6)))
+  for row in model.visible() {
+    var outline = model.outline()
+    outline.start_drag(row.node, 0, options)
+    for height in 1..=3 {
+      expect_every_place_in_reach(edit outline, model, row.node, _ => height)
+    }
+  }
+}
+
+type Height = Int where 1 <= it <= 5
+
+test "every place can be reached among rows of mixed heights, and in branches that hovering opened" (
+  shape: LongShape,
+  pick: u8,
+  hovers: [u8; 3],
+  heights: [Height; 8],
+) {
+  var shown = long_model(shape), outline = shown.outline()
+  node = shown.visible()[pick % shown.visible().size].node
+  outline.start_drag(node, 0, options)
+  for hover in hovers {
+    row = hover % shown.visible().size
+    outline.drag_to(Pointer(0, 2, 4, row), 0s, (_, _) => true)
+    outline.tick(options.hover_delay, (_, _) => true)
+    branch = shown.visible()[row].node
+    if not shown.lineage(branch).has(node) { shown = shown.with_open([branch]) }
+  }
+
+  expect_every_place_in_reach(edit outline, shown, node, row => heights[row % heights.size])
 }
 
 // A rule that keeps state, which the proofs don't cover. It may answer one question both ways.

@@ -108,6 +108,12 @@ fn Model.above_after(self, move: Move<Int>) -> List<Int> {
   moved.above_gap(moved.row_of(move.node), move.node)
 }
 
+// Returns the moves that the screen offers, which are those that show no hidden row above the node.
+pub fn Model.moves_on_screen(self, node: Int) -> List<Move<Int>> {
+  shown = @visible().map(row => row.node)
+  @moves(node, (_, _) => true).filter(move => @above_after(move).all(above => shown.has(above)))
+}
+
 // Returns the move that would have the node drawn in this gap, as near as it can be to `indent`.
 pub fn Model.aim(
   self,
@@ -146,10 +152,8 @@ pub fn Model.choices(self, command: Command, node: Int) -> List<Move<Int>> {
 // Returns the moves that pass some of the rows on the screen in this direction, and go no deeper.
 // Those that pass the fewest come first, and among them the deepest.
 fn Model.moves_no_deeper(self, node: Int, direction: Int) -> List<Move<Int>> {
-  shown = @visible().map(row => row.node)
-  @moves(node, (_, _) => true)
+  @moves_on_screen(node)
     .filter(move => @depth_of(move.to) <= @depth_of(move.from))
-    .filter(move => @above_after(move).all(above => shown.has(above)))
     .map(move => (move, direction * (@above_after(move).size - @row_of(node))))
     .filter(((_, passed)) => passed > 0)
     .sorted_by(((move, passed)) => (passed, -@depth_of(move.to)))
