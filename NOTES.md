@@ -1,17 +1,14 @@
 # Notes
 
 ## Open questions about the spec
-- **How should a drag reach the very top when rows are one cell high?** A cell means the gap beneath
-  it, so the pointer has to go above the first row. If the outline starts on a terminal's top line,
-  only `:up` gets there. The alternative is for a row above the dragged one to mean the gap
-  above it.
+None.
 
 ## Rules that must always hold
 1. A node is never dropped inside its own subtree.
 2. A move never loses or repeats a node. The node takes its whole subtree along, and nothing else
    changes parent or order.
 3. A node never goes to a parent that refuses it.
-4. The depth chosen is the permitted one nearest the pointer.
+4. The line is in a gap that's nearest the pointer, at the permitted depth nearest the pointer.
 5. The drop lands exactly where the line showed, and the move that's reported says the same.
 6. Branches opened by hovering close again unless they received the drop, and a canceled drag
    changes nothing.
@@ -19,14 +16,17 @@
 8. A call that fails changes nothing, so a drag that's in progress goes on.
 9. A program that imports the package can be released without proving the package's claims, whatever
    its `accepts` does. So a function with a `proved require` is `internal` or private, never `pub`.
+10. Whatever the height of the rows, a drag can reach every place that the outline on the screen
+    offers without the pointer going above its first row or below its last.
 
 ## Other rules
 - The depth follows how far the pointer has moved sideways since the drag began, so a row can be
   picked up anywhere along its text.
 - When two permitted depths are equally near, the shallower is chosen.
 - If no depth in the nearest gap is permitted, there's no line. It doesn't jump to another gap.
-- The pointer is at the center of its pixel, and if that's halfway between two gaps, it means the
-  lower. So where a row is one cell high, as in a terminal, it means the gap beneath the row.
+- The pointer is at the center of its pixel. If that's exactly halfway between two gaps, it means
+  the upper on a row that's drawn above the dragged rows, and otherwise the lower. That goes by the
+  screen at that event, with the branches that hovering has opened.
 - A pointer above or below the outline means the first or the last gap.
 - The dragged rows stay where they were until the drop. The gaps above, among and beneath them all
   count as the node's own gap, and a line that would look as if it were inside them is drawn above

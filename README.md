@@ -63,8 +63,13 @@ program, which hovers, uses the keyboard and makes each move in its own data.
 - **The pointer** is `Pointer(x, y, row_height)`, with y measured from the top of the first row. If
   rows differ in height, add `row: n` for the visible row that's under the pointer, and give y and
   the height for that row. For right-to-left text, negate every x.
+- **In a terminal,** give x and y in cells, and a `row_height` of 1. A cell on a row above the
+  dragged rows means the gap above that row, and a cell on any other row means the gap beneath it.
+  So dragging onto the first row reaches the very top. The middle pixel of any row whose height is
+  odd follows the same rule.
 - **Hovering** over the middle half of a closed branch opens it after `hover_delay`, which is 600 ms
-  unless you set it. `now` is the time since any fixed moment.
+  unless you set it. In a terminal, that's anywhere on its row. `now` is the time since any fixed
+  moment.
 
 | Command | Usual key | Where the node goes |
 |-|-|-|
@@ -98,6 +103,10 @@ who accepts what that only reads its data. Your own release doesn't have to prov
 **Drags:**
 - `drag_to` and `tick` take the gap on the screen that's nearest the pointer. Of its places, they
   return the permitted one whose depth is nearest the pointer, and none only if none is permitted.
+- Of two gaps that are equally near, they take the upper on a row above the dragged rows, and
+  otherwise the lower.
+- Whatever each row's height, some pixel of some row means each gap on the screen, counting those
+  around the dragged rows as one. So the pointer never has to go above or below the outline.
 - The line has that depth and its indent. It's drawn in that gap, or just above the dragged rows if
   it would look as if it were inside them.
 - A drop makes exactly the move that came with the last line, as long as the parent still accepts
@@ -128,6 +137,7 @@ who accepts what that only reads its data. Your own release doesn't have to prov
 
 ## What's only tested
 - That a drag could make each move that a command makes.
+- That a drag which stays on the rows can reach every depth in every gap. Reaching the gaps is proved.
 - That `from_children` gives each node the right parent and position, adds no others, and fails just
   for a repeated node.
 - Each error's message, and the default `hover_delay`.

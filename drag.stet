@@ -78,7 +78,7 @@ pub fn Drag.point_at(edit self, pointer: Pointer, now: Duration, accepts: fn(Nod
   @pointer = pointer
   @follow_hover(pointer, now)
 
-  gap = pointer.gap(@row_count())
+  gap = pointer.gap(@row_count(), @home)
   sideways = pointer.x - @start_x
   slot = @lifted.nearest_slot(@gap_without_branch(gap), sideways, @options.indent_width, accepts)
   @aim = slot.map(chosen => Aim { slot: chosen, gap: @gap_to_draw(gap, chosen.depth) })
@@ -159,7 +159,7 @@ fn Drag.gap_to_draw(self, gap: Size, depth: Size) -> Size {
 }
 
 spec fn Drag.is_aimed_at(self, pointer: Pointer, accepts: fn(Node?, Node) -> Bool) -> Bool {
-  number = pointer.gap(@row_count())
+  number = pointer.gap(@row_count(), @home)
   index = @staying_above(number)
   sideways = pointer.x - @start_x
   @lifted.is_nearest(@aim?.slot, @gaps[index], sideways, @options.indent_width, accepts)
@@ -208,7 +208,8 @@ pub spec fn Drag.is_nearest_line(
 
 // The number of the gap on the screen that the pointer means.
 spec fn Drag.gap_meant_by(self, pointer: Pointer, rows: [Row<Node>]) -> Int {
-  pointer.gap(tree.drawn_above(rows, @opened, rows.size))
+  top = tree.drawn_above(rows, @opened, @lifted.origin)
+  pointer.gap(tree.drawn_above(rows, @opened, rows.size), top)
 }
 
 // However high each row on the screen is, every gap that the node could go in is meant by some
@@ -228,6 +229,18 @@ pub proof fn Drag.reaches_every_gap(
       @is_screen_gap(rows, @gap_meant_by(Pointer(x, y, heights[row], row), rows), gap)
     }
   }
+
+  // Use the top pixel of the row below the gap if that's above the dragged rows, and otherwise the
+  // bottom pixel of the row above it.
+  same_screen(@lifted, rows, @opened)
+  tree.has_every_gap(@lifted.rest, @opened, @gaps, gap)
+  index = tree.drawn_above(@lifted.rest, @opened, gap.start)
+  number = if index < @home { index } else { index + @own_rows }
+  tree.numbers_rise(@lifted.branch, Set(), 0, @lifted.branch.size)
+  row = if index < @home { number } else { number - 1 }
+  y = if index < @home { 0 } else { heights[row] - 1 }
+  prove @gap_meant_by(Pointer(x, y, heights[row], row), rows) == number
+  @finds_screen_gap(rows, number)
 }
 
 // The line has the slot's depth, and promises the move to it.

@@ -4,8 +4,9 @@
 pub type Pixels = Int where -(1 << 31) <= it < 1 << 31
 pub type Length = Pixels where it > 0
 
-// `quarter` counts quarters of a row down from the top of the first visible row.
-pub type Pointer { pub readonly x: Pixels, quarter: Int }
+// `quarter` counts quarters of a row down from the top of the first visible row. `is_halfway` says
+// that the pointer is exactly as far from the gap above its row as from the gap beneath.
+pub type Pointer { pub readonly x: Pixels, quarter: Int, is_halfway: Bool }
   claim @quarter.abs() < 1 << 60  // Any row and y give less, so rounding it can't overflow.
 
 // `y` is measured down from the top of the visible row numbered `row`. If your rows are all one
@@ -15,13 +16,18 @@ pub fn Pointer.new(x: Pixels, y: Pixels, row_height: Length, row: Size = 0) -> P
   claim never panics
 
   // The 2 measures to the center of the pixel, so that a row's two halves are the same size.
-  Pointer { x, quarter: 4 * row + (4 * y + 2).floor_div(row_height) }
+  quarter = 4 * row + (4 * y + 2).floor_div(row_height)
+  Pointer { x, quarter, is_halfway: 2 * y.floor_mod(row_height) + 1 == row_height }
 }
 
 // Returns the number of rows above the nearest gap. A pointer that's past either end of the outline
-// means the gap at that end.
-internal fn Pointer.gap(self, row_count: Size) -> Size {
-  (@quarter + 2).floor_div(4).clamp(0, row_count)
+// means the gap at that end. `home` is the number of rows above the dragged ones. On one of those,
+// a tie goes to the gap above, or else rows that are one cell high would leave the top out of
+// reach.
+internal fn Pointer.gap(self, row_count: Size, home: Size) -> Size {
+  row = @quarter.floor_div(4)
+  nearest = if @is_halfway and row < home { row } else { (@quarter + 2).floor_div(4) }
+  nearest.clamp(0, row_count)
 }
 
 // Returns the number of the row that the pointer is in the middle half of. Near a row's edge, the
@@ -31,18 +37,35 @@ internal fn Pointer.hovered_row(self, row_count: Size) -> Size? {
   if 0 <= row < row_count and @quarter.floor_mod(4) is 1 | 2 { row } else { none }
 }
 
-// No gap is nearer to the center of the pointer's pixel, and a tie goes to the lower one. Distances
-// are doubled, to keep them whole.
-pub proof fn means_nearest_gap(x: Pixels, y: Pixels, height: Length, row: Size, row_count: Size) {
+// No gap is nearer to the center of the pointer's pixel. A tie goes to the upper one if the row
+// between the two is above the dragged rows, and otherwise to the lower. Distances are doubled, to
+// keep them whole.
+pub proof fn means_nearest_gap(
+  x: Pixels,
+  y: Pixels,
+  height: Length,
+  row: Size,
+  row_count: Size,
+  home: Size,
+) {
   spec center = 2 * (row * height + y) + 1
-  spec gap = Pointer(x, y, height, row).gap(row_count)
+  spec gap = Pointer(x, y, height, row).gap(row_count, home)
 
   claim Pointer(x, y, height, row).x == x and gap <= row_count
   claim every other in 0..=row_count {
     least = (2 * gap * height - center).abs()
     distance = (2 * other * height - center).abs()
-    least < distance or (least == distance and other <= gap)
+    wins_tie = if min(gap, other) < home { gap <= other } else { gap >= other }
+    least < distance or (least == distance and wins_tie)
   }
+
+  // The pointer is in the row `under`, and means one of that row's two edges.
+  under = row + y.floor_div(height)
+  offset = 2 * y.floor_mod(height) + 1
+  is_upper = offset < height or (offset == height and under < home)
+  prove center == 2 * under * height + offset
+  prove Pointer(x, y, height, row).quarter == 4 * under + (2 * offset).floor_div(height)
+  prove gap == (if is_upper { under } else { under + 1 }).clamp(0, row_count)
 }
 
 // The pointer is on a row just when its pixel's center is from 1/4 to 3/4 of the way down that row.
@@ -52,5 +75,12 @@ pub proof fn means_middle_half(x: Pixels, y: Pixels, height: Length, row: Size, 
   claim every other: Size {
     (Pointer(x, y, height, row).hovered_row(row_count) == some(other))
       == (other < row_count and (4 * other + 1) * height <= 2 * center < (4 * other + 3) * height)
+  }
+
+  quarter = Pointer(x, y, height, row).quarter
+  prove quarter * height <= 2 * center < (quarter + 1) * height
+  prove every other: Size {
+    ((4 * other + 1) * height <= 2 * center) == (4 * other + 1 <= quarter)
+      and (2 * center < (4 * other + 3) * height) == (quarter < 4 * other + 3)
   }
 }

@@ -102,7 +102,7 @@ pub proof fn Drag.line_is_nearest(self, rows: [Row<Node>], accepts: fn(Node?, No
   claim @is_nearest_line(@line(), rows, accepts)
 
   same_screen(@lifted, rows, @opened)
-  if @pointer is some(pointer) { @finds_screen_gap(rows, pointer.gap(@row_count())) }
+  if @pointer is some(pointer) { @finds_screen_gap(rows, pointer.gap(@row_count(), @home)) }
 }
 
 // Opening the branches around the slot shows no row above it that was hidden.
