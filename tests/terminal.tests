@@ -1,5 +1,5 @@
 // Drags over rows that are one cell high, where the pointer is always halfway between two gaps.
-import outline { DragOptions, Outline, Pointer }
+import outline { DragOptions, Outline, Place, Pointer }
 import ./sketch { anything, drawn, sketch }
 
 // Each level is indented by two cells, and the pointer goes down at x = 0.
@@ -36,4 +36,60 @@ test "a drag of one cell passes the neighbor, whether it's up or down" {
 
   var outline = picking_up("a b c", node)
   expect line_at(edit outline, 0, y) == line
+}
+
+test "sideways movement settles the depth in the gap that a cell means" {
+  (x, y, line) = each(
+    (0, 3, "gap 3, top[1]"),
+    (2, 3, "gap 3, a[1]"),
+    (4, 3, "gap 3, b[1]"),
+    (6, 3, "gap 3, c[0]"),
+    (2, 4, "gap 4, d[0]"),
+  )
+
+  var outline = picking_up("a .b ..c d x", "x")
+  expect line_at(edit outline, x, y) == line
+}
+
+test "a cell whose gap has no permitted depth has no line, although the row's other gap has one" {
+  var outline = picking_up("a .b ..c d x", "x")
+  expect outline.drag_to(Pointer(0, 0, 1), 0s, (parent, _) => parent is not none) is none
+  line = try outline.drag_to(Pointer(0, 1, 1), 0s, (parent, _) => parent is not none)
+  expect line.gap == 1 and line.depth == 1
+  expect line.move?.to == Place<Text> { parent: "a", position: 0 }
+}
+
+test "hovering opens the branch that the pointer is on, while the line stays above it" {
+  var outline = picking_up("a+ .b c x", "x")
+  expect line_at(edit outline, 0, 0) == "gap 0, top[0]" and outline.next_tick() == 600ms
+  expect outline.tick(600ms, anything)?.gap == 0 and drawn(outline) == "a .b c x"
+
+  goes_on = each(false, true)
+  if goes_on {
+    line = try outline.drag_to(Pointer(0, 1, 1), 700ms, anything)
+    expect line.gap == 1 and line.depth == 1
+  }
+
+  expect outline.drop(anything) is not none
+  expect drawn(outline) == if goes_on { "a .x .b c" } else { "x a+ c" }
+}
+
+test "above and beneath go by the screen, with the branches that hovering has opened" {
+  var outline = picking_up("a+ .b .c x d", "x")
+  expect line_at(edit outline, 0, 2) == "gap 3, top[2]"
+  outline.drag_to(Pointer(0, 0, 1), 0s, anything)
+  outline.tick(600ms, anything)
+  line = try outline.drag_to(Pointer(0, 2, 1), 700ms, anything)
+  expect line.gap == 2 and line.depth == 1
+  expect line.move?.to == Place<Text> { parent: "a", position: 1 }
+}
+
+test "in a taller row, only a pixel that's exactly halfway goes by where the dragged row is" {
+  var outline = picking_up("a b x c", "x")
+  gaps = [3, 4, 5, 9, 10, 11].map(y => outline.drag_to(Pointer(0, y, 3), 0s, anything)?.gap)
+  expect gaps == [1, 1, 2, 3, 4, 4]
+  expect outline.drag_to(Pointer(0, 1, 3, row: 1), 0s, anything)?.gap == 1
+  expect outline.drag_to(Pointer(0, 1, 3, row: 3), 0s, anything)?.gap == 4
+  expect outline.drag_to(Pointer(0, 29, 20), 0s, anything)?.gap == 1
+  expect outline.drag_to(Pointer(0, 30, 20), 0s, anything)?.gap == 2
 }
