@@ -5,6 +5,7 @@ const options = DragOptions { indent_width: 4, hover_delay: 2s }
 
 type Small = Int where 0 <= it < 8
 type Shape = List<(Small, Bool)> where it.size <= 8
+type Height = Int where 1 <= it <= 5
 
 // One bit for each of the nodes, and one for the top level, says that it refuses children.
 type Refusals = Int where 0 <= it < 512
@@ -92,31 +93,31 @@ test "picking up any row of any outline of six marks just its branch as dragged"
 // These are the little Schröder numbers, which count such trees.
 expect [1, 2, 3, 4, 5, 6].map(all_shapes).map(shapes => shapes.size) == [1, 3, 11, 45, 197, 903]
 
-// Each event comes a second after the last. A row is 4 pixels high, and the pointer can go a row
-// past either end.
-data Motion { quarter: u8, sideways: i8, ticks: Int where 0 <= it <= 2, refusals: Refusals }
+// Each event comes a second after the last. The pointer can go a row past either end.
+data Motion { y: u8, sideways: i8, ticks: Int where 0 <= it <= 2, refusals: Refusals }
 data Gesture { pick: Small, motions: Motions, is_canceled: Bool, refusals: Refusals }
 type Motions = List<Motion> where it.size <= 5
 type Gestures = List<Gesture> where it.size <= 4
 
 // Makes the drag in the outline, and returns what the model should then be.
-fn perform(edit outline: Outline<Int>, model: Model, gesture: Gesture) -> Model {
+fn perform(edit outline: Outline<Int>, model: Model, gesture: Gesture, height: Height) -> Model {
   node = model.visible()[gesture.pick % model.visible().size].node
   outline.start_drag(node, 50, options)
   var shown = copy model, now = 0s, resting_on: Int? = none, since = 0s
   for motion in gesture.motions {
-    y = Int(motion.quarter) % (4 * shown.visible().size + 8) - 4
+    y = Int(motion.y) % (height * (shown.visible().size + 2)) - height
     sideways = Int(motion.sideways) % 16
     for event in 0..=motion.ticks {
       now += 1s
       if event == 0 {
-        pointer = Pointer(50 + sideways, y, 4)
+        pointer = Pointer(50 + sideways, y, height)
         outline.drag_to(pointer, now, (parent, _) => accepts(motion.refusals, parent))
       } else {
         outline.tick(now, (parent, _) => accepts(motion.refusals, parent))
       }
 
-      under = if y % 4 is 1 | 2 { shown.visible().get(y / 4)?.node } else { none }
+      is_in_middle = y >= 0 and height <= 4 * (y % height) + 2 < 3 * height
+      under = if is_in_middle { shown.visible().get(y / height)?.node } else { none }
       if under != resting_on {
         resting_on = under
         since = now
@@ -132,7 +133,7 @@ fn perform(edit outline: Outline<Int>, model: Model, gesture: Gesture) -> Model 
       expect outline.next_tick() == if is_waiting { some(since + 2s) } else { none }
 
       expect_same_picture(outline, shown, node)
-      gap = (y + 2).floor_div(4).clamp(0, shown.visible().size)
+      gap = shown.gap_at(y, height, node)
       expect_right_line(outline, shown, node, gap, sideways, motion.refusals)
     }
   }
@@ -156,13 +157,14 @@ fn perform(edit outline: Outline<Int>, model: Model, gesture: Gesture) -> Model 
 test "drags with hovering and changing rules agree with the model" (
   shape: Shape,
   gestures: Gestures,
+  height: Height,
 ) {
   var model = Model.new(
     [(0, false), (1, false)].list() + shape.first_items(6).map(row => (Int(row.0), row.1))
   )
   var outline = model.outline()
   for gesture in gestures {
-    model = perform(edit outline, model, gesture)
+    model = perform(edit outline, model, gesture, height)
     expect outline.rows == model.outline().rows
     expect_same_picture(outline, model)
   }
@@ -307,8 +309,6 @@ test "every place in every outline of six rows can be reached without leaving th
     }
   }
 }
-
-type Height = Int where 1 <= it <= 5
 
 test "every place can be reached among rows of mixed heights, and in branches that hovering opened" (
   shape: LongShape,

@@ -100,6 +100,15 @@ pub fn Model.row_of(self, node: Int) -> Size {
   @visible().find_where(row => row.node == node) else panic("node {node} is hidden")
 }
 
+// Returns the gap that's nearest the center of this pixel. If there are two, the row between them
+// means the upper if it's above the dragged one, and otherwise the lower.
+pub fn Model.gap_at(self, y: Int, row_height: Int, dragged: Int) -> Int {
+  distances = List.filled_by(@visible().size + 1, gap => (2 * gap * row_height - 2 * y - 1).abs())
+  upper = distances.find_min_by(distance => distance) else panic("there's always a gap")
+  is_tie = distances.get(upper + 1) == distances[upper]
+  if is_tie and upper >= @row_of(dragged) { upper + 1 } else { upper }
+}
+
 pub fn Model.depth_of(self, place: Place<Int>) -> Size { @lineage(place.parent).size }
 
 // Returns the nodes that would be drawn above the moving one, once it had moved.
