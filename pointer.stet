@@ -63,7 +63,6 @@ pub proof fn means_nearest_gap(
   under = row + y.floor_div(height)
   offset = 2 * y.floor_mod(height) + 1
   is_upper = offset < height or (offset == height and under < home)
-  prove center == 2 * under * height + offset
   prove Pointer(x, y, height, row).quarter == 4 * under + (2 * offset).floor_div(height)
   prove gap == (if is_upper { under } else { under + 1 }).clamp(0, row_count)
 }
@@ -77,6 +76,8 @@ pub proof fn means_middle_half(x: Pixels, y: Pixels, height: Length, row: Size, 
       == (other < row_count and (4 * other + 1) * height <= 2 * center < (4 * other + 3) * height)
   }
 
+  // The center lies in this quarter of a row, so comparing pixels is the same as comparing
+  // quarters.
   quarter = Pointer(x, y, height, row).quarter
   prove quarter * height <= 2 * center < (quarter + 1) * height
   prove every other: Size {
