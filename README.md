@@ -103,12 +103,12 @@ who accepts what that only reads its data. Your own release doesn't have to prov
 **Drags:**
 - `drag_to` and `tick` take the gap on the screen that's nearest the pointer. Of its places, they
   return the permitted one whose depth is nearest the pointer, and none only if none is permitted.
-- Of two gaps that are equally near, they take the upper on a row above the dragged rows, and
-  otherwise the lower.
-- Whatever each row's height, some pixel of some row means each gap on the screen, counting those
-  around the dragged rows as one. So the pointer never has to go above or below the outline.
 - The line has that depth and its indent. It's drawn in that gap, or just above the dragged rows if
   it would look as if it were inside them.
+- Of two gaps that are equally near, the pointer means the upper if it's on a row above the dragged
+  rows, and otherwise the lower.
+- Whatever each row's height, some pixel of some row means each gap on the screen, counting those
+  around the dragged rows as one. So the pointer never has to go above or below the outline.
 - A drop makes exactly the move that came with the last line, as long as the parent still accepts
   the node. The node appears at the line's depth, after just those other rows that were above the
   line, and no hidden row appears above it.
@@ -137,7 +137,7 @@ who accepts what that only reads its data. Your own release doesn't have to prov
 
 ## What's only tested
 - That a drag could make each move that a command makes.
-- That a drag which stays on the rows can reach every depth in every gap. Reaching the gaps is proved.
+- That a drag can reach every depth in each gap. Reaching the gap is proved.
 - That `from_children` gives each node the right parent and position, adds no others, and fails just
   for a repeated node.
 - Each error's message, and the default `hover_delay`.
@@ -148,7 +148,8 @@ who accepts what that only reads its data. Your own release doesn't have to prov
 - That a program that imports the package can be released, whatever its function does.
 
 The tests also compare the package with a plain model: drags and commands on every outline of six
-rows, commands on deeper ones, and generated drags with hovering and changing rules.
+rows, commands on deeper ones, and generated drags with hovering and changing rules, over rows 1 to
+5 pixels high.
 
 ## What's checked at run time
 `drag_to`, `tick` and `line` multiply the line's depth by `indent_width`. That could overflow, but
