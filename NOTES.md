@@ -1,15 +1,17 @@
 # Notes
 
 ## Open questions about the spec
-None.
+- What should `drop` do in a drag of several roots? It can only report one move, and rule 12 needs
+  them all. For now it ends the drag and moves nothing, and the line's `move` is none to match.
+  `drop_selection` and `line_moves` give the list, and work for every drag.
 
 ## Rules that must always hold
 1. A node is never dropped inside its own subtree.
-2. A move never loses or repeats a node. The node takes its whole subtree along, and nothing else
-   changes parent or order.
+2. A move never loses or repeats a node. Each node that's moved takes its whole subtree along, and
+   nothing else changes parent or order.
 3. A node never goes to a parent that refuses it.
 4. The line is in a gap that's nearest the pointer, at the permitted depth nearest the pointer.
-5. The drop lands exactly where the line showed, and the move that's reported says the same.
+5. The drop lands exactly where the line showed, and the moves that are reported say the same.
 6. Branches opened by hovering close again unless they received the drop, and a canceled drag
    changes nothing.
 7. A keyboard command only makes a move that a drag could make, and `preview` gives that same move.
@@ -18,29 +20,44 @@ None.
    its `accepts` does. So a function with a `proved require` is `internal` or private, never `pub`.
 10. Whatever the height of the rows, a drag can reach every place that the outline on the screen
     offers without the pointer going above its first row or below its last.
+11. A selection moves whole or not at all. Its roots land together, in reading order, exactly where
+    the line or preview showed, and never inside a dragged subtree or under a parent that refuses
+    one of them.
+12. Whichever call moves nodes, making the moves that it reports in the caller's own data, one after
+    another, gives exactly the tree that the package then has.
+13. A selection of one node gets the same lines and moves as that node does by itself.
 
 ## Other rules
+- A selection's order doesn't matter, and a repeat counts once. A selected node that's inside
+  another travels with it, even if it's hidden. The others are the roots. The held node, which the
+  pointer went down on, counts as selected.
+- A call on a selection fails as unknown if any of its nodes is, and otherwise as hidden if a root
+  or the held node is. A command on an empty selection has nowhere to go.
+- In a list of moves, only roots move, each at most once, and no move leaves its node where it was.
+  The list is empty just when the outline wouldn't change.
 - The depth follows how far the pointer has moved sideways since the drag began, so a row can be
-  picked up anywhere along its text.
+  picked up anywhere along its text. It starts from the root that is or contains the held node.
 - When two permitted depths are equally near, the shallower is chosen.
 - If no depth in the nearest gap is permitted, there's no line. It doesn't jump to another gap.
 - The pointer is at the center of its pixel. If that's exactly halfway between two gaps, it means
-  the upper on a row that's drawn above the dragged rows, and otherwise the lower. That goes by the
+  the upper on a row that's drawn above the held one, and otherwise the lower. That goes by the
   screen at that event, with the branches that hovering has opened.
 - A pointer above or below the outline means the first or the last gap.
-- The dragged rows stay where they were until the drop. The gaps above, among and beneath them all
-  count as the node's own gap, and a line that would look as if it were inside them is drawn above
-  them.
+- The dragged rows stay where they were until the drop. The gaps above, among and beneath an
+  unbroken run of them all offer the same places. A line that's among them, or just beneath them and
+  deeper than the run's last root, is drawn above the run.
 - The node's own place is offered like any other, so its present parent has to accept it too.
 - A node without children can become a parent, unless the caller's function refuses that.
 - A drop into a branch that's still closed makes the node its first child and opens the branch,
   because only then does it appear exactly at the line.
-- If the line's parent refuses the node at the drop, nothing moves. No other depth is tried.
+- If the line's parent refuses any root at the drop, nothing moves. No other depth is tried.
 - A branch that hovering opened stays open until the drag ends. The dragged rows never open.
 - Any closed branch opens on hovering, even one that refuses the node, since a branch inside it may
   not.
 - Every branch around the landing place counts as receiving the drop. So every move opens them all,
   since closing one would hide the node.
+- A command treats the roots as one node that stands where the first is, or the last for `:down`,
+  among the rows that stay behind. If that has nowhere to go, nothing moves, even if they're apart.
 - `:down` does nothing when there's no row beneath the node's subtree, although `:up` takes a first
   child out of its branch.
 - Indenting under a closed sibling by keyboard makes the node its last child, as a drag would after
@@ -51,4 +68,3 @@ None.
   if the branch was in that state already or the command has nowhere to go.
 - A node that's only on the screen because of hovering counts as hidden for a command or a new drag,
   since either would close its branch again.
-- One node is dragged at a time.
