@@ -10,11 +10,13 @@ import ./tree { Gap, Row }
 pub data Slot { at: Size, depth: Size, parent: Size? }
 
 // The rows of `branch` came from just before `rest[origin]`, and still have their old depths.
+// `staying_above` counts the rows of `rest` that were above each index of the whole outline.
 pub type Lifted<Node: Key + Copy + Owned> {
   pub readonly branch: List<Row<Node>>,
   pub readonly rest: List<Row<Node>>,
   pub readonly origin: Size,
   pub readonly parents: List<Size?>,
+  pub readonly staying_above: List<Size>,
 }
   claim is_branch(@branch) and tree.is_tree(@rest) and has_room(@rest, @origin, @branch[0].depth)
   claim tree.has_no_repeats(@branch) and tree.has_no_repeats(@rest)
@@ -34,12 +36,21 @@ internal fn Lifted.new(rows: [Row<Node>], start: Size) -> Lifted<Node> {
   end = tree.branch_end(rows, start)
   rest = rows[..start] + rows[end..]
   parents = tree.parent_indexes(rest)
-  Lifted { branch: rows[start..end], rest, origin: start, parents }
+  staying_above = List.filled_by(rows.size + 1, at => Size(at - (at - start).clamp(0, end - start)))
+  Lifted { branch: rows[start..end], rest, origin: start, parents, staying_above }
 }
 
 pub fn Lifted.node(self) -> read Node { @branch[0].node }
 
 pub fn Lifted.depth(self) -> Size { @branch[0].depth }
+
+// Says whether the row at this index of the whole outline was lifted.
+pub fn Lifted.has_row(self, at: Int) -> Bool {
+  0 <= at < @staying_above.size - 1 and @staying_above[at + 1] == @staying_above[at]
+}
+
+// Returns the depth of the branch that this lifted row is in.
+internal fn Lifted.root_depth(self, _at: Size) -> Size { @depth() }
 
 // Returns the slot with this depth just before `at`.
 internal fn Lifted.slot(self, at: Size, depth: Size) -> Slot {
@@ -239,11 +250,6 @@ pub spec fn Lifted.was_visible(self) -> Bool {
   every outer in 0..@origin {
     if tree.encloses(@rest, outer, @origin, @branch[0].depth) { @rest[outer].is_expanded }
   }
-}
-
-// The index that this row of `rest` has in the whole outline.
-pub spec fn Lifted.index_before(self, i: Int) -> Int {
-  if i < @origin { i } else { i + @branch.size }
 }
 
 pub spec fn Lifted.came_from(self, rows: [Row<Node>]) -> Bool {

@@ -124,7 +124,7 @@ pub fn Outline.visible_rows(self) -> List<VisibleRow<Node>> {
       :closed
     }
 
-    is_dragged = @drag is some(drag) and 0 <= at - drag.lifted.origin < drag.lifted.branch.size
+    is_dragged = @drag is some(drag) and drag.lifted.has_row(at)
     VisibleRow { node: row.node, depth: row.depth, disclosure, is_dragged }
   })
 }
@@ -188,13 +188,7 @@ pub fn Outline.drag_to(
     result is none
   }
 
-  if edit @drag is some(drag) {
-    spec earlier = drag
-    drag.point_at(pointer, now, accepts)
-    proof drag.line_is_nearest(@rows, accepts)
-    proof drag.hovers_rightly(earlier, @rows, now)
-  }
-
+  if edit @drag is some(drag) { drag.point_at(@rows, pointer, now, accepts) }
   @line()
 }
 
@@ -214,13 +208,7 @@ pub fn Outline.tick(
     result is none
   }
 
-  if edit @drag is some(drag) {
-    spec earlier = drag
-    drag.tick(now, accepts)
-    proof drag.line_is_nearest(@rows, accepts)
-    proof drag.hovers_rightly(earlier, @rows, now)
-  }
-
+  if edit @drag is some(drag) { drag.tick(@rows, now, accepts) }
   @line()
 }
 
@@ -268,9 +256,7 @@ pub fn Outline.drop(edit self, accepts: fn(Node?, Node) -> Bool) -> Move<Node>? 
   drag = try @drag.take()
   slot = (try drag.aim).slot
   if not drag.lifted.may_enter(slot.parent, accepts) { return none }
-  move = try drag.lifted.land(slot, edit @rows)
-  proof drag.lands_at_line(old @rows, @rows)
-  move
+  drag.lifted.land(slot, edit @rows)
 }
 
 // Ends the drag, and leaves the outline as it was before.

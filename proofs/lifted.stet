@@ -134,15 +134,6 @@ proof fn follow_every_parent<Node: Key + Copy + Owned>(
   }
 }
 
-// This is `came_from` the other way around, for a proof that starts from an index of `rows`.
-pub proof fn Lifted.where_rows_are(self, rows: [Row<Node>]) {
-  require @came_from(rows)
-
-  claim every at in 0..@origin { rows[at] == @rest[at] }
-  claim every at in @origin..@origin + @branch.size { rows[at] == @branch[at - @origin] }
-  claim every at in @origin + @branch.size..rows.size { rows[at] == @rest[at - @branch.size] }
-}
-
 // A node that was visible leaves a gap on the screen.
 pub proof fn Lifted.leaves_a_gap(self, opened: Set<Node>, gaps: [Gap]) {
   require @was_visible(), tree.are_visible_gaps(@rest, opened, gaps)
