@@ -4,6 +4,7 @@
 import ./lifted { Lifted, Slot }
 import ./moves { Move }
 import ./pointer { Length, Pixels, Pointer }
+import ./selection { Root }
 import ./tree { Gap, Row }
 
 // A closed branch opens once the pointer has rested on it for `hover_delay`.
@@ -39,21 +40,24 @@ pub type Drag<Node: Key + Copy + Owned> {
   claim if @aim is some(aim) { @lifted.fits(aim.slot) }
   claim if @pointer is none { @aim is none }
 
-// Picks up the row at `held`, which has to be visible.
+// Picks up the roots by the row at `held`, which has to be visible.
 internal fn Drag.new(
   rows: [Row<Node>],
+  take roots: List<Root<Node>>,
   held: Size,
   start_x: Pixels,
   options: DragOptions,
 ) -> Drag<Node> {
   proved require tree.is_tree(rows) and tree.has_no_repeats(rows)
+  proved require selection.are_roots_in(rows, roots) and selection.covers(roots, held)
   proved require tree.is_visible(rows, Set(), held)
 
-  claim result.lifted.origin == held and result.held == held and result.aim is none
+  claim result.lifted.roots == old roots and result.held == held and result.aim is none
   claim result.is_over(rows) and result.pointer is none and result.opened.is_empty()
   claim result.start_x == start_x and result.options == options and result.next_tick() is none
 
-  lifted = Lifted.new(rows, held)
+  lead = selection.root_around(roots, held)
+  lifted = Lifted.new(rows, roots, lead)
   gaps = tree.visible_gaps(rows, Set())
   Drag { lifted, held, aim: none, gaps, held_number: gap_above(gaps, held), start_x, options }
 }
@@ -176,7 +180,9 @@ pub spec fn Drag.is_over(self, rows: [Row<Node>]) -> Bool {
     and @lifted.came_from(rows)
     and tree.are_visible_gaps(rows, @opened, @gaps)
     and tree.is_visible(rows, Set(), @held)
-    and @lifted.has_row(@held)
+    and (any number, root in @lifted.roots {
+      root.start <= @held < root.end and @lifted.home == @lifted.origins[number].slot
+    })
     and @held_number == tree.drawn_above(rows, @opened, @held)
     and (every at in 0..rows.size { not (@lifted.has_row(at) and @opened.has(rows[at].node)) })
     and if @aim is some(aim) {
@@ -257,7 +263,8 @@ spec fn Drag.shows(self, line: DropLine<Node>, slot: Slot) -> Bool {
 spec fn Drag.is_clear_of_run(self, line: DropLine<Node>, rows: [Row<Node>], number: Int) -> Bool {
   looks_inside = any at in 0..rows.size {
     @is_dragged_at(rows, at, number - 1)
-      and (@shows_dragged(rows, number) or line.depth > @lifted.root_depth(at))
+      and (@shows_dragged(rows, number)
+        or any root in @lifted.roots { root.start <= at < root.end and line.depth > root.depth })
   }
 
   if not looks_inside { return line.gap == number }

@@ -57,7 +57,7 @@ fn first_no_deeper<Node: Key + Copy + Owned>(
     }
 
     for slot in lifted.slots_in(gap) {
-      if slot.depth <= lifted.depth() and lifted.may_enter(slot.parent, accepts) { return slot }
+      if slot.depth <= lifted.home.depth and lifted.may_enter(slot.parent, accepts) { return slot }
     }
   }
 
@@ -72,8 +72,10 @@ fn indented<Node: Key + Copy + Owned>(
 ) -> Slot? {
   claim is_first_choice(result, lifted, :indent, accepts)
 
-  slots = lifted.slots_in(Gap { start: lifted.origin, end: lifted.origin })
-  slots.last_where(slot => slot.depth > lifted.depth() and lifted.may_enter(slot.parent, accepts))
+  slots = lifted.slots_in(Gap { start: lifted.home.at, end: lifted.home.at })
+  slots.last_where(
+    slot => slot.depth > lifted.home.depth and lifted.may_enter(slot.parent, accepts)
+  )
 }
 
 fn outdented<Node: Key + Copy + Owned>(
@@ -82,11 +84,11 @@ fn outdented<Node: Key + Copy + Owned>(
 ) -> Slot? {
   claim is_first_choice(result, lifted, :outdent, accepts)
 
-  var ancestor = lifted.home().parent
+  var ancestor = lifted.home.parent
   while ancestor is some(at) {
     decreases if ancestor is some(outer) { outer + 1 } else { 0 }
     invariant if ancestor is some(outer) {
-      tree.encloses(lifted.rest, outer, lifted.origin, lifted.branch[0].depth)
+      tree.encloses(lifted.rest, outer, lifted.home.at, lifted.home.depth)
     }
 
     invariant every slot: Slot {
@@ -113,7 +115,7 @@ pub spec fn is_command_move<Node: Key + Copy + Owned>(
   accepts: fn(Node?, Node) -> Bool,
 ) -> Bool {
   any lifted: Lifted<Node> {
-    lifted.came_from(rows) and lifted.branch[0].node == node and any choice: Slot? {
+    lifted.came_from(rows) and lifted.roots.map(root => root.node) == [node] and any choice: Slot? {
       is_first_choice(choice, lifted, command, accepts) and match choice {
         some(slot) => move is not none and move == lifted.move_to(slot)
         none => move is none
@@ -148,13 +150,13 @@ spec fn is_choice<Node: Key + Copy + Owned>(
   lifted: Lifted<Node>,
   command: Command,
 ) -> Bool {
-  depth = lifted.branch[0].depth
+  depth = lifted.home.depth
   lifted.fits(slot) and match command {
-    :up => slot.at < lifted.origin and slot.depth <= depth and is_on_screen(slot, lifted)
-    :down => slot.at > lifted.origin and slot.depth <= depth and is_on_screen(slot, lifted)
-    :indent => slot.at == lifted.origin and slot.depth > depth
-    :outdent => any outer in 0..lifted.origin {
-      tree.encloses(lifted.rest, outer, lifted.origin, depth)
+    :up => slot.at < lifted.home.at and slot.depth <= depth and is_on_screen(slot, lifted)
+    :down => slot.at > lifted.home.at and slot.depth <= depth and is_on_screen(slot, lifted)
+    :indent => slot.at == lifted.home.at and slot.depth > depth
+    :outdent => any outer in 0..lifted.home.at {
+      tree.encloses(lifted.rest, outer, lifted.home.at, depth)
         and tree.is_subtree(lifted.rest, outer, slot.at)
         and slot.depth == lifted.rest[outer].depth
     }

@@ -1,56 +1,106 @@
-// A node and its subtree, lifted out of an outline so that they can be put down somewhere else.
-// Places are only looked for among the rows that stay behind, so none is inside the subtree.
+// Some nodes and their subtrees, lifted out of an outline so that they can be put down together
+// somewhere else. Places are only looked for among the rows that stay behind, so none is inside one
+// of the subtrees.
 
 part proofs/lifted
 
 import ./moves { Move, Place }
+import ./selection { Root }
 import ./tree { Gap, Row }
 
-// A place for the branch, in terms of the rows that stay behind. It goes in just before `at`.
+// A place for the roots, in terms of the rows that stay behind. They go in just before `at`.
 pub data Slot { at: Size, depth: Size, parent: Size? }
 
-// The rows of `branch` came from just before `rest[origin]`, and still have their old depths.
-// `staying_above` counts the rows of `rest` that were above each index of the whole outline.
+// Where a root came from. `position` counts only the siblings that stay behind.
+pub data Origin { slot: Slot, position: Size }
+
+// `rest` has the rows that stay behind, and `staying_above` counts those that were above each index
+// of the whole outline. Each root has an origin. Together they count as one node that stands at
+// `home`, which is where one of them came from.
 pub type Lifted<Node: Key + Copy + Owned> {
-  pub readonly branch: List<Row<Node>>,
+  pub readonly roots: List<Root<Node>>,
+  pub readonly origins: List<Origin>,
+  pub readonly home: Slot,
   pub readonly rest: List<Row<Node>>,
-  pub readonly origin: Size,
   pub readonly parents: List<Size?>,
   pub readonly staying_above: List<Size>,
 }
-  claim is_branch(@branch) and tree.is_tree(@rest) and has_room(@rest, @origin, @branch[0].depth)
-  claim tree.has_no_repeats(@branch) and tree.has_no_repeats(@rest)
-  claim every moving in @branch {
-    every staying in @rest { moving.node != staying.node }
-  }
+  claim @roots.size > 0 and @origins.size == @roots.size
+  claim tree.is_tree(@rest) and is_slot(@rest, @home)
+  claim every origin in @origins { is_origin(@rest, origin) }
   claim @parents.size == @rest.size
   claim every at in 0..@rest.size { tree.is_parent(@rest, @parents[at], at, @rest[at].depth) }
 
-internal fn Lifted.new(rows: [Row<Node>], start: Size) -> Lifted<Node> {
-  require start < rows.size
-  proved require tree.is_tree(rows) and tree.has_no_repeats(rows)
+// The roots stand where the one numbered `lead` is.
+internal fn Lifted.new(
+  rows: [Row<Node>],
+  take roots: List<Root<Node>>,
+  lead: Size,
+) -> Lifted<Node> {
+  require lead < roots.size
+  proved require tree.is_tree(rows) and selection.are_roots_in(rows, roots)
 
-  claim result.origin == start and result.came_from(rows)
-  claim if tree.is_visible(rows, Set(), start) { result.was_visible() }
+  claim result.roots == old roots and result.came_from(rows)
+  claim result.home == result.origins[lead].slot
+  claim if tree.is_visible(rows, Set(), result.roots[lead].start) { result.was_visible() }
 
-  end = tree.branch_end(rows, start)
-  rest = rows[..start] + rows[end..]
+  staying_above = selection.count_staying(roots, rows.size)
+  rest = staying_rows(rows, staying_above)
+  origins = find_origins(rest, roots, staying_above)
+  home = origins[lead].slot
   parents = tree.parent_indexes(rest)
-  staying_above = List.filled_by(rows.size + 1, at => Size(at - (at - start).clamp(0, end - start)))
-  Lifted { branch: rows[start..end], rest, origin: start, parents, staying_above }
+  Lifted { roots, origins, home, rest, parents, staying_above }
 }
 
-pub fn Lifted.node(self) -> read Node { @branch[0].node }
+fn staying_rows<Node: Key + Copy + Owned>(
+  rows: [Row<Node>],
+  staying_above: [Size],
+) -> List<Row<Node>> {
+  var rest = List<Row<Node>>()
+  rest.reserve(staying_above[rows.size])
+  for at, row in rows {
+    if staying_above[at + 1] > staying_above[at] { rest.push(row) }
+  }
 
-pub fn Lifted.depth(self) -> Size { @branch[0].depth }
+  rest
+}
+
+// This takes one pass over the rows, where counting each root's siblings could take one for each.
+fn find_origins<Node>(
+  rest: [Row<Node>],
+  roots: [Root<Node>],
+  staying_above: [Size],
+) -> List<Origin> {
+  // For each depth, `next` has the parent and the position of a row that's inserted at `at`.
+  var next: List<Place<Size>> = [Place { parent: none, position: 0 }], at: Size = 0
+  var origins = List<Origin>()
+  for root in roots {
+    while at < staying_above[root.start] {
+      depth = rest[at].depth
+      next.truncate(depth + 1)
+      next[depth].position += 1
+      next.push(Place { parent: at, position: 0 })
+      at += 1
+    }
+
+    Place { parent, position } = next[root.depth]
+    origins.push(Origin { slot: Slot { at, depth: root.depth, parent }, position })
+  }
+
+  origins
+}
 
 // Says whether the row at this index of the whole outline was lifted.
 pub fn Lifted.has_row(self, at: Int) -> Bool {
   0 <= at < @staying_above.size - 1 and @staying_above[at + 1] == @staying_above[at]
 }
 
-// Returns the depth of the branch that this lifted row is in.
-internal fn Lifted.root_depth(self, _at: Size) -> Size { @depth() }
+// Returns the depth of the root that is or contains this lifted row.
+internal fn Lifted.root_depth(self, at: Size) -> Size {
+  proved require selection.are_in_order(@roots) and selection.covers(@roots, at)
+
+  @roots[selection.root_around(@roots, at)].depth
+}
 
 // Returns the slot with this depth just before `at`.
 internal fn Lifted.slot(self, at: Size, depth: Size) -> Slot {
@@ -74,14 +124,11 @@ internal fn Lifted.slot(self, at: Size, depth: Size) -> Slot {
   Slot { at, depth, parent }
 }
 
-// Returns the slot that the branch came from.
-pub fn Lifted.home(self) -> Slot { @slot(@origin, @depth()) }
-
-// Returns the number of the gap that the branch came from, which has to have been visible.
+// Returns the number of the gap that `home` is in, which has to have been visible.
 internal fn Lifted.home_gap(self, gaps: [Gap]) -> Size {
-  proved require any gap in gaps { gap.end == @origin }
+  proved require any gap in gaps { gap.end == @home.at }
 
-  gaps.find_where(gap => gap.end == @origin) else panic("only a visible node is moved")
+  gaps.find_where(gap => gap.end == @home.at) else panic("only a visible node is moved")
 }
 
 // Returns every slot that a line in this gap could mean, from the deepest to the shallowest. The
@@ -109,7 +156,7 @@ internal fn Lifted.slots_in(self, gap: Gap) -> List<Slot> {
   slots
 }
 
-// Returns the permitted slot in the gap that's nearest to where the branch would be if it slid
+// Returns the permitted slot in the gap that's nearest to where `home` would be if it slid
 // `sideways` pixels to the right. Of two that are equally near, it returns the shallower.
 internal fn Lifted.nearest_slot(
   self,
@@ -123,82 +170,102 @@ internal fn Lifted.nearest_slot(
   claim @is_nearest(result, gap, sideways, indent_width, accepts)
 
   permitted = @slots_in(gap).filter(slot => @may_enter(slot.parent, accepts))
-  indent = i128(@depth()) * indent_width + sideways
+  indent = i128(@home.depth) * indent_width + sideways
   permitted.min_by(slot => ((i128(slot.depth) * indent_width - indent).abs(), slot.depth))
 }
 
 fn Lifted.node_at(self, index: Size?) -> Node? { @rest[try index].node }
 
+// Says whether the parent accepts every root.
 pub fn Lifted.may_enter(self, parent: Size?, accepts: fn(Node?, Node) -> Bool) -> Bool {
-  claim match parent {
-    some(index) => result == accepts(some(@rest[index].node), @branch[0].node)
-    none => result == accepts(none, @branch[0].node)
-  }
-
-  accepts(@node_at(parent), @node())
+  node = @node_at(parent)
+  @roots.all(root => accepts(node, root.node))
 }
 
-fn Lifted.place(self, slot: Slot) -> Place<Node> {
+// Returns how many of the slot's siblings come before it.
+fn Lifted.position(self, slot: Slot) -> Size {
   proved require @fits(slot)
 
-  claim @is_place(slot, result)
+  claim is_origin(@rest, Origin { slot, position: result })
 
   first_child = if slot.parent is some(parent) { parent + 1 } else { 0 }
-  position = @rest[first_child..slot.at].count(row => row.depth == slot.depth)
-  Place { parent: @node_at(slot.parent), position }
+  @rest[first_child..slot.at].count(row => row.depth == slot.depth)
 }
 
-// Returns none if the slot is where the branch came from.
+// Returns the moves that take the roots to the slot, to be made in order. Each root goes just after
+// the last that landed, and one that's in the slot already is then in the right place.
+internal fn Lifted.moves_to(self, slot: Slot) -> List<Move<Node>> {
+  proved require @fits(slot)
+
+  var moves = List<Move<Node>>()
+  if @origins.all(origin => origin.slot == slot) { return moves }
+
+  position = @position(slot)
+  var waiting_above = @origins.count(origin => is_sibling_above(origin.slot, slot))
+  for landed, origin in @origins {
+    if origin.slot == slot { continue }
+    if is_sibling_above(origin.slot, slot) { waiting_above -= 1 }
+
+    // The earlier roots have all left their places for the slot.
+    landed_above = if is_sibling_above(slot, origin.slot) { landed } else { 0 }
+    moves.push(Move {
+      node: @roots[landed].node,
+      from: Place {
+        parent: @node_at(origin.slot.parent),
+        position: origin.position + landed_above,
+      },
+      to: Place { parent: @node_at(slot.parent), position: position + waiting_above + landed },
+    })
+  }
+
+  moves
+}
+
+fn is_sibling_above(slot: Slot, other: Slot) -> Bool {
+  slot.parent == other.parent and slot.at < other.at
+}
+
+// Returns the move of a lone root. That's none if the slot is where it came from, or if there are
+// other roots, since one move can't stand for them all.
 internal fn Lifted.move_to(self, slot: Slot) -> Move<Node>? {
   proved require @fits(slot)
 
-  claim (result is none) == (slot.at == @origin and slot.depth == @branch[0].depth)
-  claim if result is some(move) { move.node == @branch[0].node and @is_place(slot, move.to) }
-
-  if slot.at == @origin and slot.depth == @depth() { return none }
-  Move { node: @node(), from: @place(@home()), to: @place(slot) }
+  if @roots.size == 1 { @moves_to(slot).pop() } else { none }
 }
 
-// Moves the branch to the slot in the rows that it was lifted from, and returns that move.
-internal fn Lifted.land(self, slot: Slot, edit rows: List<Row<Node>>) -> Move<Node>? {
+// Moves the roots to the slot in the rows that they were lifted from, and returns those moves.
+internal fn Lifted.land(self, slot: Slot, edit rows: List<Row<Node>>) -> List<Move<Node>> {
   proved require @fits(slot) and @came_from(rows)
   proved require tree.is_tree(rows) and tree.has_no_repeats(rows)
 
-  claim result == @move_to(slot) and tree.is_tree(rows) and tree.has_no_repeats(rows)
-  claim if result is some(move) {
-    moves.is_sound(move, old rows, rows) and @is_put_down(slot, rows)
-  } else {
-    rows == old rows
+  claim result == @moves_to(slot) and tree.is_tree(rows) and tree.has_no_repeats(rows)
+  claim if result.is_empty() { rows == old rows } else { @is_put_down(slot, old rows, rows) }
+  claim if @move_to(slot) is some(move) { moves.is_sound(move, old rows, rows) }
+
+  made = @moves_to(slot)
+  if not made.is_empty() { rows = @put_down(slot, rows) }
+  made
+}
+
+// Returns the whole outline with the roots in the slot. The branches around them are opened, so
+// that they can be seen.
+fn Lifted.put_down(self, slot: Slot, rows: [Row<Node>]) -> List<Row<Node>> {
+  proved require @fits(slot) and @came_from(rows)
+
+  claim @is_put_down(slot, rows, result)
+
+  var after = List<Row<Node>>()
+  after.reserve(rows.size)
+  after.extend(@rest[..slot.at])
+  tree.open_ancestors(edit after, slot.at, slot.depth)
+  for root in @roots {
+    for row in rows[root.start..root.end] {
+      after.push(Row { ..row, depth: row.depth - root.depth + slot.depth })
+    }
   }
 
-  move = try @move_to(slot)
-  rows = @put_down(slot)
-  proof is_at_slot(self, @home(), move.from, old rows)
-  proof is_at_slot(self, slot, move.to, rows)
-  proof follow_every_row(self, slot, old rows, rows)
-  proof follow_branch(self, slot, old rows, rows)
-  proof follow_every_parent(self, slot, old rows, rows)
-  move
-}
-
-// Returns the whole outline with the branch in the slot. The branches around it are opened, so that
-// it can be seen.
-fn Lifted.put_down(self, slot: Slot) -> List<Row<Node>> {
-  proved require @fits(slot)
-
-  claim @is_put_down(slot, result)
-  claim tree.is_tree(result) and tree.has_no_repeats(result)
-
-  var rest = copy @rest
-  tree.open_ancestors(edit rest, slot.at, slot.depth)
-  branch = @branch.map(row => Row { ..row, depth: row.depth - @depth() + slot.depth })
-  rest[..slot.at] + branch + rest[slot.at..]
-}
-
-// The rows are one node and its descendants.
-pub spec fn is_branch<Node>(rows: [Row<Node>]) -> Bool {
-  rows.size > 0
-    and every at in 1..rows.size { rows[0].depth < rows[at].depth <= rows[at - 1].depth + 1 }
+  after.extend(@rest[slot.at..])
+  after
 }
 
 // A row that's inserted here has a parent, or is at the top level, and adopts none of the rows
@@ -209,12 +276,21 @@ pub spec fn has_room<Node>(rows: [Row<Node>], at: Int, depth: Int) -> Bool {
     and (at == rows.size or rows[at].depth <= depth)
 }
 
-pub spec fn Lifted.fits(self, slot: Slot) -> Bool {
-  has_room(@rest, slot.at, slot.depth) and tree.is_parent(@rest, slot.parent, slot.at, slot.depth)
+pub spec fn is_slot<Node>(rows: [Row<Node>], slot: Slot) -> Bool {
+  has_room(rows, slot.at, slot.depth) and tree.is_parent(rows, slot.parent, slot.at, slot.depth)
 }
 
-// Once it's in this slot, the branch is drawn right between the gap's two rows. A child of the row
-// above has to come before that row's hidden children, since they'll be shown too.
+pub spec fn Lifted.fits(self, slot: Slot) -> Bool { is_slot(@rest, slot) }
+
+pub spec fn is_origin<Node>(rows: [Row<Node>], origin: Origin) -> Bool {
+  slot = origin.slot
+  first_child = if slot.parent is some(parent) { parent + 1 } else { 0 }
+  is_slot(rows, slot)
+    and origin.position == moves.count_at_depth(rows[first_child..slot.at], slot.depth)
+}
+
+// Once they're in this slot, the roots are drawn right between the gap's two rows. A child of the
+// row above has to come before that row's hidden children, since they'll be shown too.
 pub spec fn Lifted.is_in_gap(self, slot: Slot, gap: Gap) -> Bool {
   deepest = tree.deepest_at(@rest, gap.start)
   @fits(slot)
@@ -235,7 +311,7 @@ pub spec fn Lifted.is_nearest(
     not (@is_in_gap(slot, gap) and @may_enter(slot.parent, accepts))
   }
 
-  pointer = @branch[0].depth * indent_width + sideways
+  pointer = @home.depth * indent_width + sideways
   least = (chosen.depth * indent_width - pointer).abs()
   @is_in_gap(chosen, gap) and @may_enter(chosen.parent, accepts) and every slot: Slot {
     if @is_in_gap(slot, gap) and @may_enter(slot.parent, accepts) {
@@ -245,41 +321,73 @@ pub spec fn Lifted.is_nearest(
   }
 }
 
-// Every branch that was around the node is open.
+// Every branch that's around `home` is open.
 pub spec fn Lifted.was_visible(self) -> Bool {
-  every outer in 0..@origin {
-    if tree.encloses(@rest, outer, @origin, @branch[0].depth) { @rest[outer].is_expanded }
+  every outer in 0..@home.at {
+    if tree.encloses(@rest, outer, @home.at, @home.depth) { @rest[outer].is_expanded }
   }
 }
 
 pub spec fn Lifted.came_from(self, rows: [Row<Node>]) -> Bool {
-  rows.size == @rest.size + @branch.size
-    and (every i in 0..@branch.size { @branch[i] == rows[@origin + i] })
-    and every i in 0..@rest.size {
-      @rest[i] == rows[if i < @origin { i } else { i + @branch.size }]
+  selection.are_roots_in(rows, @roots)
+    and @staying_above.size == rows.size + 1
+    and selection.counts_staying(@staying_above, @roots)
+    and are_staying_rows(@rest, rows, @staying_above)
+    and (every number, root in @roots {
+      @origins[number].slot.at == @staying_above[root.start]
+        and @origins[number].slot.depth == root.depth
+    })
+    and any origin in @origins { origin.slot == @home }
+}
+
+pub spec fn are_staying_rows<Node: Equal>(
+  rest: [Row<Node>],
+  rows: [Row<Node>],
+  staying_above: [Size],
+) -> Bool {
+  staying_above.size == rows.size + 1
+    and rest.size == staying_above[rows.size]
+    and every at in 0..rows.size {
+      if staying_above[at + 1] > staying_above[at] {
+        staying_above[at] < rest.size and rest[staying_above[at]] == rows[at]
+      }
     }
 }
 
-// The branch is in the slot with its shape and its expanded states intact. The other rows keep
-// their order and depths, and their expanded states too, except that the branch's ancestors are
-// open.
-pub spec fn Lifted.is_put_down(self, slot: Slot, rows: [Row<Node>]) -> Bool {
-  rows.size == @rest.size + @branch.size
+// Where the row at this index goes when the roots are put in the slot.
+pub spec fn Lifted.index_after(self, slot: Slot, at: Int) -> Int {
+  if not (0 <= at < @staying_above.size) { return at }
+  staying = @staying_above[at]
+  if @has_row(at) { return slot.at + at - staying }
+  if staying < slot.at { staying } else { staying + @staying_above.size - 1 - @rest.size }
+}
+
+// The subtrees are side by side in the slot, with their shapes and their expanded states intact.
+// The other rows keep their order and depths, and their expanded states too, except that the
+// branches around the slot are open.
+pub spec fn Lifted.is_put_down(self, slot: Slot, before: [Row<Node>], after: [Row<Node>]) -> Bool {
+  size = before.size - @rest.size
+  after.size == before.size
+    and size >= 0
     and slot.at <= @rest.size
-    and (every at in slot.at..slot.at + @branch.size {
-      before = @branch[at - slot.at]
-      rows[at].node == before.node
-        and rows[at].is_expanded == before.is_expanded
-        and rows[at].depth - slot.depth == before.depth - @branch[0].depth
+    and (every root in @roots {
+      every at in root.start..root.end {
+        to = @index_after(slot, at)
+        at < before.size
+          and 0 <= to < after.size
+          and after[to].node == before[at].node
+          and after[to].is_expanded == before[at].is_expanded
+          and after[to].depth - slot.depth == before[at].depth - root.depth
+      }
     })
-    and every at in 0..rows.size {
+    and every at in 0..after.size {
       if at < slot.at {
-        rows[at].node == @rest[at].node
-          and rows[at].depth == @rest[at].depth
-          and rows[at].is_expanded
+        after[at].node == @rest[at].node
+          and after[at].depth == @rest[at].depth
+          and after[at].is_expanded
             == (@rest[at].is_expanded or tree.encloses(@rest, at, slot.at, slot.depth))
-      } else if at >= slot.at + @branch.size {
-        rows[at] == @rest[at - @branch.size]
+      } else if at >= slot.at + size {
+        after[at] == @rest[at - size]
       }
     }
 }

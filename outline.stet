@@ -9,6 +9,7 @@ import ./keyboard
 import ./lifted { Lifted }
 import ./moves
 import ./pointer
+import ./selection
 import ./tree
 
 pub type Row<Node> = tree.Row<Node>
@@ -154,7 +155,7 @@ pub fn Outline.start_drag(edit self, node: Node, x: Pixels, options: DragOptions
   claim (fails :unknown) == not moves.has_node(old @rows, node)
   claim if succeeds {
     @drag is some(drag)
-      and drag.lifted.node() == node
+      and drag.lifted.roots.map(root => root.node) == [node]
       and drag.start_x == x
       and drag.options == options
       and drag.opened.is_empty()
@@ -165,7 +166,8 @@ pub fn Outline.start_drag(edit self, node: Node, x: Pixels, options: DragOptions
     identical(self, old self)
   }
 
-  @drag = Drag.new(@rows, @visible_index_of(node), x, options)
+  at = @visible_index_of(node)
+  @drag = Drag.new(@rows, [selection.root_at(@rows, at)], at, x, options)
 }
 
 // Follows the pointer, and returns the line to draw. That's none if nothing is being dragged, or no
@@ -256,7 +258,7 @@ pub fn Outline.drop(edit self, accepts: fn(Node?, Node) -> Bool) -> Move<Node>? 
   drag = try @drag.take()
   slot = (try drag.aim).slot
   if not drag.lifted.may_enter(slot.parent, accepts) { return none }
-  drag.lifted.land(slot, edit @rows)
+  drag.lifted.land(slot, edit @rows).pop()
 }
 
 // Ends the drag, and leaves the outline as it was before.
@@ -291,9 +293,9 @@ pub fn Outline.run(
     identical(self, old self)
   }
 
-  branch = Lifted.new(@rows, @visible_index_of(node))
+  branch = Lifted.new(@rows, [selection.root_at(@rows, @visible_index_of(node))], 0)
   @drag = none
-  branch.land(try keyboard.slot_for(branch, command, accepts), edit @rows)
+  branch.land(try keyboard.slot_for(branch, command, accepts), edit @rows).pop()
 }
 
 // Returns the move that `run` would make, without making it, such as to gray out a menu item.
@@ -311,7 +313,7 @@ pub fn Outline.preview(
     keyboard.is_command_move(result, command, node, @rows, accepts)
   }
 
-  branch = Lifted.new(@rows, @visible_index_of(node))
+  branch = Lifted.new(@rows, [selection.root_at(@rows, @visible_index_of(node))], 0)
   branch.move_to(try keyboard.slot_for(branch, command, accepts))
 }
 
@@ -351,7 +353,8 @@ spec fn Outline.is_drawn_as(self, at: Int, drawn: VisibleRow<Node>) -> Bool {
     and drawn.node == @rows[at].node
     and drawn.depth == @rows[at].depth
     and drawn.is_dragged
-      == (@drag is some(drag) and moves.is_in_branch(@rows, at, drag.lifted.node()))
+      == (@drag is some(drag)
+        and any root in drag.lifted.roots { moves.is_in_branch(@rows, at, root.node) })
     and match drawn.disclosure {
       :leaf => not moves.is_ancestor(@rows, at, at + 1)
       :open => moves.is_ancestor(@rows, at, at + 1)

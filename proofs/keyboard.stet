@@ -9,7 +9,7 @@ spec fn is_permitted<Node: Key + Copy + Owned>(
   accepts: fn(Node?, Node) -> Bool,
 ) -> Bool {
   lifted.is_in_gap(slot, gap)
-    and slot.depth <= lifted.branch[0].depth
+    and slot.depth <= lifted.home.depth
     and lifted.may_enter(slot.parent, accepts)
 }
 
@@ -69,7 +69,7 @@ proof fn searches_in_order<Node: Key + Copy + Owned>(
   accepts: fn(Node?, Node) -> Bool,
 ) {
   require tree.are_visible_gaps(lifted.rest, Set(), gaps)
-  require 0 <= home < gaps.size, gaps[home].end == lifted.origin, lifted.was_visible()
+  require 0 <= home < gaps.size, gaps[home].end == lifted.home.at, lifted.was_visible()
   require command is :up | :down
   require ahead == if command is :up { gaps[..home].reversed() } else { gaps[home + 1..] }
   require is_first_no_deeper(choice, lifted, ahead, accepts)
@@ -79,7 +79,7 @@ proof fn searches_in_order<Node: Key + Copy + Owned>(
   // The search skips the node's own gap. If the row above hides any rows, the node isn't its child,
   // so the one other position in that gap is too deep to be a choice.
   prove if gaps[home].start < gaps[home].end {
-    lifted.branch[0].depth < tree.deepest_at(lifted.rest, gaps[home].start)
+    lifted.home.depth < tree.deepest_at(lifted.rest, gaps[home].start)
   }
 
   prove every slot: Slot {
@@ -103,8 +103,8 @@ proof fn searches_in_order<Node: Key + Copy + Owned>(
       tree.numbers_rise(
         lifted.rest,
         Set(),
-        min(chosen.at, lifted.origin),
-        max(chosen.at, lifted.origin),
+        min(chosen.at, lifted.home.at),
+        max(chosen.at, lifted.home.at),
       )
     }
   }

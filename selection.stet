@@ -1,0 +1,77 @@
+// The nodes that move together, and which of an outline's rows they take along.
+
+import ./tree { Row }
+
+// A node that moves with its subtree, which is the rows from `start` to `end`.
+pub data Root<Node> { node: Node, depth: Size, start: Size, end: Size }
+
+pub fn root_at<Node: Key + Copy + Owned>(rows: [Row<Node>], start: Size) -> Root<Node> {
+  require start < rows.size
+
+  claim result.start == start and is_root_in(rows, result)
+
+  Root {
+    node: rows[start].node,
+    depth: rows[start].depth,
+    start,
+    end: tree.branch_end(rows, start),
+  }
+}
+
+// Returns the number of the root that is or contains the row at this index.
+internal fn root_around<Node>(roots: [Root<Node>], at: Size) -> Size {
+  proved require are_in_order(roots) and covers(roots, at)
+
+  claim result < roots.size and roots[result].start <= at < roots[result].end
+
+  roots.partition_point(root => root.end <= at)
+}
+
+// Returns how many rows stay behind above each index of an outline, and then how many do in all.
+internal fn count_staying<Node>(roots: [Root<Node>], row_count: Size) -> List<Size> {
+  proved require are_in_order(roots)
+
+  claim result.size == row_count + 1 and counts_staying(result, roots)
+
+  var counts: List<Size> = [0], staying: Size = 0, next: Size = 0
+  counts.reserve(row_count)
+  for at in 0..row_count {
+    if roots.get(next) is some(root) and root.start <= at {
+      if root.end == at + 1 { next += 1 }
+    } else {
+      staying += 1
+    }
+
+    counts.push(staying)
+  }
+
+  counts
+}
+
+pub spec fn is_root_in<Node: Equal>(rows: [Row<Node>], root: Root<Node>) -> Bool {
+  tree.is_subtree(rows, root.start, root.end)
+    and root.node == rows[root.start].node
+    and root.depth == rows[root.start].depth
+}
+
+// The roots are in reading order, and none is inside another.
+pub spec fn are_in_order<Node>(roots: [Root<Node>]) -> Bool {
+  every j in 0..roots.size {
+    roots[j].start < roots[j].end and every i in 0..j { roots[i].end <= roots[j].start }
+  }
+}
+
+pub spec fn are_roots_in<Node: Equal>(rows: [Row<Node>], roots: [Root<Node>]) -> Bool {
+  are_in_order(roots) and every root in roots { is_root_in(rows, root) }
+}
+
+// The row at this index is one of the roots, or is inside one.
+pub spec fn covers<Node>(roots: [Root<Node>], at: Int) -> Bool {
+  any root in roots { root.start <= at < root.end }
+}
+
+pub spec fn counts_staying<Node>(counts: [Size], roots: [Root<Node>]) -> Bool {
+  counts.size > 0 and counts[0] == 0 and every at in 0..counts.size - 1 {
+    counts[at + 1] == counts[at] + if covers(roots, at) { 0 } else { 1 }
+  }
+}
