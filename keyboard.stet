@@ -5,6 +5,7 @@ part proofs/keyboard
 
 import ./lifted { Lifted, Slot }
 import ./moves { Move }
+import ./selection { Root }
 import ./tree { Gap, Row }
 
 // `up` and `down` go to the next gap where the node needn't go deeper, and keep as much of its
@@ -15,6 +16,26 @@ import ./tree { Gap, Row }
 // child, and so on. `outdent` puts it just after its parent, or the nearest ancestor that it may
 // follow.
 pub type Command = up | down | indent | outdent
+
+// Lifts the roots as one node that stands where the first of them is, or the last for `down`. It
+// returns none if there are no roots.
+internal fn lift<Node: Key + Copy + Owned>(
+  rows: [Row<Node>],
+  take roots: List<Root<Node>>,
+  command: Command,
+) -> Lifted<Node>? {
+  proved require tree.is_tree(rows) and selection.are_roots_in(rows, roots)
+  proved require every root in roots { tree.is_visible(rows, Set(), root.start) }
+
+  claim (result is none) == (old roots).is_empty()
+  claim if result is some(lifted) {
+    lifted.roots == old roots and is_lifted_for(command, lifted, rows) and lifted.was_visible()
+  }
+
+  if roots.is_empty() { return none }
+  lead = if command is :down { roots.size - 1 } else { 0 }
+  Lifted.new(rows, roots, lead)
+}
 
 // Returns none if the command has nowhere to go.
 internal fn slot_for<Node: Key + Copy + Owned>(
@@ -122,6 +143,36 @@ pub spec fn is_command_move<Node: Key + Copy + Owned>(
       }
     }
   }
+}
+
+// The moves take a selection's roots to the command's first choice among these rows.
+pub spec fn are_command_moves<Node: Key + Copy + Owned>(
+  made: [Move<Node>],
+  command: Command,
+  nodes: [Node],
+  rows: [Row<Node>],
+  accepts: fn(Node?, Node) -> Bool,
+) -> Bool {
+  if nodes.is_empty() { return made.is_empty() }
+  any lifted: Lifted<Node> {
+    selection.are_roots_of(lifted.roots, nodes, rows)
+      and is_lifted_for(command, lifted, rows)
+      and any choice: Slot? {
+        is_first_choice(choice, lifted, command, accepts) and match choice {
+          some(slot) => not made.is_empty() and made == lifted.moves_to(slot)
+          none => made.is_empty()
+        }
+      }
+  }
+}
+
+spec fn is_lifted_for<Node: Key + Copy + Owned>(
+  command: Command,
+  lifted: Lifted<Node>,
+  rows: [Row<Node>],
+) -> Bool {
+  lead = if command is :down { lifted.origins.last() } else { lifted.origins.first() }
+  lifted.came_from(rows) and lead?.slot == lifted.home
 }
 
 // The command takes the first of its choices whose parent accepts the node, if there's one at all.

@@ -186,3 +186,10 @@ pub spec fn is_in_branch<Node: Equal>(rows: [Row<Node>], at: Int, node: Node) ->
     rows[top].node == node and (top == at or is_ancestor(rows, top, at))
   }
 }
+
+// The row is one of the selected nodes, and isn't inside another.
+pub spec fn is_root<Node: Equal>(rows: [Row<Node>], at: Int, selected: [Node]) -> Bool {
+  0 <= at < rows.size and selected.has(rows[at].node) and every outer in 0..at {
+    if is_ancestor(rows, outer, at) { not selected.has(rows[outer].node) }
+  }
+}

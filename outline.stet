@@ -9,7 +9,7 @@ import ./keyboard
 import ./lifted { Lifted }
 import ./moves
 import ./pointer
-import ./selection
+import ./selection { Root }
 import ./tree
 
 pub type Row<Node> = tree.Row<Node>
@@ -317,6 +317,52 @@ pub fn Outline.preview(
   branch.move_to(try keyboard.slot_for(branch, command, accepts))
 }
 
+// Moves a selection by a keyboard command, as if it were one node that stood where its first root
+// is, or its last for `:down`. It returns the moves for you to make in order, and there are none if
+// there's nowhere to go. Either way, it cancels any drag.
+pub fn Outline.run_selection(
+  edit self,
+  command: Command,
+  nodes: [Node],
+  accepts: fn(Node?, Node) -> Bool,
+) -> List<Move<Node>> fails NodeError {
+  claim never panics
+  claim terminates
+  claim succeeds == (old self).can_move_all(nodes)
+  claim (fails :unknown) == any node in nodes { not moves.has_node(old @rows, node) }
+  claim if succeeds {
+    result == (old self).preview_selection(command, nodes, accepts) and @drag is none
+  } else {
+    identical(self, old self)
+  }
+
+  roots = @visible_roots_of(nodes)
+  @drag = none
+  lifted = keyboard.lift(@rows, roots, command) else return []
+  slot = keyboard.slot_for(lifted, command, accepts) else return []
+  lifted.land(slot, edit @rows)
+}
+
+// Returns the moves that `run_selection` would make, without making them.
+pub fn Outline.preview_selection(
+  self,
+  command: Command,
+  nodes: [Node],
+  accepts: fn(Node?, Node) -> Bool,
+) -> List<Move<Node>> fails NodeError {
+  claim never panics
+  claim terminates
+  claim succeeds == @can_move_all(nodes)
+  claim (fails :unknown) == any node in nodes { not moves.has_node(@rows, node) }
+  claim if succeeds {
+    keyboard.are_command_moves(result, command, nodes, @rows, accepts)
+  }
+
+  lifted = keyboard.lift(@rows, @visible_roots_of(nodes), command) else return []
+  slot = keyboard.slot_for(lifted, command, accepts) else return []
+  lifted.moves_to(slot)
+}
+
 // Returns the branches that hovering is holding open.
 fn Outline.opened(self) -> Set<Node> {
   // The claims about what's on the screen call this too, so they wouldn't notice a slip here.
@@ -339,13 +385,33 @@ fn Outline.visible_index_of(self, node: Node) -> Size fails NodeError {
   }
 
   at = @index_of(node)
-  if not tree.visible_indexes(@rows, Set()).has(at) { fail :hidden }
+  if not tree.are_visible(@rows, [at]) { fail :hidden }
   at
+}
+
+fn Outline.visible_roots_of(self, nodes: [Node]) -> List<Root<Node>> fails NodeError {
+  claim succeeds == @can_move_all(nodes)
+  claim (fails :unknown) == any node in nodes { not moves.has_node(@rows, node) }
+  claim if succeeds {
+    selection.are_roots_of(result, nodes, @rows)
+      and every root in result { tree.is_visible(@rows, Set(), root.start) }
+  }
+
+  roots = selection.find_roots(@rows, nodes) else fail :unknown
+  if not tree.are_visible(@rows, roots.map(root => root.start)) { fail :hidden }
+  roots
 }
 
 // The node is visible, and would be even if hovering had opened nothing.
 spec fn Outline.can_move(self, node: Node) -> Bool {
   any at in 0..@rows.size { @rows[at].node == node and tree.is_visible(@rows, Set(), at) }
+}
+
+// Every node is in the outline, and those that aren't inside another of them could each be moved.
+spec fn Outline.can_move_all(self, nodes: [Node]) -> Bool {
+  (every node in nodes { moves.has_node(@rows, node) }) and every at in 0..@rows.size {
+    if moves.is_root(@rows, at, nodes) { tree.is_visible(@rows, Set(), at) }
+  }
 }
 
 spec fn Outline.is_drawn_as(self, at: Int, drawn: VisibleRow<Node>) -> Bool {

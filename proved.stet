@@ -12,6 +12,8 @@ pub type Event =
   | drop
   | run(Command, Int)
   | preview(Command, Int)
+  | run_selection(Command, List<Int>)
+  | preview_selection(Command, List<Int>)
 
 pub fn send(edit outline: Outline<Int>, event: Event, accepted: Accepted) {
   match event {
@@ -23,6 +25,10 @@ pub fn send(edit outline: Outline<Int>, event: Event, accepted: Accepted) {
       _ = outline.run(command, node, (parent, child) => accepted.has((parent, child)))
     :preview(command, node) =>
       _ = outline.preview(command, node, (parent, child) => accepted.has((parent, child)))
+    :run_selection(command, nodes) =>
+      _ = outline.run_selection(command, nodes, (parent, child) => accepted.has((parent, child)))
+    :preview_selection(command, nodes) => _ =
+      outline.preview_selection(command, nodes, (parent, child) => accepted.has((parent, child)))
   }
 }
 

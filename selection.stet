@@ -1,5 +1,6 @@
 // The nodes that move together, and which of an outline's rows they take along.
 
+import ./moves
 import ./tree { Row }
 
 // A node that moves with its subtree, which is the rows from `start` to `end`.
@@ -16,6 +17,27 @@ pub fn root_at<Node: Key + Copy + Owned>(rows: [Row<Node>], start: Size) -> Root
     start,
     end: tree.branch_end(rows, start),
   }
+}
+
+// Returns the nodes that aren't inside another of them, in reading order. It returns none if any of
+// the nodes isn't in the rows.
+internal fn find_roots<Node: Key + Copy + Owned>(
+  rows: [Row<Node>],
+  nodes: [Node],
+) -> List<Root<Node>>? {
+  proved require tree.has_no_repeats(rows)
+
+  claim (result is not none) == every node in nodes { moves.has_node(rows, node) }
+  claim if result is some(roots) { are_roots_of(roots, nodes, rows) }
+
+  var roots = List<Root<Node>>(), missing = Set.of(nodes)
+  for at, row in rows {
+    is_selected = missing.swap_remove(row.node)
+    is_inside = roots.last() is some(root) and at < root.end
+    if is_selected and not is_inside { roots.push(root_at(rows, at)) }
+  }
+
+  if missing.is_empty() { roots } else { none }
 }
 
 // Returns the number of the root that is or contains the row at this index.
@@ -68,6 +90,19 @@ pub spec fn are_roots_in<Node: Equal>(rows: [Row<Node>], roots: [Root<Node>]) ->
 // The row at this index is one of the roots, or is inside one.
 pub spec fn covers<Node>(roots: [Root<Node>], at: Int) -> Bool {
   any root in roots { root.start <= at < root.end }
+}
+
+// Each root is one of the nodes, and each of the nodes is a root or is inside one.
+pub spec fn are_roots_of<Node: Equal>(
+  roots: [Root<Node>],
+  nodes: [Node],
+  rows: [Row<Node>],
+) -> Bool {
+  are_roots_in(rows, roots)
+    and (every root in roots { nodes.has(root.node) })
+    and every at in 0..rows.size {
+      if nodes.has(rows[at].node) { covers(roots, at) }
+    }
 }
 
 pub spec fn counts_staying<Node>(counts: [Size], roots: [Root<Node>]) -> Bool {

@@ -229,6 +229,25 @@ internal fn visible_gaps<Node: Key>(rows: [Row<Node>], opened: Set<Node>) -> Lis
   gaps
 }
 
+// Says whether no closed branch hides any of the rows at these indexes, which are in rising order.
+internal fn are_visible<Node: Key>(rows: [Row<Node>], indexes: [Size]) -> Bool {
+  proved require is_tree(rows) and every index in indexes { index < rows.size }
+  proved require every i in 1..indexes.size { indexes[i - 1] <= indexes[i] }
+
+  claim result == every index in indexes { is_visible(rows, Set(), index) }
+
+  var at: Size = 0
+  for index in indexes {
+    while at < index {
+      at = if rows[at].is_expanded { at + 1 } else { branch_end(rows, at) }
+    }
+
+    if at > index { return false }
+  }
+
+  true
+}
+
 // Returns the indexes of the rows that no closed branch hides.
 internal fn visible_indexes<Node: Key>(rows: [Row<Node>], opened: Set<Node>) -> List<Size> {
   proved require is_tree(rows)

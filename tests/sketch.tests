@@ -1,6 +1,6 @@
 // Outlines written on one line, for tests. Each word is a row, with a dot for each level of depth,
 // and a + at the end if it's closed. So "a .b+ ..c d" has a and d at the top, and b hides c.
-import outline { DragOptions, Outline, Pointer, Row }
+import outline { DragOptions, Move, Outline, Pointer, Row }
 
 pub fn sketch(text: Str) -> Outline<Text> {
   Outline.new(text.words().map(word => Row<Text> {
@@ -17,6 +17,30 @@ pub fn drawn(outline: Outline<Text>) -> Text {
       "{".".repeat(row.depth)}{row.node}{if row.disclosure is :closed { "+" } else { "" }}"
     })
     .join(" ")
+}
+
+// Makes the moves in a caller's own lists of children, and expects those to match the outline.
+pub fn expect_moves_give(outline: Outline<Text>, before: Str, moves: [Move<Text>]) {
+  var children = children_by_parent(sketch(before).rows)
+  for move in moves {
+    expect move.from != move.to
+    expect children.get_or_insert(move.from.parent, []).remove(move.from.position) == move.node
+    children.get_or_insert(move.to.parent, []).insert(move.to.position, move.node)
+  }
+
+  children.retain((_, nodes) => not nodes.is_empty())
+  expect children == children_by_parent(outline.rows)
+}
+
+fn children_by_parent(rows: [Row<Text>]) -> Map<Text?, List<Text>> {
+  var children = Map<Text?, List<Text>>(), path = List<Text>()
+  for row in rows {
+    path.truncate(row.depth)
+    children.get_or_insert(path.last(), []).push(row.node)
+    path.push(row.node)
+  }
+
+  children
 }
 
 pub fn anything(_parent: Text?, _child: Text) -> Bool { true }
