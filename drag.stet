@@ -11,7 +11,8 @@ import ./tree { Gap, Row }
 pub data DragOptions { indent_width: Length, hover_delay: Duration = 600ms }
 
 // The line goes beneath the first `gap` visible rows, and starts `indent` pixels to the right of a
-// top-level row. `move` is what a drop would do, which is none if the node is there already.
+// top-level row. `move` is what `drop` would do, which is none if the node is there already. It's
+// none for several roots too, whose moves are given by `line_moves`.
 pub data DropLine<Node> { gap: Size, depth: Size, indent: Int, move: Move<Node>? }
 
 // `gap` is numbered as the caller sees it.
@@ -103,6 +104,10 @@ pub fn Drag.line(self) -> DropLine<Node>? {
   Aim { slot, gap } = try @aim
   indent = indent_of(slot.depth, @options.indent_width)
   DropLine { gap, depth: slot.depth, indent, move: @lifted.move_to(slot) }
+}
+
+pub fn Drag.line_moves(self) -> List<Move<Node>> {
+  if @aim is some(aim) { @lifted.moves_to(aim.slot) } else { [] }
 }
 
 // This could overflow, but only in an outline that's billions of levels deep. The claims on panics

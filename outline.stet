@@ -26,7 +26,7 @@ pub type Command = keyboard.Command
 
 pub type Disclosure = leaf | closed | open
 
-// A row as it should be drawn. `is_dragged` is true of the dragged node and its descendants.
+// A row as it should be drawn. `is_dragged` is true of each dragged node and its descendants.
 pub data VisibleRow<Node> { node: Node, depth: Size, disclosure: Disclosure, is_dragged: Bool }
 
 pub type NodeError = unknown | hidden
@@ -154,14 +154,7 @@ pub fn Outline.start_drag(edit self, node: Node, x: Pixels, options: DragOptions
   claim succeeds == (old self).can_move(node) and @rows == old @rows
   claim (fails :unknown) == not moves.has_node(old @rows, node)
   claim if succeeds {
-    @drag is some(drag)
-      and drag.lifted.roots.map(root => root.node) == [node]
-      and drag.start_x == x
-      and drag.options == options
-      and drag.opened.is_empty()
-      and drag.pointer is none
-      and @line() is none
-      and @next_tick() is none
+    @has_begun_drag([node], node, x, options) and @dragged_roots() == [node] and @line() is none
   } else {
     identical(self, old self)
   }
@@ -170,10 +163,34 @@ pub fn Outline.start_drag(edit self, node: Node, x: Pixels, options: DragOptions
   @drag = Drag.new(@rows, [selection.root_at(@rows, at)], at, x, options)
 }
 
+// Picks up a selection, as `start_drag` does one node. `held` is the node that the pointer went
+// down on, which counts as selected. End this drag with `drop_selection` or `cancel_drag`.
+pub fn Outline.start_selection_drag(
+  edit self,
+  nodes: [Node],
+  held: Node,
+  x: Pixels,
+  options: DragOptions,
+) fails NodeError {
+  claim never panics
+  claim terminates
+  claim succeeds == ((old self).can_move_all(nodes + [held]) and (old self).can_move(held))
+  claim (fails :unknown) == any node in nodes + [held] { not moves.has_node(old @rows, node) }
+  claim @rows == old @rows
+  claim if succeeds {
+    @has_begun_drag(nodes + [held], held, x, options)
+  } else {
+    identical(self, old self)
+  }
+
+  roots = @visible_roots_of(nodes + [held])
+  @drag = Drag.new(@rows, roots, @visible_index_of(held), x, options)
+}
+
 // Follows the pointer, and returns the line to draw. That's none if nothing is being dragged, or no
-// parent at the nearest gap accepts the node. `accepts` is given a parent, which is none for the
-// top level, and the dragged node. `now` is the time since any fixed moment, such as an event's
-// timestamp.
+// parent at the nearest gap accepts every root. `accepts` is given a parent, which is none for the
+// top level, and a root: the dragged node, or one of a selection's that isn't inside another. `now`
+// is the time since any fixed moment, such as an event's timestamp.
 pub fn Outline.drag_to(
   edit self,
   pointer: Pointer,
@@ -229,10 +246,20 @@ pub fn Outline.line(self) -> DropLine<Node>? {
   (try @drag).line()
 }
 
+// Returns the moves that `drop_selection` would make at that line. There are none if there's no
+// line, or the roots are all there already.
+pub fn Outline.line_moves(self) -> List<Move<Node>> {
+  claim never panics
+  claim terminates
+
+  if @drag is some(drag) { drag.line_moves() } else { [] }
+}
+
 // Ends the drag, moves the node to the line, and returns the move for you to make in your own data.
 // It takes no pointer, so that the node can't land anywhere but where the user saw the line.
 // Nothing changes if there's no line, the node is there already, or that parent no longer accepts
-// it.
+// it. Nor does it if several roots are being dragged, since one move couldn't tell you about them
+// all.
 pub fn Outline.drop(edit self, accepts: fn(Node?, Node) -> Bool) -> Move<Node>? {
   spec promised = (old self).line()?.move
 
@@ -255,10 +282,21 @@ pub fn Outline.drop(edit self, accepts: fn(Node?, Node) -> Bool) -> Move<Node>? 
 
   claim @drag is none
 
-  drag = try @drag.take()
-  slot = (try drag.aim).slot
-  if not drag.lifted.may_enter(slot.parent, accepts) { return none }
-  drag.lifted.land(slot, edit @rows).pop()
+  if @drag is some(drag) and drag.lifted.roots.size > 1 { @drag = none }
+  @drop_selection(accepts).pop()
+}
+
+// Ends any drag as `drop` does, and returns the moves for you to make in order. Nothing moves if
+// the line's parent now refuses any root.
+pub fn Outline.drop_selection(edit self, accepts: fn(Node?, Node) -> Bool) -> List<Move<Node>> {
+  claim never panics
+  claim terminates
+  claim @drag is none
+
+  drag = @drag.take() else return []
+  aim = drag.aim else return []
+  if not drag.lifted.may_enter(aim.slot.parent, accepts) { return [] }
+  drag.lifted.land(aim.slot, edit @rows)
 }
 
 // Ends the drag, and leaves the outline as it was before.
@@ -412,6 +450,29 @@ spec fn Outline.can_move_all(self, nodes: [Node]) -> Bool {
   (every node in nodes { moves.has_node(@rows, node) }) and every at in 0..@rows.size {
     if moves.is_root(@rows, at, nodes) { tree.is_visible(@rows, Set(), at) }
   }
+}
+
+spec fn Outline.dragged_roots(self) -> [Node] {
+  if @drag is some(drag) { drag.lifted.roots.map(root => root.node) } else { [] }
+}
+
+// These nodes have just been picked up, and nothing is left of any earlier drag.
+spec fn Outline.has_begun_drag(
+  self,
+  nodes: [Node],
+  held: Node,
+  x: Pixels,
+  options: DragOptions,
+) -> Bool {
+  @drag is some(drag)
+    and selection.are_roots_of(drag.lifted.roots, nodes, @rows)
+    and @rows.get(drag.held)?.node == some(held)
+    and drag.start_x == x
+    and drag.options == options
+    and drag.opened.is_empty()
+    and drag.pointer is none
+    and drag.aim is none
+    and drag.next_tick() is none
 }
 
 spec fn Outline.is_drawn_as(self, at: Int, drawn: VisibleRow<Node>) -> Bool {

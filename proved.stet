@@ -10,6 +10,7 @@ pub type Event =
   | drag_to(Pointer, Duration)
   | tick(Duration)
   | drop
+  | drop_selection
   | run(Command, Int)
   | preview(Command, Int)
   | run_selection(Command, List<Int>)
@@ -21,6 +22,7 @@ pub fn send(edit outline: Outline<Int>, event: Event, accepted: Accepted) {
       _ = outline.drag_to(pointer, now, (parent, child) => accepted.has((parent, child)))
     :tick(now) => _ = outline.tick(now, (parent, child) => accepted.has((parent, child)))
     :drop => _ = outline.drop((parent, child) => accepted.has((parent, child)))
+    :drop_selection => _ = outline.drop_selection((parent, child) => accepted.has((parent, child)))
     :run(command, node) =>
       _ = outline.run(command, node, (parent, child) => accepted.has((parent, child)))
     :preview(command, node) =>
