@@ -1,5 +1,5 @@
 import outline { Command, DragOptions, Move, Outline, Place, Pointer }
-import ./model { Model }
+import ./model { Model, all_shapes }
 
 const options = DragOptions { indent_width: 4, hover_delay: 2s }
 
@@ -48,19 +48,6 @@ fn expect_right_line(
     expect line.depth <= shown.depth_of(move.from)
     expect not shown.lineage(shown.visible().get(line.gap)?.node).has(node)
   }
-}
-
-// Returns every outline of this many rows, with each branch both open and closed.
-fn all_shapes(size: Int) -> List<List<(Int, Bool)>> {
-  if size == 1 { return [[(0, false)]] }
-  var shapes = List<List<(Int, Bool)>>()
-  for shape in all_shapes(size - 1) {
-    last = shape[size - 2].0
-    for depth in 0..=last + 1 { shapes.push(shape + [(depth, false)]) }
-    shapes.push(shape[..size - 2] + [(last, true), (last + 1, false)])
-  }
-
-  shapes
 }
 
 test "every drag in every outline of six rows lands where the model says" {

@@ -168,3 +168,57 @@ fn Model.moves_no_deeper(self, node: Int, direction: Int) -> List<Move<Int>> {
     .sorted_by(((move, passed)) => (passed, -@depth_of(move.to)))
     .map(((move, _)) => move)
 }
+
+// Returns every node in reading order, whether or not it's hidden.
+pub fn Model.nodes(self, parent: Int? = none) -> List<Int> {
+  @children_of(parent).flat_map(node => [node].list() + @nodes(node))
+}
+
+// Returns the selected nodes that aren't inside another, in reading order.
+pub fn Model.roots(self, selected: [Int]) -> List<Int> {
+  @nodes().filter(node => selected.has(node) and @lineage(node).count(up => selected.has(up)) == 1)
+}
+
+pub fn Model.root_of(self, node: Int?, roots: [Int]) -> Int? {
+  @lineage(node).first_where(ancestor => roots.has(ancestor))
+}
+
+// Takes out all the roots but one, which then stands for them all.
+pub fn Model.with_only(self, lead: Int, roots: [Int]) -> Model {
+  others = roots.filter(root => root != lead)
+  var children = Map<Int?, List<Int>>()
+  for parent, nodes in @children {
+    if @root_of(parent, others) is none {
+      children[parent] = nodes.filter(node => not others.has(node))
+    }
+  }
+
+  Model { ..self, children }
+}
+
+// Puts the roots side by side at a place among the nodes that stay behind.
+pub fn Model.gathered(self, roots: [Int], to: Place<Int>) -> Model {
+  var model = @with_open(@lineage(to.parent))
+  for root in roots {
+    model.children.get_or_insert(@place_of(root).parent, []).retain(node => node != root)
+  }
+
+  for root in reverse roots {
+    model.children.get_or_insert(to.parent, []).insert(to.position, root)
+  }
+
+  model
+}
+
+// Returns every outline of this many rows, with each branch both open and closed.
+pub fn all_shapes(size: Int) -> List<List<(Int, Bool)>> {
+  if size == 1 { return [[(0, false)]] }
+  var shapes = List<List<(Int, Bool)>>()
+  for shape in all_shapes(size - 1) {
+    last = shape[size - 2].0
+    for depth in 0..=last + 1 { shapes.push(shape + [(depth, false)]) }
+    shapes.push(shape[..size - 2] + [(last, true), (last + 1, false)])
+  }
+
+  shapes
+}

@@ -1,0 +1,288 @@
+import outline { Command, DragOptions, Move, Outline, Place, Pointer, Row }
+import ./model { Model, all_shapes }
+
+const options = DragOptions { indent_width: 4, hover_delay: 0s }
+
+type Small = Int where 0 <= it < 6
+type Shape = List<(Small, Bool)> where it.size <= 12
+type Height = Int where 1 <= it <= 5
+
+// Each is a parent and a child that it refuses.
+type Refusals = List<(Int?, Int)>
+
+fn allows(refusals: Refusals, parent: Int?, roots: [Int]) -> Bool {
+  roots.all(root => not refusals.has((parent, root)))
+}
+
+// Returns the nodes whose bits are set, last first.
+fn chosen(model: Model, bits: Int) -> List<Int> {
+  model.nodes().filter(node => (bits >> node) % 2 == 1).reversed()
+}
+
+fn are_shown(model: Model, nodes: [Int]) -> Bool {
+  nodes.all(node => model.visible().any(row => row.node == node))
+}
+
+// Returns every selection of visible nodes that has none inside another.
+fn all_roots(model: Model) -> List<List<Int>> {
+  List
+    .filled_by(1 << model.nodes().size, bits => chosen(model, bits).reversed())
+    .filter(
+      nodes => not nodes.is_empty() and model.roots(nodes) == nodes and are_shown(model, nodes)
+    )
+}
+
+// Makes the moves one at a time, as a caller would. They have to put the roots at `to`, as the
+// outline has. Returns what the model should then be.
+fn expect_landing(
+  outline: Outline<Int>,
+  model: Model,
+  roots: [Int],
+  to: Place<Int>?,
+  moves: [Move<Int>],
+) -> Model {
+  expected = to.map(place => model.gathered(roots, place)) else model
+  expect outline.rows == expected.outline().rows
+  expect moves.is_empty() == (expected == model)
+
+  var own = copy model, moved = Set<Int>()
+  for move in moves {
+    expect roots.has(move.node) and moved.add(move.node)
+    expect own.place_of(move.node) == move.from and move.from != move.to
+    own = own.after(move)
+    expect own.place_of(move.node) == move.to
+  }
+
+  expect own == expected
+  expected
+}
+
+// Checks the line for this gap of `shown`, and returns the place that it stands for.
+fn expect_right_line(
+  outline: Outline<Int>,
+  shown: Model,
+  roots: [Int],
+  held: Int,
+  gap: Int,
+  sideways: Int,
+  refusals: Refusals,
+) -> Place<Int>? {
+  owners = shown.visible().map(row => shown.root_of(row.node, roots))
+  lead = shown.root_of(held, roots) else panic("the held node is selected")
+  lone_gap = owners[..gap].count(owner => owner is none or owner == lead)
+  indent = shown.depth_of(shown.place_of(lead)) * 4 + sideways
+  alone = shown.with_only(lead, roots)
+  move = alone.aim(lead, lone_gap, indent, 4, (parent, _) => allows(refusals, parent, roots)) else {
+    expect outline.line() is none and outline.line_moves().is_empty()
+    return none
+  }
+
+  line = outline.line() else panic("there should be a line")
+  expect line.depth == shown.depth_of(move.to) and line.indent == line.depth * 4
+
+  var top = gap
+  while top > 0 and owners[top - 1] is not none { top -= 1 }
+  is_among = top < gap and gap < owners.size and owners[gap] is not none
+  is_deeper = top < gap and line.depth >= shown.lineage(owners[gap - 1]).size
+  expect line.gap == if is_among or is_deeper { top } else { gap }
+  move.to
+}
+
+test "every drag of every selection in every outline of five rows lands where the model says" {
+  set_time_limit(120s)
+  model = Model.new(each(all_shapes(5)))
+  for roots in all_roots(model) {
+    for held in roots {
+      depth = model.depth_of(model.place_of(held))
+      for gap in 0..=model.visible().size {
+        for levels in -depth..=4 - depth {
+          var outline = model.outline()
+          outline.start_selection_drag(roots, held, 0, options)
+          outline.drag_to(Pointer(4 * levels, 4 * gap, 4), 0s, (_, _) => true)
+          to = expect_right_line(outline, model, roots, held, gap, 4 * levels, [])
+          moves = outline.line_moves()
+          expect outline.drop_selection((_, _) => true) == moves
+          _ = expect_landing(outline, model, roots, to, moves)
+        }
+      }
+    }
+  }
+}
+
+test "any nodes of any outline of six rows mark just their branches, unless one is hidden" {
+  set_time_limit(120s)
+  model = Model.new(each(all_shapes(6)))
+  for bits in 1..64 {
+    nodes = chosen(model, bits)
+    roots = model.roots(nodes)
+    var outline = model.outline()
+    if not are_shown(model, roots + [nodes[0]]) {
+      expect outline.start_selection_drag(nodes, nodes[0], 0, options) fails :hidden
+      continue
+    }
+
+    outline.start_selection_drag(nodes, nodes[0], 0, options)
+    expect_marked(outline, model, roots)
+  }
+}
+
+fn expect_marked(outline: Outline<Int>, shown: Model, roots: [Int]) {
+  expect outline.visible_rows().map(row => (row.node, row.is_dragged))
+    == shown.visible().map(row => (row.node, shown.root_of(row.node, roots) is not none))
+}
+
+// Each parent that the roots go to refuses one of them the next time, until there's nowhere left.
+fn expect_every_choice(model: Model, command: Command, nodes: [Int]) {
+  roots = model.roots(nodes)
+  lead = roots[if command is :down { roots.size - 1 } else { 0 }]
+  choices = model.with_only(lead, roots).choices(command, lead).map(move => move.to)
+  var refusals: Refusals = []
+  loop {
+    to: Place<Int>? = choices.first_where(place => allows(refusals, place.parent, roots))
+    var outline = model.outline()
+    offered = outline.preview_selection(command, nodes, (up, root) => allows(refusals, up, [root]))
+    made = outline.run_selection(command, nodes, (up, root) => allows(refusals, up, [root]))
+    expect made == offered
+    _ = expect_landing(outline, model, roots, to, made)
+    place = to else return
+    refusals.push((place.parent, roots[(refusals.size + 1) % roots.size]))
+  }
+}
+
+test "every command on every selection in every outline of six rows does what the model does" {
+  set_time_limit(120s)
+  model = Model.new(each(all_shapes(6)))
+  for roots in all_roots(model) {
+    for command in Command.all { expect_every_choice(model, command, roots) }
+  }
+}
+
+// The first two rows are there so that no outline is empty, and each has a closed branch.
+fn long_model(shape: Shape) -> Model {
+  Model.new([(0, false), (1, false)].list() + shape.map(row => (Int(row.0), row.1)))
+}
+
+// Returns a visible node, and the selection that these bits add to it, without any hidden roots.
+fn pick_selection(model: Model, pick: u8, bits: u16) -> (Int, List<Int>) {
+  held = model.visible()[pick % model.visible().size].node
+  nodes = chosen(model, bits) + [held]
+  roots = model.roots(nodes)
+  (
+    held,
+    nodes.filter(node => model.root_of(node, roots) is some(root) and are_shown(model, [root])),
+  )
+}
+
+test "commands on selections in longer outlines do what the model does" (
+  shape: Shape,
+  pick: u8,
+  bits: u16,
+  command: Command,
+) {
+  model = long_model(shape)
+  expect_every_choice(model, command, pick_selection(model, pick, bits).1)
+}
+
+type SmallRefusals = List<(Small?, Small)> where it.size <= 8
+data Motion { y: u8, sideways: i8, refusals: SmallRefusals }
+data Gesture { pick: u8, bits: u16, motions: Motions, refusals: SmallRefusals }
+type Motions = List<Motion> where it.size <= 5
+type Gestures = List<Gesture> where it.size <= 3
+
+fn widened(refusals: SmallRefusals) -> Refusals {
+  refusals.map(((parent, child)) => (parent.map(node => Int(node)), Int(child)))
+}
+
+// Makes the drag in the outline, and returns what the model should then be.
+fn perform(edit outline: Outline<Int>, model: Model, gesture: Gesture, height: Height) -> Model {
+  (held, nodes) = pick_selection(model, gesture.pick, gesture.bits)
+  roots = model.roots(nodes)
+  outline.start_selection_drag(nodes, held, 50, options)
+  var shown = copy model, to: Place<Int>? = none
+  for motion in gesture.motions {
+    y = Int(motion.y) % (height * (shown.visible().size + 2)) - height
+    sideways = Int(motion.sideways) % 16
+    refusals = widened(motion.refusals)
+    pointer = Pointer(50 + sideways, y, height)
+    outline.drag_to(pointer, 0s, (parent, root) => allows(refusals, parent, [root]))
+
+    is_in_middle = y >= 0 and height <= 4 * (y % height) + 2 < 3 * height
+    under = if is_in_middle { shown.visible().get(y / height)?.node } else { none }
+    if under is some(branch) and shown.root_of(branch, roots) is none {
+      shown = shown.with_open([branch])
+    }
+
+    expect_marked(outline, shown, roots)
+    gap = shown.gap_at(y, height, held)
+    to = expect_right_line(outline, shown, roots, held, gap, sideways, refusals)
+  }
+
+  refusals = widened(gesture.refusals)
+  if to is some(place) and not allows(refusals, place.parent, roots) { to = none }
+  promised = outline.line_moves()
+  made = outline.drop_selection((parent, root) => allows(refusals, parent, [root]))
+  expect if to is none { made.is_empty() } else { made == promised }
+  expect_landing(outline, model, roots, to, made)
+}
+
+test "drags of selections with hovering and changing rules agree with the model" (
+  shape: Shape,
+  gestures: Gestures,
+  height: Height,
+) {
+  var model = long_model(shape), outline = model.outline()
+  for gesture in gestures { model = perform(edit outline, model, gesture, height) }
+}
+
+test "every place for every selection in five rows can be reached without leaving a terminal's rows" {
+  set_time_limit(120s)
+  model = Model.new(each(all_shapes(5)))
+  for roots in all_roots(model) {
+    places = model.with_only(roots[0], roots).moves_on_screen(roots[0]).map(move => move.to)
+    expected = Set.of(places.map(to => model.gathered(roots, to).outline().rows))
+    for held in model.visible().filter(row => model.root_of(row.node, roots) is not none) {
+      var reached = Set<List<Row<Int>>>()
+      for y in 0..model.visible().size {
+        for x in -4..=4 {
+          var tried = model.outline()
+          tried.start_selection_drag(roots, held.node, 0, DragOptions { indent_width: 1 })
+          tried.drag_to(Pointer(x, y, 1), 0s, (_, _) => true)
+          _ = tried.drop_selection((_, _) => true)
+          reached.add(tried.rows)
+        }
+      }
+
+      expect reached == expected
+    }
+  }
+}
+
+test "a selection of one node gets the lines and moves that the node does by itself" (
+  shape: Shape,
+  pick: u8,
+  motions: Motions,
+  command: Command,
+  height: Height,
+) {
+  model = long_model(shape)
+  node = model.visible()[pick % model.visible().size].node
+  var alone = model.outline(), selected = model.outline()
+  alone.start_drag(node, 0, options)
+  selected.start_selection_drag([node], node, 0, options)
+  for motion in motions {
+    refusals = widened(motion.refusals)
+    pointer = Pointer(motion.sideways % 16, motion.y % 32, height)
+    line = alone.drag_to(pointer, 0s, (up, root) => allows(refusals, up, [root]))
+    expect selected.drag_to(pointer, 0s, (up, root) => allows(refusals, up, [root])) == line
+    expect selected.line_moves() == as_list(line?.move)
+    expect selected.preview_selection(command, [node], (up, root) => allows(refusals, up, [root]))
+      == as_list(alone.preview(command, node, (up, root) => allows(refusals, up, [root])))
+  }
+
+  expect selected.drop_selection((_, _) => true) == as_list(alone.drop((_, _) => true))
+  expect selected.rows == alone.rows
+}
+
+fn as_list(move: Move<Int>?) -> List<Move<Int>> {
+  if move is some(only) { [only] } else { [] }
+}
