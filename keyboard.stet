@@ -72,13 +72,16 @@ fn first_no_deeper<Node: Key + Copy + Owned>(
 
   claim is_first_no_deeper(result, lifted, gaps, accepts)
 
+  var order = lifted.asking_order()
   for number, gap in gaps {
     invariant every earlier in 0..number {
       has_none_deeper_than(-1, lifted, gaps[earlier], accepts)
     }
 
     for slot in lifted.slots_in(gap) {
-      if slot.depth <= lifted.home.depth and lifted.may_enter(slot.parent, accepts) { return slot }
+      if slot.depth <= lifted.home.depth and lifted.admits(slot.parent, edit order, accepts) {
+        return slot
+      }
     }
   }
 
@@ -94,8 +97,9 @@ fn indented<Node: Key + Copy + Owned>(
   claim is_first_choice(result, lifted, :indent, accepts)
 
   slots = lifted.slots_in(Gap { start: lifted.home.at, end: lifted.home.at })
+  var order = lifted.asking_order()
   slots.last_where(
-    slot => slot.depth > lifted.home.depth and lifted.may_enter(slot.parent, accepts)
+    slot => slot.depth > lifted.home.depth and lifted.admits(slot.parent, edit order, accepts)
   )
 }
 
@@ -105,7 +109,7 @@ fn outdented<Node: Key + Copy + Owned>(
 ) -> Slot? {
   claim is_first_choice(result, lifted, :outdent, accepts)
 
-  var ancestor = lifted.home.parent
+  var ancestor = lifted.home.parent, order = lifted.asking_order()
   while ancestor is some(at) {
     decreases if ancestor is some(outer) { outer + 1 } else { 0 }
     invariant if ancestor is some(outer) {
@@ -119,7 +123,7 @@ fn outdented<Node: Key + Copy + Owned>(
     }
 
     ancestor = lifted.parents[at]
-    if lifted.may_enter(ancestor, accepts) {
+    if lifted.admits(ancestor, edit order, accepts) {
       return lifted.slot(tree.branch_end(lifted.rest, at), lifted.rest[at].depth)
     }
   }

@@ -5,6 +5,7 @@
 part proofs/lifted
 
 import ./moves { Move, Place }
+import ./pointer { Length }
 import ./selection { Root }
 import ./tree { Gap, Row }
 
@@ -162,16 +163,23 @@ internal fn Lifted.nearest_slot(
   self,
   gap: Gap,
   sideways: Int,
-  indent_width: Int,
+  indent_width: Length,
   accepts: fn(Node?, Node) -> Bool,
 ) -> Slot? {
   proved require tree.is_gap(@rest, gap)
 
   claim @is_nearest(result, gap, sideways, indent_width, accepts)
 
-  permitted = @slots_in(gap).filter(slot => @may_enter(slot.parent, accepts))
+  // Permitting a slot takes a question about every root, so this stops at the first on each side.
+  slots = @slots_in(gap)
   indent = i128(@home.depth) * indent_width + sideways
-  permitted.min_by(slot => ((i128(slot.depth) * indent_width - indent).abs(), slot.depth))
+  split = slots.partition_point(slot => i128(slot.depth) * indent_width > indent)
+  var order = @asking_order()
+  deeper = slots[..split].last_where(slot => @admits(slot.parent, edit order, accepts))
+  shallower = slots[split..].first_where(slot => @admits(slot.parent, edit order, accepts))
+  right = deeper else return shallower
+  left = shallower else return right
+  if (i128(left.depth) + right.depth) * indent_width < 2 * indent { right } else { left }
 }
 
 fn Lifted.node_at(self, index: Size?) -> Node? { @rest[try index].node }
@@ -180,6 +188,31 @@ fn Lifted.node_at(self, index: Size?) -> Node? { @rest[try index].node }
 pub fn Lifted.may_enter(self, parent: Size?, accepts: fn(Node?, Node) -> Bool) -> Bool {
   node = @node_at(parent)
   @roots.all(root => accepts(node, root.node))
+}
+
+// Returns the numbers of the roots, for a search to pass to `admits`.
+pub fn Lifted.asking_order(self) -> List<Size> {
+  claim @is_asking_order(result)
+
+  List.filled_by(@roots.size, number => number)
+}
+
+// This is `may_enter` for a search that tries many parents. A root that's refused moves to the
+// front of `order`, so that all the others aren't asked about before it each time.
+internal fn Lifted.admits(
+  self,
+  parent: Size?,
+  edit order: List<Size>,
+  accepts: fn(Node?, Node) -> Bool,
+) -> Bool {
+  proved require @is_asking_order(order)
+
+  claim result == @may_enter(parent, accepts) and @is_asking_order(order)
+
+  node = @node_at(parent)
+  refused = order.find_where(number => not accepts(node, @roots[number].node)) else return true
+  order[..=refused].rotate_right(1)
+  false
 }
 
 // Returns how many of the slot's siblings come before it.
@@ -281,6 +314,11 @@ pub spec fn is_slot<Node>(rows: [Row<Node>], slot: Slot) -> Bool {
 }
 
 pub spec fn Lifted.fits(self, slot: Slot) -> Bool { is_slot(@rest, slot) }
+
+pub spec fn Lifted.is_asking_order(self, order: [Size]) -> Bool {
+  (every number in order { number < @roots.size })
+    and every number in 0..@roots.size { order.has(number) }
+}
 
 pub spec fn is_origin<Node>(rows: [Row<Node>], origin: Origin) -> Bool {
   slot = origin.slot

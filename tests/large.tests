@@ -1,6 +1,6 @@
 // Outlines that are too deep for recursion, and too long for work that grows with the square of
 // their size.
-import outline { DragOptions, Outline, Place, Pointer, Row }
+import outline { Command, DragOptions, Move, Outline, Place, Pointer, Row }
 
 const size = 100_000
 
@@ -59,4 +59,74 @@ test "a node beneath a very long closed branch can be dragged into the end of it
   expect outline.visible_rows().size == size
   expect outline.drag_to(Pointer(10, size * 20, 20), 0s, (_, _) => true)?.gap == size - 1
   expect outline.drop((_, _) => true)?.to == Place<Int> { parent: 0, position: size - 2 }
+}
+
+fn flat_outline() -> Outline<Int> {
+  Outline.new(List.filled_by(2 * size, node => Row<Int> { node }))
+}
+
+fn every_second(first: Int) -> List<Int> { List.filled_by(size, number => first + 2 * number) }
+
+test "every second row of a very long outline can be dragged to its end" {
+  var outline = flat_outline()
+  outline.start_selection_drag(every_second(0), 0, 0, DragOptions { indent_width: 2 })
+  expect outline.drag_to(Pointer(0, 2 * size - 1, 1), 0s, (_, _) => true)?.gap == 2 * size
+  promised = outline.line_moves()
+  expect outline.drop_selection((_, _) => true) == promised
+  expect outline.rows == (every_second(1) + every_second(0)).map(node => Row<Int> { node })
+  expect promised == List.filled_by(size, number => Move<Int> {
+    node: 2 * number,
+    from: Place { parent: none, position: number },
+    to: Place { parent: none, position: 2 * size - 1 },
+  })
+}
+
+test "every second row of a very long outline can be indented under its first" {
+  var outline = flat_outline()
+  expect outline.run_selection(:indent, every_second(1), (_, _) => true).size == size
+  expect outline.rows[1..=size] == every_second(1).map(node => Row<Int> { node, depth: 1 })
+  expect outline.rows.filter(row => row.depth == 0).map(row => row.node) == every_second(0)
+}
+
+// The first `size` nodes are a staircase, and the others are siblings at this depth beneath it.
+fn beneath_a_staircase(depth: Size) -> Outline<Int> {
+  Outline.new(List.filled_by(2 * size, node => Row<Int> {
+    node,
+    depth: if node < size { node } else { depth },
+    is_expanded: true,
+  }))
+}
+
+const siblings = List.filled_by(size, number => size + number)
+
+// Each parent refuses just one root, which is one of the last three.
+fn is_fussy(parent: Int?, child: Int, edit asked: Int) -> Bool {
+  asked += 1
+  expect asked < 20 * size
+  child != 2 * size - 1 - ((parent else 0) % 3)
+}
+
+test "a large selection beneath a very deep branch isn't asked about at every level" {
+  var outline = beneath_a_staircase(0), asked = 0
+  outline.start_selection_drag(siblings, size, 0, DragOptions { indent_width: 1 })
+  pointer = Pointer(60_000, size, 1)
+  expect outline.drag_to(pointer, 0s, (parent, child) => is_fussy(parent, child, edit asked))
+    is none
+
+  asked = 0
+  line = outline.drag_to(pointer, 0s, (_, _) => {
+    asked += 1
+    expect asked <= 2 * size
+    true
+  })
+
+  expect line?.depth == 60_000 and outline.drop_selection((_, _) => true).size == size
+}
+
+test "a command on a large selection can pass very many parents that each refuse one root" {
+  (command, depth) = each((Command.up, size), (Command.outdent, size), (Command.indent, 0))
+  var outline = beneath_a_staircase(depth), asked = 0
+  expect outline
+    .run_selection(command, siblings, (parent, child) => is_fussy(parent, child, edit asked))
+    .is_empty()
 }
