@@ -120,7 +120,7 @@ fn gap_above(gaps: [Gap], at: Size) -> Size { gaps.partition_point(gap => gap.en
 fn Drag.row_count(self) -> Size { @gaps.size - 1 }
 
 fn Drag.is_dragged(self, number: Int) -> Bool {
-  0 <= number < @row_count() and @lifted.has_row(@gaps[number].end)
+  0 <= number < @row_count() and selection.has_row(@lifted.roots, @gaps[number].end)
 }
 
 fn Drag.follow_hover(edit self, rows: [Row<Node>], pointer: Pointer, now: Duration) {
@@ -160,14 +160,14 @@ fn Drag.closed_branch_under(self, pointer: Pointer) -> Size? {
 // Returns the gap above the run of dragged rows that ends at this gap or passes through it. If the
 // row above the gap isn't being dragged, that's the gap itself.
 fn Drag.top_of_run(self, gap: Size) -> Size {
-  staying = @lifted.staying_above[@gaps[gap].end]
-  @gaps.partition_point(other => @lifted.staying_above[other.end] < staying)
+  staying = @lifted.staying_above(@gaps[gap].end)
+  @gaps.partition_point(other => @lifted.staying_above(other.end) < staying)
 }
 
 // The gaps above, among and beneath a run of dragged rows all become the one that it would leave.
 fn Drag.gap_left_behind(self, gap: Size) -> Gap {
   top = @gaps[@top_of_run(gap)]
-  Gap { start: @lifted.staying_above[top.start], end: @lifted.staying_above[top.end] }
+  Gap { start: @lifted.staying_above(top.start), end: @lifted.staying_above(top.end) }
 }
 
 // A line among the dragged rows, or beneath them and further in, would look as if they were going
@@ -189,7 +189,9 @@ pub spec fn Drag.is_over(self, rows: [Row<Node>]) -> Bool {
       root.start <= @held < root.end and @lifted.home == @lifted.origins[number].slot
     })
     and @held_number == tree.drawn_above(rows, @opened, @held)
-    and (every at in 0..rows.size { not (@lifted.has_row(at) and @opened.has(rows[at].node)) })
+    and (every at in 0..rows.size {
+      not (selection.covers(@lifted.roots, at) and @opened.has(rows[at].node))
+    })
     and if @aim is some(aim) {
       any gap: Gap {
         @is_screen_gap(rows, aim.gap, gap) and @lifted.is_in_gap(aim.slot, gap)
@@ -286,7 +288,7 @@ spec fn Drag.shows_dragged(self, rows: [Row<Node>], number: Int) -> Bool {
 spec fn Drag.is_dragged_at(self, rows: [Row<Node>], at: Int, number: Int) -> Bool {
   tree.is_visible(rows, @opened, at)
     and tree.drawn_above(rows, @opened, at) == number
-    and @lifted.has_row(at)
+    and selection.covers(@lifted.roots, at)
 }
 
 // Of the rows that stay behind, those above this gap are the ones that are drawn above the screen's
@@ -295,8 +297,9 @@ spec fn Drag.is_screen_gap(self, rows: [Row<Node>], number: Int, gap: Gap) -> Bo
   number <= tree.drawn_above(rows, @opened, rows.size)
     and tree.is_visible_gap(@lifted.rest, @opened, gap)
     and every at in 0..rows.size {
-      if tree.is_visible(rows, @opened, at) and not @lifted.has_row(at) {
-        (@lifted.staying_above[at] < gap.start) == (tree.drawn_above(rows, @opened, at) < number)
+      if tree.is_visible(rows, @opened, at) and not selection.covers(@lifted.roots, at) {
+        (selection.staying_above(@lifted.roots, at) < gap.start)
+          == (tree.drawn_above(rows, @opened, at) < number)
       }
     }
 }
@@ -315,7 +318,7 @@ pub spec fn Drag.has_hovered(self, earlier: Drag<Node>, rows: [Row<Node>], now: 
 // behind.
 spec fn Drag.is_on_closed_branch(self, pointer: Pointer, rows: [Row<Node>], at: Int) -> Bool {
   tree.is_visible(rows, @opened, at)
-    and not @lifted.has_row(at)
+    and not selection.covers(@lifted.roots, at)
     and pointer.hovered_row(tree.drawn_above(rows, @opened, rows.size)) is some(number)
     and number == tree.drawn_above(rows, @opened, at)
     and moves.is_ancestor(rows, at, at + 1)

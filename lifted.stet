@@ -15,18 +15,20 @@ pub data Slot { at: Size, depth: Size, parent: Size? }
 // Where a root came from. `position` counts only the siblings that stay behind.
 pub data Origin { slot: Slot, position: Size }
 
-// `rest` has the rows that stay behind, and `staying_above` counts those that were above each index
-// of the whole outline. Each root has an origin. Together they count as one node that stands at
-// `home`, which is where one of them came from.
+// `rest` has the rows that stay behind, and each root has an origin among them. The roots count as
+// one node that stands at `home`, which is where one of them came from.
 pub type Lifted<Node: Key + Copy + Owned> {
   pub readonly roots: List<Root<Node>>,
   pub readonly origins: List<Origin>,
   pub readonly home: Slot,
   pub readonly rest: List<Row<Node>>,
   pub readonly parents: List<Size?>,
-  pub readonly staying_above: List<Size>,
 }
-  claim @roots.size > 0 and @origins.size == @roots.size
+  claim @roots.size > 0 and @origins.size == @roots.size and selection.are_in_order(@roots)
+  claim every number, root in @roots {
+    @origins[number].slot.at == selection.staying_above(@roots, root.start)
+      and @origins[number].slot.depth == root.depth
+  }
   claim tree.is_tree(@rest) and is_slot(@rest, @home)
   claim every origin in @origins { is_origin(@rest, origin) }
   claim @parents.size == @rest.size
@@ -45,38 +47,20 @@ internal fn Lifted.new(
   claim result.home == result.origins[lead].slot
   claim if tree.is_visible(rows, Set(), result.roots[lead].start) { result.was_visible() }
 
-  staying_above = selection.count_staying(roots, rows.size)
-  rest = staying_rows(rows, staying_above)
-  origins = find_origins(rest, roots, staying_above)
+  rest = selection.staying_rows(rows, roots)
+  origins = find_origins(rest, roots)
   home = origins[lead].slot
   parents = tree.parent_indexes(rest)
-  Lifted { roots, origins, home, rest, parents, staying_above }
-}
-
-fn staying_rows<Node: Key + Copy + Owned>(
-  rows: [Row<Node>],
-  staying_above: [Size],
-) -> List<Row<Node>> {
-  var rest = List<Row<Node>>()
-  rest.reserve(staying_above[rows.size])
-  for at, row in rows {
-    if staying_above[at + 1] > staying_above[at] { rest.push(row) }
-  }
-
-  rest
+  Lifted { roots, origins, home, rest, parents }
 }
 
 // This takes one pass over the rows, where counting each root's siblings could take one for each.
-fn find_origins<Node>(
-  rest: [Row<Node>],
-  roots: [Root<Node>],
-  staying_above: [Size],
-) -> List<Origin> {
+fn find_origins<Node>(rest: [Row<Node>], roots: [Root<Node>]) -> List<Origin> {
   // For each depth, `next` has the parent and the position of a row that's inserted at `at`.
   var next: List<Place<Size>> = [Place { parent: none, position: 0 }], at: Size = 0
-  var origins = List<Origin>()
+  var origins = List<Origin>(), lifted_rows: Size = 0
   for root in roots {
-    while at < staying_above[root.start] {
+    while at < root.start - lifted_rows {
       depth = rest[at].depth
       next.truncate(depth + 1)
       next[depth].position += 1
@@ -86,19 +70,27 @@ fn find_origins<Node>(
 
     Place { parent, position } = next[root.depth]
     origins.push(Origin { slot: Slot { at, depth: root.depth, parent }, position })
+    lifted_rows += root.end - root.start
   }
 
   origins
 }
 
-// Says whether the row at this index of the whole outline was lifted.
-pub fn Lifted.has_row(self, at: Int) -> Bool {
-  0 <= at < @staying_above.size - 1 and @staying_above[at + 1] == @staying_above[at]
+// Returns how many of the rows above this index of the whole outline stay behind.
+pub fn Lifted.staying_above(self, at: Size) -> Size {
+  claim result == selection.staying_above(@roots, at)
+
+  begun = @roots.partition_point(root => root.start < at)
+  if begun == 0 {
+    at
+  } else {
+    @origins[begun - 1].slot.at + max(at - @roots[begun - 1].end, 0)
+  }
 }
 
 // Returns the depth of the root that is or contains this lifted row.
 internal fn Lifted.root_depth(self, at: Size) -> Size {
-  proved require selection.are_in_order(@roots) and selection.covers(@roots, at)
+  proved require selection.covers(@roots, at)
 
   @roots[selection.root_around(@roots, at)].depth
 }
@@ -225,6 +217,10 @@ fn Lifted.position(self, slot: Slot) -> Size {
   @rest[first_child..slot.at].count(row => row.depth == slot.depth)
 }
 
+fn Lifted.place(self, slot: Slot, position: Size) -> Place<Node> {
+  Place { parent: @node_at(slot.parent), position }
+}
+
 // Returns the moves that take the roots to the slot, to be made in order. Each root goes just after
 // the last that landed, and one that's in the slot already is then in the right place.
 internal fn Lifted.moves_to(self, slot: Slot) -> List<Move<Node>> {
@@ -243,11 +239,8 @@ internal fn Lifted.moves_to(self, slot: Slot) -> List<Move<Node>> {
     landed_above = if is_sibling_above(slot, origin.slot) { landed } else { 0 }
     moves.push(Move {
       node: @roots[landed].node,
-      from: Place {
-        parent: @node_at(origin.slot.parent),
-        position: origin.position + landed_above,
-      },
-      to: Place { parent: @node_at(slot.parent), position: position + waiting_above + landed },
+      from: @place(origin.slot, origin.position + landed_above),
+      to: @place(slot, position + waiting_above + landed),
     })
   }
 
@@ -263,7 +256,13 @@ fn is_sibling_above(slot: Slot, other: Slot) -> Bool {
 internal fn Lifted.move_to(self, slot: Slot) -> Move<Node>? {
   proved require @fits(slot)
 
-  if @roots.size == 1 { @moves_to(slot).pop() } else { none }
+  origin = @origins[0]
+  if @roots.size > 1 or origin.slot == slot { return none }
+  Move {
+    node: @roots[0].node,
+    from: @place(origin.slot, origin.position),
+    to: @place(slot, @position(slot)),
+  }
 }
 
 // Moves the roots to the slot in the rows that they were lifted from, and returns those moves.
@@ -368,36 +367,15 @@ pub spec fn Lifted.was_visible(self) -> Bool {
 
 pub spec fn Lifted.came_from(self, rows: [Row<Node>]) -> Bool {
   selection.are_roots_in(rows, @roots)
-    and @staying_above.size == rows.size + 1
-    and selection.counts_staying(@staying_above, @roots)
-    and are_staying_rows(@rest, rows, @staying_above)
-    and (every number, root in @roots {
-      @origins[number].slot.at == @staying_above[root.start]
-        and @origins[number].slot.depth == root.depth
-    })
+    and selection.are_staying_rows(@rest, rows, @roots)
     and any origin in @origins { origin.slot == @home }
 }
 
-pub spec fn are_staying_rows<Node: Equal>(
-  rest: [Row<Node>],
-  rows: [Row<Node>],
-  staying_above: [Size],
-) -> Bool {
-  staying_above.size == rows.size + 1
-    and rest.size == staying_above[rows.size]
-    and every at in 0..rows.size {
-      if staying_above[at + 1] > staying_above[at] {
-        staying_above[at] < rest.size and rest[staying_above[at]] == rows[at]
-      }
-    }
-}
-
 // Where the row at this index goes when the roots are put in the slot.
-pub spec fn Lifted.index_after(self, slot: Slot, at: Int) -> Int {
-  if not (0 <= at < @staying_above.size) { return at }
-  staying = @staying_above[at]
-  if @has_row(at) { return slot.at + at - staying }
-  if staying < slot.at { staying } else { staying + @staying_above.size - 1 - @rest.size }
+pub spec fn Lifted.index_after(self, slot: Slot, rows: [Row<Node>], at: Int) -> Int {
+  staying = selection.staying_above(@roots, at)
+  if selection.covers(@roots, at) { return slot.at + at - staying }
+  if staying < slot.at { staying } else { staying + rows.size - @rest.size }
 }
 
 // The subtrees are side by side in the slot, with their shapes and their expanded states intact.
@@ -410,7 +388,7 @@ pub spec fn Lifted.is_put_down(self, slot: Slot, before: [Row<Node>], after: [Ro
     and slot.at <= @rest.size
     and (every root in @roots {
       every at in root.start..root.end {
-        to = @index_after(slot, at)
+        to = @index_after(slot, before, at)
         at < before.size
           and 0 <= to < after.size
           and after[to].node == before[at].node

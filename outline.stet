@@ -115,6 +115,7 @@ pub fn Outline.visible_rows(self) -> List<VisibleRow<Node>> {
   }
 
   opened = @opened()
+  dragged: [Root<Node>] = if @drag is some(drag) { drag.lifted.roots } else { [] }
   tree.visible_indexes(@rows, opened).map(at => {
     row = @rows[at]
     disclosure: Disclosure = if not tree.has_children(@rows, at) {
@@ -125,7 +126,7 @@ pub fn Outline.visible_rows(self) -> List<VisibleRow<Node>> {
       :closed
     }
 
-    is_dragged = @drag is some(drag) and drag.lifted.has_row(at)
+    is_dragged = selection.has_row(dragged, at)
     VisibleRow { node: row.node, depth: row.depth, disclosure, is_dragged }
   })
 }

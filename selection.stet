@@ -40,6 +40,17 @@ internal fn find_roots<Node: Key + Copy + Owned>(
   if missing.is_empty() { roots } else { none }
 }
 
+// Says whether the row at this index is one of the roots, or is inside one.
+internal fn has_row<Node>(roots: [Root<Node>], at: Size) -> Bool {
+  proved require are_in_order(roots)
+
+  claim result == covers(roots, at)
+
+  // This is asked of every row that's drawn, so a lone root is spared the search.
+  next = if roots.size == 1 { 0 } else { roots.partition_point(root => root.end <= at) }
+  roots.get(next) is some(root) and root.start <= at < root.end
+}
+
 // Returns the number of the root that is or contains the row at this index.
 internal fn root_around<Node>(roots: [Root<Node>], at: Size) -> Size {
   proved require are_in_order(roots) and covers(roots, at)
@@ -49,25 +60,23 @@ internal fn root_around<Node>(roots: [Root<Node>], at: Size) -> Size {
   roots.partition_point(root => root.end <= at)
 }
 
-// Returns how many rows stay behind above each index of an outline, and then how many do in all.
-internal fn count_staying<Node>(roots: [Root<Node>], row_count: Size) -> List<Size> {
-  proved require are_in_order(roots)
+// Returns the rows that aren't in any of the roots' subtrees.
+internal fn staying_rows<Node: Key + Copy + Owned>(
+  rows: [Row<Node>],
+  roots: [Root<Node>],
+) -> List<Row<Node>> {
+  proved require are_roots_in(rows, roots)
 
-  claim result.size == row_count + 1 and counts_staying(result, roots)
+  claim are_staying_rows(result, rows, roots)
 
-  var counts: List<Size> = [0], staying: Size = 0, next: Size = 0
-  counts.reserve(row_count)
-  for at in 0..row_count {
-    if roots.get(next) is some(root) and root.start <= at {
-      if root.end == at + 1 { next += 1 }
-    } else {
-      staying += 1
-    }
-
-    counts.push(staying)
+  var rest = List<Row<Node>>(), done: Size = 0
+  for root in roots {
+    rest.extend(rows[done..root.start])
+    done = root.end
   }
 
-  counts
+  rest.extend(rows[done..])
+  rest
 }
 
 pub spec fn is_root_in<Node: Equal>(rows: [Row<Node>], root: Root<Node>) -> Bool {
@@ -105,8 +114,22 @@ pub spec fn are_roots_of<Node: Equal>(
     }
 }
 
-pub spec fn counts_staying<Node>(counts: [Size], roots: [Root<Node>]) -> Bool {
-  counts.size > 0 and counts[0] == 0 and every at in 0..counts.size - 1 {
-    counts[at + 1] == counts[at] + if covers(roots, at) { 0 } else { 1 }
+// How many of the rows above this index stay behind. For one that stays, that's its new index.
+pub spec fn staying_above<Node>(roots: [Root<Node>], at: Int) -> Int {
+  claim 0 <= result <= max(at, 0)
+
+  if at <= 0 { return 0 }
+  staying_above(roots, at - 1) + if covers(roots, at - 1) { 0 } else { 1 }
+}
+
+pub spec fn are_staying_rows<Node: Equal>(
+  rest: [Row<Node>],
+  rows: [Row<Node>],
+  roots: [Root<Node>],
+) -> Bool {
+  rest.size == staying_above(roots, rows.size) and every at in 0..rows.size {
+    if not covers(roots, at) {
+      staying_above(roots, at) < rest.size and rest[staying_above(roots, at)] == rows[at]
+    }
   }
 }
