@@ -1,6 +1,8 @@
 // A drag in progress. The dragged rows stay on the screen where they were, so the caller's gaps are
 // numbered with them, while the slots are found without them.
 
+part proofs/drag
+
 import ./lifted { Lifted, Slot }
 import ./moves { Move }
 import ./pointer { Length, Pixels, Pointer }
@@ -38,6 +40,7 @@ pub type Drag<Node: Key + Copy + Owned> {
   gaps: List<Gap>,
   held_number: Size,
 }
+  claim @gaps.size > 0 and tree.are_in_order(@gaps)
   claim if @aim is some(aim) { @lifted.fits(aim.slot) }
   claim if @pointer is none { @aim is none }
 
@@ -52,6 +55,7 @@ internal fn Drag.new(
   proved require tree.is_tree(rows) and tree.has_no_repeats(rows)
   proved require selection.are_roots_in(rows, roots) and selection.covers(roots, held)
   proved require tree.is_visible(rows, Set(), held)
+  proved require every root in roots { tree.is_visible(rows, Set(), root.start) }
 
   claim result.lifted.roots == old roots and result.held == held and result.aim is none
   claim result.is_over(rows) and result.pointer is none and result.opened.is_empty()
@@ -60,6 +64,7 @@ internal fn Drag.new(
   lead = selection.root_around(roots, held)
   lifted = Lifted.new(rows, roots, lead)
   gaps = tree.visible_gaps(rows, Set())
+  proof tree.has_gap_above(rows, Set(), gaps, held)
   Drag { lifted, held, aim: none, gaps, held_number: gap_above(gaps, held), start_x, options }
 }
 
@@ -77,11 +82,32 @@ internal fn Drag.point_at(
 
   @pointer = pointer
   @follow_hover(rows, pointer, now)
+  @aim_at(rows, pointer, accepts)
+  prove every at: Size {
+    ((old self).closed_branch_under(pointer) == some(at))
+      == (old self).is_on_closed_branch(pointer, rows, at)
+  } by {
+    (old self).finds_closed_branch(pointer, rows, at)
+  }
+}
 
-  gap = pointer.gap(@row_count(), @held_number)
-  sideways = pointer.x - @start_x
-  slot = @lifted.nearest_slot(@gap_left_behind(gap), sideways, @options.indent_width, accepts)
-  @aim = slot.map(chosen => Aim { slot: chosen, gap: @gap_to_draw(gap, chosen.depth) })
+fn Drag.aim_at(edit self, rows: [Row<Node>], pointer: Pointer, accepts: fn(Node?, Node) -> Bool) {
+  proved require @is_drawn_over(rows) and @pointer == pointer
+
+  claim identical(self, Drag { ..old self, aim: @aim })
+  claim @is_over(rows) and @is_nearest_line(@line(), rows, accepts)
+
+  number = pointer.gap(@row_count(), @held_number)
+  gap = @gap_left_behind(number)
+  proof @aims_rightly(rows, number, gap)
+  slot = @lifted.nearest_slot(gap, pointer.x - @start_x, @options.indent_width, accepts) else {
+    @aim = none
+    return
+  }
+
+  drawn = @gap_to_draw(number, slot.depth)
+  proof @draws_clear_of_run(rows, number, @top_of_run(number), drawn, slot.depth)
+  @aim = Aim { slot, gap: drawn }
 }
 
 internal fn Drag.tick(
@@ -115,20 +141,37 @@ pub fn Drag.line_moves(self) -> List<Move<Node>> {
 internal fn indent_of(depth: Size, indent_width: Length) -> Int { depth * indent_width }
 
 // Returns the number of the gap above the visible row at this index.
-fn gap_above(gaps: [Gap], at: Size) -> Size { gaps.partition_point(gap => gap.end < at) }
+fn gap_above(gaps: [Gap], at: Size) -> Size {
+  proved require tree.are_in_order(gaps)
+
+  claim every number, gap in gaps {
+    if gap.end == at { result == number }
+  }
+
+  gaps.partition_point(gap => gap.end < at)
+}
 
 fn Drag.row_count(self) -> Size { @gaps.size - 1 }
 
 fn Drag.is_dragged(self, number: Int) -> Bool {
+  claim result
+    == (0 <= number < @gaps.size - 1 and selection.covers(@lifted.roots, @gaps[number].end))
+
   0 <= number < @row_count() and selection.has_row(@lifted.roots, @gaps[number].end)
 }
 
 fn Drag.follow_hover(edit self, rows: [Row<Node>], pointer: Pointer, now: Duration) {
+  proved require @is_drawn_over(rows) and @pointer == pointer
+
+  claim @continues(old self) and @is_drawn_over(rows) and @pointer == pointer
+  claim @has_rested_on((old self).closed_branch_under(pointer), old self, rows, now)
+
   at = @closed_branch_under(pointer) else {
     @hover = none
     return
   }
 
+  proof @finds_closed_branch(pointer, rows, at)
   opens_at = if @hover is some(hover) and hover.at == at {
     hover.opens_at
   } else {
@@ -145,6 +188,7 @@ fn Drag.follow_hover(edit self, rows: [Row<Node>], pointer: Pointer, now: Durati
   @hover = none
   @opened.add(rows[at].node)
   @gaps = tree.visible_gaps(rows, @opened)
+  proof tree.has_gap_above(rows, @opened, @gaps, @held)
   @held_number = gap_above(@gaps, @held)
 }
 
@@ -160,12 +204,34 @@ fn Drag.closed_branch_under(self, pointer: Pointer) -> Size? {
 // Returns the gap above the run of dragged rows that ends at this gap or passes through it. If the
 // row above the gap isn't being dragged, that's the gap itself.
 fn Drag.top_of_run(self, gap: Size) -> Size {
+  require gap < @gaps.size
+
+  claim @is_top_of_run(result, gap)
+
+  prove every i in 0..@gaps.size {
+    if i <= gap {
+      @staying_before(i) <= @staying_before(gap)
+    } else {
+      @staying_before(i) >= @staying_before(gap)
+    }
+  } by {
+    selection.counts_rise(
+      @lifted.roots,
+      min(@gaps[i].end, @gaps[gap].end),
+      max(@gaps[i].end, @gaps[gap].end),
+    )
+  }
+
   staying = @lifted.staying_above(@gaps[gap].end)
   @gaps.partition_point(other => @lifted.staying_above(other.end) < staying)
 }
 
 // The gaps above, among and beneath a run of dragged rows all become the one that it would leave.
 fn Drag.gap_left_behind(self, gap: Size) -> Gap {
+  require gap < @gaps.size
+
+  claim @is_left_behind(result, @top_of_run(gap))
+
   top = @gaps[@top_of_run(gap)]
   Gap { start: @lifted.staying_above(top.start), end: @lifted.staying_above(top.end) }
 }
@@ -173,13 +239,29 @@ fn Drag.gap_left_behind(self, gap: Size) -> Gap {
 // A line among the dragged rows, or beneath them and further in, would look as if they were going
 // inside themselves. So it's drawn above them, which is the same place.
 fn Drag.gap_to_draw(self, gap: Size, depth: Size) -> Size {
+  require gap < @gaps.size
+
+  claim result == if @would_look_inside(gap, depth) { @top_of_run(gap) } else { gap }
+
   looks_inside =
     @is_dragged(gap - 1) and (@is_dragged(gap) or depth > @lifted.root_depth(@gaps[gap - 1].end))
   if looks_inside { @top_of_run(gap) } else { gap }
 }
 
-// These are the rows that the drag began in, and it knows how they're drawn now.
+// These are the rows that the drag began in, and its line is in the gap that it's drawn in.
 pub spec fn Drag.is_over(self, rows: [Row<Node>]) -> Bool {
+  @is_drawn_over(rows) and if @aim is some(aim) { @is_on_screen(aim, rows) }
+}
+
+pub spec fn Drag.is_on_screen(self, aim: Aim, rows: [Row<Node>]) -> Bool {
+  any gap: Gap {
+    @is_screen_gap(rows, aim.gap, gap) and @lifted.is_in_gap(aim.slot, gap)
+  }
+}
+
+// The drag knows how these rows are drawn now. The roots could be seen before it began, and `home`
+// is the place of the one around the held row.
+spec fn Drag.is_drawn_over(self, rows: [Row<Node>]) -> Bool {
   tree.is_tree(rows)
     and tree.has_no_repeats(rows)
     and @lifted.came_from(rows)
@@ -192,11 +274,7 @@ pub spec fn Drag.is_over(self, rows: [Row<Node>]) -> Bool {
     and (every at in 0..rows.size {
       not (selection.covers(@lifted.roots, at) and @opened.has(rows[at].node))
     })
-    and if @aim is some(aim) {
-      any gap: Gap {
-        @is_screen_gap(rows, aim.gap, gap) and @lifted.is_in_gap(aim.slot, gap)
-      }
-    }
+    and every root in @lifted.roots { tree.is_visible(rows, Set(), root.start) }
 }
 
 // This is the same drag as `earlier`, and no branch that it had opened has closed.
@@ -225,7 +303,7 @@ pub spec fn Drag.is_nearest_line(
         some(drawn) => slot is some(chosen)
           and @shows(drawn, chosen)
           and @is_screen_gap(rows, drawn.gap, gap)
-          and @is_clear_of_run(drawn, rows, number)
+          and @is_clear_of_run(drawn.gap, drawn.depth, rows, number)
         none => slot is none
       }
     }
@@ -238,7 +316,7 @@ spec fn Drag.gap_meant_by(self, pointer: Pointer, rows: [Row<Node>]) -> Int {
   pointer.gap(tree.drawn_above(rows, @opened, rows.size), held)
 }
 
-// However high each row on the screen is, every gap that the node could go in is meant by some
+// However high each row on the screen is, every gap that the roots could go in is meant by some
 // pixel of some row. So the pointer never has to go above the first row or below the last.
 pub proof fn Drag.reaches_every_gap(
   self,
@@ -255,6 +333,21 @@ pub proof fn Drag.reaches_every_gap(
       @is_screen_gap(rows, @gap_meant_by(Pointer(x, y, heights[row], row), rows), gap)
     }
   }
+
+  // Use the top pixel of the row below the gap if that's above the held row, and otherwise the
+  // bottom pixel of the row above it.
+  below = if gap.end == @lifted.rest.size {
+    rows.size
+  } else {
+    selection.staying_index(@lifted.roots, rows.size, gap.end)
+  }
+
+  @shows_every_gap(rows, gap, below)
+  tree.numbers_rise(rows, @opened, @held, rows.size)
+  number = tree.drawn_above(rows, @opened, below)
+  row = if number < @held_number { number } else { number - 1 }
+  y = if number < @held_number { 0 } else { heights[row] - 1 }
+  prove @gap_meant_by(Pointer(x, y, heights[row], row), rows) == number
 }
 
 // The line has the slot's depth, and promises the move to it.
@@ -267,17 +360,17 @@ spec fn Drag.shows(self, line: DropLine<Node>, slot: Slot) -> Bool {
 
 // The line is in the gap with this number, unless it would look as if it were inside a run of
 // dragged rows. Then it's just above that run.
-spec fn Drag.is_clear_of_run(self, line: DropLine<Node>, rows: [Row<Node>], number: Int) -> Bool {
+spec fn Drag.is_clear_of_run(self, gap: Int, depth: Int, rows: [Row<Node>], number: Int) -> Bool {
   looks_inside = any at in 0..rows.size {
     @is_dragged_at(rows, at, number - 1)
       and (@shows_dragged(rows, number)
-        or any root in @lifted.roots { root.start <= at < root.end and line.depth > root.depth })
+        or any root in @lifted.roots { root.start <= at < root.end and depth > root.depth })
   }
 
-  if not looks_inside { return line.gap == number }
-  line.gap < number
-    and not @shows_dragged(rows, line.gap - 1)
-    and every between in line.gap..number { @shows_dragged(rows, between) }
+  if not looks_inside { return gap == number }
+  gap < number
+    and not @shows_dragged(rows, gap - 1)
+    and every between in gap..number { @shows_dragged(rows, between) }
 }
 
 // The row with this number on the screen is a dragged one.

@@ -140,7 +140,7 @@ pub spec fn is_command_move<Node: Key + Copy + Owned>(
   accepts: fn(Node?, Node) -> Bool,
 ) -> Bool {
   any lifted: Lifted<Node> {
-    lifted.came_from(rows) and lifted.roots.map(root => root.node) == [node] and any choice: Slot? {
+    lifted.came_from(rows) and selection.nodes_of(lifted.roots) == [node] and any choice: Slot? {
       is_first_choice(choice, lifted, command, accepts) and match choice {
         some(slot) => move is not none and move == lifted.move_to(slot)
         none => move is none

@@ -2,7 +2,7 @@
 // somewhere else. Places are only looked for among the rows that stay behind, so none is inside one
 // of the subtrees.
 
-part proofs/lifted
+part proofs/lifted, proofs/landing
 
 import ./moves { Move, Place }
 import ./pointer { Length }
@@ -25,10 +25,7 @@ pub type Lifted<Node: Key + Copy + Owned> {
   pub readonly parents: List<Size?>,
 }
   claim @roots.size > 0 and @origins.size == @roots.size and selection.are_in_order(@roots)
-  claim every number, root in @roots {
-    @origins[number].slot.at == selection.staying_above(@roots, root.start)
-      and @origins[number].slot.depth == root.depth
-  }
+  claim every number, root in @roots { is_origin_of(root, @origins[number], @roots) }
   claim tree.is_tree(@rest) and is_slot(@rest, @home)
   claim every origin in @origins { is_origin(@rest, origin) }
   claim @parents.size == @rest.size
@@ -48,23 +45,49 @@ internal fn Lifted.new(
   claim if tree.is_visible(rows, Set(), result.roots[lead].start) { result.was_visible() }
 
   rest = selection.staying_rows(rows, roots)
+  proof selection.rest_is_a_tree(rest, rows, roots)
+  proof every_root_has_room(rest, rows, roots)
   origins = find_origins(rest, roots)
   home = origins[lead].slot
+  proof selection.shows_alike(rest, rows, roots, Set(), roots[lead].start)
   parents = tree.parent_indexes(rest)
   Lifted { roots, origins, home, rest, parents }
 }
 
 // This takes one pass over the rows, where counting each root's siblings could take one for each.
 fn find_origins<Node>(rest: [Row<Node>], roots: [Root<Node>]) -> List<Origin> {
+  proved require tree.is_tree(rest) and selection.are_in_order(roots)
+  proved require every root in roots {
+    has_room(rest, selection.staying_above(roots, root.start), root.depth)
+  }
+
+  claim result.size == roots.size and every origin in result { is_origin(rest, origin) }
+  claim every number, root in roots { is_origin_of(root, result[number], roots) }
+
   // For each depth, `next` has the parent and the position of a row that's inserted at `at`.
   var next: List<Place<Size>> = [Place { parent: none, position: 0 }], at: Size = 0
   var origins = List<Origin>(), lifted_rows: Size = 0
-  for root in roots {
+  for number, root in roots {
+    invariant origins.size == number and every origin in origins { is_origin(rest, origin) }
+    invariant every done in 0..number { is_origin_of(roots[done], origins[done], roots) }
+    invariant are_next_places(next, rest, at)
+    invariant if number == 0 {
+      at == 0 and lifted_rows == 0
+    } else {
+      at == selection.staying_above(roots, roots[number - 1].start)
+        and lifted_rows == roots[number - 1].end - at
+    }
+
+    proof selection.counts_between_roots(roots, number, root.start)
     while at < root.start - lifted_rows {
+      invariant at <= root.start - lifted_rows and are_next_places(next, rest, at)
+
+      spec earlier = next
       depth = rest[at].depth
       next.truncate(depth + 1)
       next[depth].position += 1
       next.push(Place { parent: at, position: 0 })
+      proof passes_a_row(earlier, next, rest, at)
       at += 1
     }
 
@@ -81,6 +104,7 @@ pub fn Lifted.staying_above(self, at: Size) -> Size {
   claim result == selection.staying_above(@roots, at)
 
   begun = @roots.partition_point(root => root.start < at)
+  proof selection.counts_between_roots(@roots, begun, at)
   if begun == 0 {
     at
   } else {
@@ -91,6 +115,10 @@ pub fn Lifted.staying_above(self, at: Size) -> Size {
 // Returns the depth of the root that is or contains this lifted row.
 internal fn Lifted.root_depth(self, at: Size) -> Size {
   proved require selection.covers(@roots, at)
+
+  claim every root in @roots {
+    if root.start <= at < root.end { result == root.depth }
+  }
 
   @roots[selection.root_around(@roots, at)].depth
 }
@@ -167,17 +195,44 @@ internal fn Lifted.nearest_slot(
   indent = i128(@home.depth) * indent_width + sideways
   split = slots.partition_point(slot => i128(slot.depth) * indent_width > indent)
   var order = @asking_order()
-  deeper = slots[..split].last_where(slot => @admits(slot.parent, edit order, accepts))
-  shallower = slots[split..].first_where(slot => @admits(slot.parent, edit order, accepts))
+  deeper = @first_permitted(slots[..split].reversed(), edit order, accepts)
+  shallower = @first_permitted(slots[split..], edit order, accepts)
+  proof @nearer_side_wins(gap, slots, split, deeper, shallower, sideways, indent_width, accepts)
   right = deeper else return shallower
   left = shallower else return right
   if (i128(left.depth) + right.depth) * indent_width < 2 * indent { right } else { left }
+}
+
+// Returns the first of these slots whose parent accepts every root.
+internal fn Lifted.first_permitted(
+  self,
+  slots: [Slot],
+  edit order: List<Size>,
+  accepts: fn(Node?, Node) -> Bool,
+) -> Slot? {
+  proved require @is_asking_order(order) and every slot in slots { @fits(slot) }
+
+  claim @is_first_permitted(result, slots, accepts) and @is_asking_order(order)
+
+  for number, slot in slots {
+    invariant @is_asking_order(order)
+    invariant every earlier in 0..number { not @may_enter(slots[earlier].parent, accepts) }
+
+    if @admits(slot.parent, edit order, accepts) { return slot }
+  }
+
+  none
 }
 
 fn Lifted.node_at(self, index: Size?) -> Node? { @rest[try index].node }
 
 // Says whether the parent accepts every root.
 pub fn Lifted.may_enter(self, parent: Size?, accepts: fn(Node?, Node) -> Bool) -> Bool {
+  claim match parent {
+    some(index) => result == every root in @roots { accepts(some(@rest[index].node), root.node) }
+    none => result == every root in @roots { accepts(none, root.node) }
+  }
+
   node = @node_at(parent)
   @roots.all(root => accepts(node, root.node))
 }
@@ -204,6 +259,10 @@ internal fn Lifted.admits(
   node = @node_at(parent)
   refused = order.find_where(number => not accepts(node, @roots[number].node)) else return true
   order[..=refused].rotate_right(1)
+  prove every i in 0..order.size {
+    (old order)[i] == order[if i < refused { i + 1 } else if i == refused { 0 } else { i }]
+  }
+
   false
 }
 
@@ -226,25 +285,34 @@ fn Lifted.place(self, slot: Slot, position: Size) -> Place<Node> {
 internal fn Lifted.moves_to(self, slot: Slot) -> List<Move<Node>> {
   proved require @fits(slot)
 
-  var moves = List<Move<Node>>()
-  if @origins.all(origin => origin.slot == slot) { return moves }
+  claim result.is_empty() == every origin in @origins { origin.slot == slot }
+  claim @are_moves_of_roots(result, slot, @roots.size)
+  claim if @roots.size == 1 { result.size <= 1 and result.first() == @move_to(slot) }
+
+  var made = List<Move<Node>>()
+  if @origins.all(origin => origin.slot == slot) { return made }
 
   position = @position(slot)
   var waiting_above = @origins.count(origin => is_sibling_above(origin.slot, slot))
   for landed, origin in @origins {
+    invariant waiting_above == @origins[landed..].count(other => is_sibling_above(other.slot, slot))
+    invariant made.size <= landed and @are_moves_of_roots(made, slot, landed)
+    invariant made.is_empty() == every done in 0..landed { @origins[done].slot == slot }
+    invariant if @roots.size == 1 and landed == 1 { made.first() == @move_to(slot) }
+
     if origin.slot == slot { continue }
     if is_sibling_above(origin.slot, slot) { waiting_above -= 1 }
 
     // The earlier roots have all left their places for the slot.
     landed_above = if is_sibling_above(slot, origin.slot) { landed } else { 0 }
-    moves.push(Move {
+    made.push(Move {
       node: @roots[landed].node,
       from: @place(origin.slot, origin.position + landed_above),
       to: @place(slot, position + waiting_above + landed),
     })
   }
 
-  moves
+  made
 }
 
 fn is_sibling_above(slot: Slot, other: Slot) -> Bool {
@@ -255,6 +323,13 @@ fn is_sibling_above(slot: Slot, other: Slot) -> Bool {
 // other roots, since one move can't stand for them all.
 internal fn Lifted.move_to(self, slot: Slot) -> Move<Node>? {
   proved require @fits(slot)
+
+  claim (result is none) == (@roots.size > 1 or slot == @origins[0].slot)
+  claim if result is some(move) {
+    move.node == @roots[0].node
+      and @is_place(@origins[0].slot, move.from)
+      and @is_place(slot, move.to)
+  }
 
   origin = @origins[0]
   if @roots.size > 1 or origin.slot == slot { return none }
@@ -272,10 +347,19 @@ internal fn Lifted.land(self, slot: Slot, edit rows: List<Row<Node>>) -> List<Mo
 
   claim result == @moves_to(slot) and tree.is_tree(rows) and tree.has_no_repeats(rows)
   claim if result.is_empty() { rows == old rows } else { @is_put_down(slot, old rows, rows) }
-  claim if @move_to(slot) is some(move) { moves.is_sound(move, old rows, rows) }
+  claim if @roots.size == 1 and result.first() is some(move) {
+    moves.is_sound(move, old rows, rows)
+  }
 
   made = @moves_to(slot)
-  if not made.is_empty() { rows = @put_down(slot, rows) }
+  if not made.is_empty() {
+    rows = @put_down(slot, rows)
+    proof @stays_a_tree(slot, old rows, rows)
+    prove if @roots.size == 1 { moves.is_sound(made[0], old rows, rows) } by {
+      @moves_one_soundly(slot, made[0], old rows, rows)
+    }
+  }
+
   made
 }
 
@@ -290,12 +374,28 @@ fn Lifted.put_down(self, slot: Slot, rows: [Row<Node>]) -> List<Row<Node>> {
   after.reserve(rows.size)
   after.extend(@rest[..slot.at])
   tree.open_ancestors(edit after, slot.at, slot.depth)
-  for root in @roots {
-    for row in rows[root.start..root.end] {
-      after.push(Row { ..row, depth: row.depth - root.depth + slot.depth })
+  spec above = after
+  for number, root in @roots {
+    invariant @has_put_down(
+      slot,
+      rows,
+      above,
+      after,
+      if number == 0 { 0 } else { @roots[number - 1].end },
+    )
+
+    proof @passes_staying_rows(slot, rows, above, after, number, root.start)
+    for at in root.start..root.end {
+      invariant @has_put_down(slot, rows, above, after, at)
+
+      spec earlier = after
+      after.push(Row { ..rows[at], depth: rows[at].depth - root.depth + slot.depth })
+      proof @puts_down_a_row(slot, rows, above, earlier, after, number, at)
     }
   }
 
+  proof @passes_staying_rows(slot, rows, above, after, @roots.size, rows.size)
+  proof selection.counts_always_rise(@roots, rows.size)
   after.extend(@rest[slot.at..])
   after
 }
@@ -314,16 +414,77 @@ pub spec fn is_slot<Node>(rows: [Row<Node>], slot: Slot) -> Bool {
 
 pub spec fn Lifted.fits(self, slot: Slot) -> Bool { is_slot(@rest, slot) }
 
+pub spec fn Lifted.is_first_permitted(
+  self,
+  choice: Slot?,
+  slots: [Slot],
+  accepts: fn(Node?, Node) -> Bool,
+) -> Bool {
+  chosen = choice else return every slot in slots { not @may_enter(slot.parent, accepts) }
+  @may_enter(chosen.parent, accepts) and any number in 0..slots.size {
+    slots[number] == chosen
+      and every earlier in 0..number { not @may_enter(slots[earlier].parent, accepts) }
+  }
+}
+
 pub spec fn Lifted.is_asking_order(self, order: [Size]) -> Bool {
   (every number in order { number < @roots.size })
     and every number in 0..@roots.size { order.has(number) }
 }
 
 pub spec fn is_origin<Node>(rows: [Row<Node>], origin: Origin) -> Bool {
-  slot = origin.slot
-  first_child = if slot.parent is some(parent) { parent + 1 } else { 0 }
-  is_slot(rows, slot)
-    and origin.position == moves.count_at_depth(rows[first_child..slot.at], slot.depth)
+  Origin { slot, position } = origin
+  has_room(rows, slot.at, slot.depth)
+    and is_next_place(rows, slot.at, slot.depth, slot.parent, position)
+}
+
+// A row with this depth that's inserted at `at` has this parent, and this many siblings before it.
+pub spec fn is_next_place<Node>(
+  rows: [Row<Node>],
+  at: Int,
+  depth: Int,
+  parent: Size?,
+  position: Int,
+) -> Bool {
+  first_child = if parent is some(index) { index + 1 } else { 0 }
+  0 <= at <= rows.size
+    and tree.is_parent(rows, parent, at, depth)
+    and position == moves.count_at_depth(rows[first_child..at], depth)
+}
+
+pub spec fn is_origin_of<Node>(root: Root<Node>, origin: Origin, roots: [Root<Node>]) -> Bool {
+  origin.slot.at == selection.staying_above(roots, root.start) and origin.slot.depth == root.depth
+}
+
+pub spec fn Lifted.is_parent_of(self, slot: Slot, parent: Node?) -> Bool {
+  match slot.parent {
+    some(index) => index < @rest.size and parent == some(@rest[index].node)
+    none => parent is none
+  }
+}
+
+// Describes a slot as the caller does.
+pub spec fn Lifted.is_place(self, slot: Slot, place: Place<Node>) -> Bool {
+  @is_parent_of(slot, place.parent) and is_origin(@rest, Origin { slot, position: place.position })
+}
+
+// Each move takes one of the first `count` roots to the slot's parent, and no root moves twice.
+pub spec fn Lifted.are_moves_of_roots(self, made: [Move<Node>], slot: Slot, count: Int) -> Bool {
+  (every move in made {
+    @is_parent_of(slot, move.to.parent)
+      and any number in 0..min(count, @roots.size) { @roots[number].node == move.node }
+  })
+    and if @has_distinct_roots() {
+      every j in 0..made.size {
+        every i in 0..j { made[i].node != made[j].node }
+      }
+    }
+}
+
+pub spec fn Lifted.has_distinct_roots(self) -> Bool {
+  every j in 0..@roots.size {
+    every i in 0..j { @roots[i].node != @roots[j].node }
+  }
 }
 
 // Once they're in this slot, the roots are drawn right between the gap's two rows. A child of the
@@ -371,13 +532,6 @@ pub spec fn Lifted.came_from(self, rows: [Row<Node>]) -> Bool {
     and any origin in @origins { origin.slot == @home }
 }
 
-// Where the row at this index goes when the roots are put in the slot.
-pub spec fn Lifted.index_after(self, slot: Slot, rows: [Row<Node>], at: Int) -> Int {
-  staying = selection.staying_above(@roots, at)
-  if selection.covers(@roots, at) { return slot.at + at - staying }
-  if staying < slot.at { staying } else { staying + rows.size - @rest.size }
-}
-
 // The subtrees are side by side in the slot, with their shapes and their expanded states intact.
 // The other rows keep their order and depths, and their expanded states too, except that the
 // branches around the slot are open.
@@ -387,14 +541,7 @@ pub spec fn Lifted.is_put_down(self, slot: Slot, before: [Row<Node>], after: [Ro
     and size >= 0
     and slot.at <= @rest.size
     and (every root in @roots {
-      every at in root.start..root.end {
-        to = @index_after(slot, before, at)
-        at < before.size
-          and 0 <= to < after.size
-          and after[to].node == before[at].node
-          and after[to].is_expanded == before[at].is_expanded
-          and after[to].depth - slot.depth == before[at].depth - root.depth
-      }
+      every at in root.start..root.end { @is_carried_to(slot, root, before, at, after) }
     })
     and every at in 0..after.size {
       if at < slot.at {
@@ -406,4 +553,21 @@ pub spec fn Lifted.is_put_down(self, slot: Slot, before: [Row<Node>], after: [Ro
         after[at] == @rest[at - size]
       }
     }
+}
+
+// This row of the root's subtree is in the slot, after the lifted rows that were above it.
+pub spec fn Lifted.is_carried_to(
+  self,
+  slot: Slot,
+  root: Root<Node>,
+  before: [Row<Node>],
+  at: Int,
+  after: [Row<Node>],
+) -> Bool {
+  to = slot.at + at - selection.staying_above(@roots, at)
+  0 <= at < before.size
+    and 0 <= to < after.size
+    and after[to].node == before[at].node
+    and after[to].is_expanded == before[at].is_expanded
+    and after[to].depth - slot.depth == before[at].depth - root.depth
 }

@@ -23,6 +23,96 @@ pub spec fn is_sound<Node: Equal + Copy>(
     and opens_only_ancestors(move.node, before, after)
 }
 
+// A selection has gone to this parent whole, and nothing else has changed.
+pub spec fn is_sound_together<Node: Equal + Copy>(
+  selected: [Node],
+  parent: Node?,
+  before: [Row<Node>],
+  after: [Row<Node>],
+) -> Bool {
+  stays_out_of_selection(selected, parent, before)
+    and keeps_every_node(before, after)
+    and gives_only_roots_the_parent(selected, parent, before, after)
+    and gathers_in_order(selected, before, after)
+    and every at in 0..before.size {
+      if is_root(before, at, selected) { opens_only_ancestors(before[at].node, before, after) }
+    }
+}
+
+// The new parent is neither a selected node nor one of their descendants.
+pub spec fn stays_out_of_selection<Node: Equal + Copy>(
+  selected: [Node],
+  parent: Node?,
+  rows: [Row<Node>],
+) -> Bool {
+  every at in 0..rows.size {
+    if parent == some(rows[at].node) { not is_carried(rows, at, selected) }
+  }
+}
+
+// Every root is now a child of this parent, and no other node changes its parent.
+pub spec fn gives_only_roots_the_parent<Node: Equal + Copy>(
+  selected: [Node],
+  parent: Node?,
+  before: [Row<Node>],
+  after: [Row<Node>],
+) -> Bool {
+  every i in 0..before.size {
+    every j in 0..after.size {
+      if before[i].node == after[j].node {
+        if is_root(before, i, selected) {
+          is_child_of(after, j, parent)
+        } else {
+          has_same_parent(before, i, after, j)
+        }
+      }
+    }
+  }
+}
+
+pub spec fn is_child_of<Node: Equal + Copy>(rows: [Row<Node>], at: Int, parent: Node?) -> Bool {
+  0 <= at < rows.size and match parent {
+    some(node) => any index in 0..at {
+      rows[index].node == node and tree.is_parent(rows, index, at, rows[at].depth)
+    }
+    none => rows[at].depth == 0
+  }
+}
+
+// The rows that are carried end up in one unbroken run. They keep their order, and so do the
+// others.
+pub spec fn gathers_in_order<Node: Equal>(
+  selected: [Node],
+  before: [Row<Node>],
+  after: [Row<Node>],
+) -> Bool {
+  any start in 0..after.size {
+    any end in 0..=after.size { is_gathered(selected, before, after, start, end) }
+  }
+}
+
+pub spec fn is_gathered<Node: Equal>(
+  selected: [Node],
+  before: [Row<Node>],
+  after: [Row<Node>],
+  start: Int,
+  end: Int,
+) -> Bool {
+  every i in 0..before.size {
+    every j in 0..after.size {
+      if before[i].node == after[j].node {
+        is_carried(before, i, selected) == (start <= j < end) and every earlier in 0..i {
+          every other in j..after.size {
+            if before[earlier].node == after[other].node {
+              (start <= other < end) != (start <= j < end)
+            }
+          }
+        }
+      }
+    }
+  }
+}
+
 // The new parent is neither the node nor one of its descendants.
 pub spec fn stays_out_of_itself<Node: Equal + Copy>(move: Move<Node>, rows: [Row<Node>]) -> Bool {
   every moved in 0..rows.size {
@@ -142,10 +232,11 @@ pub spec fn opens_only_ancestors<Node: Equal>(
   }
 }
 
-// The node appears right at a line that was drawn beneath `gap` rows. Of the other rows that were
-// on the screen, just those above the line come before it, and no hidden row has appeared above it.
+// The roots appear right at a line that was drawn beneath `gap` rows. Of the other rows that were
+// on the screen, just those above the line come before them, and no hidden row has appeared above
+// them.
 pub spec fn lands_at_line<Node: Key>(
-  node: Node,
+  roots: [Node],
   gap: Int,
   before: [Row<Node>],
   opened: Set<Node>,
@@ -154,9 +245,9 @@ pub spec fn lands_at_line<Node: Key>(
   every moved in 0..after.size {
     every i in 0..before.size {
       every j in 0..after.size {
-        if after[moved].node == node
+        if roots.has(after[moved].node)
             and before[i].node == after[j].node
-            and not is_in_branch(before, i, node) {
+            and not is_carried(before, i, roots) {
           if tree.is_visible(before, opened, i) {
             (j < moved) == (tree.drawn_above(before, opened, i) < gap)
           } else {
@@ -180,10 +271,10 @@ pub spec fn is_ancestor<Node>(rows: [Row<Node>], outer: Int, inner: Int) -> Bool
   0 <= inner < rows.size and tree.encloses(rows, outer, inner, rows[inner].depth)
 }
 
-// The row is that node, or one of its descendants.
-pub spec fn is_in_branch<Node: Equal>(rows: [Row<Node>], at: Int, node: Node) -> Bool {
+// The row is one of the selected nodes, or one of their descendants.
+pub spec fn is_carried<Node: Equal>(rows: [Row<Node>], at: Int, selected: [Node]) -> Bool {
   any top in 0..rows.size {
-    rows[top].node == node and (top == at or is_ancestor(rows, top, at))
+    selected.has(rows[top].node) and (top == at or is_ancestor(rows, top, at))
   }
 }
 
@@ -192,4 +283,28 @@ pub spec fn is_root<Node: Equal>(rows: [Row<Node>], at: Int, selected: [Node]) -
   0 <= at < rows.size and selected.has(rows[at].node) and every outer in 0..at {
     if is_ancestor(rows, outer, at) { not selected.has(rows[outer].node) }
   }
+}
+
+// The moves are of roots, which all go to one parent that accepts every root. Either there are none
+// and nothing has changed, or the whole selection has gone there.
+pub spec fn moves_whole_or_not_at_all<Node: Equal + Copy>(
+  made: [Move<Node>],
+  selected: [Node],
+  before: [Row<Node>],
+  after: [Row<Node>],
+  accepts: fn(Node?, Node) -> Bool,
+) -> Bool {
+  first = made.first() else return after == before
+  parent = first.to.parent
+  is_sound_together(selected, parent, before, after)
+    and (every at in 0..before.size {
+      if is_root(before, at, selected) { accepts(parent, before[at].node) }
+    })
+    and every number, move in made {
+      move.to.parent == parent
+        and (any at in 0..before.size {
+          before[at].node == move.node and is_root(before, at, selected)
+        })
+        and every earlier in 0..number { made[earlier].node != move.node }
+    }
 }

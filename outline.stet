@@ -127,6 +127,8 @@ pub fn Outline.visible_rows(self) -> List<VisibleRow<Node>> {
     }
 
     is_dragged = selection.has_row(dragged, at)
+    proof selection.roots_select_themselves(@rows, dragged)
+    proof selection.covers_what_is_carried(@rows, dragged, selection.nodes_of(dragged), at)
     VisibleRow { node: row.node, depth: row.depth, disclosure, is_dragged }
   })
 }
@@ -252,6 +254,7 @@ pub fn Outline.line(self) -> DropLine<Node>? {
 pub fn Outline.line_moves(self) -> List<Move<Node>> {
   claim never panics
   claim terminates
+  claim if @dragged_roots().size == 1 { result.size <= 1 and result.first() == @line()?.move }
 
   if @drag is some(drag) { drag.line_moves() } else { [] }
 }
@@ -275,7 +278,7 @@ pub fn Outline.drop(edit self, accepts: fn(Node?, Node) -> Bool) -> Move<Node>? 
   }
 
   claim if result is some(move) and (old self).line() is some(line) {
-    moves.lands_at_line(move.node, line.gap, old @rows, (old self).opened(), @rows)
+    moves.lands_at_line([move.node], line.gap, old @rows, (old self).opened(), @rows)
       and every row in @rows {
         if row.node == move.node { row.depth == line.depth }
       }
@@ -290,14 +293,36 @@ pub fn Outline.drop(edit self, accepts: fn(Node?, Node) -> Bool) -> Move<Node>? 
 // Ends any drag as `drop` does, and returns the moves for you to make in order. Nothing moves if
 // the line's parent now refuses any root.
 pub fn Outline.drop_selection(edit self, accepts: fn(Node?, Node) -> Bool) -> List<Move<Node>> {
+  spec roots = (old self).dragged_roots()
+  spec promised = (old self).line_moves()
+
   claim never panics
   claim terminates
   claim @drag is none
+  claim if promised.first() is some(first)
+      and every root in roots { accepts(first.to.parent, root) } {
+    result == promised
+  } else {
+    result.is_empty()
+  }
+
+  claim moves.moves_whole_or_not_at_all(result, roots, old @rows, @rows, accepts)
+  claim if not result.is_empty() { (old self).showed_landing(roots, @rows) }
+  claim if roots.size == 1 and result.first() is some(move) {
+    moves.is_sound(move, old @rows, @rows)
+  }
 
   drag = @drag.take() else return []
   aim = drag.aim else return []
   if not drag.lifted.may_enter(aim.slot.parent, accepts) { return [] }
-  drag.lifted.land(aim.slot, edit @rows)
+  made = drag.lifted.land(aim.slot, edit @rows)
+  proof selection.roots_select_themselves(old @rows, drag.lifted.roots)
+  proof drag.lifted.moves_whole(aim.slot, roots, made, old @rows, @rows, accepts)
+  prove if not made.is_empty() { (old self).showed_landing(roots, @rows) } by {
+    drag.lands_at_line(aim, roots, old @rows, @rows)
+  }
+
+  made
 }
 
 // Ends the drag, and leaves the outline as it was before.
@@ -370,6 +395,10 @@ pub fn Outline.run_selection(
   claim succeeds == (old self).can_move_all(nodes)
   claim (fails :unknown) == any node in nodes { not moves.has_node(old @rows, node) }
   claim if succeeds {
+    moves.moves_whole_or_not_at_all(result, nodes, old @rows, @rows, accepts)
+  }
+
+  claim if succeeds {
     result == (old self).preview_selection(command, nodes, accepts) and @drag is none
   } else {
     identical(self, old self)
@@ -379,7 +408,9 @@ pub fn Outline.run_selection(
   @drag = none
   lifted = keyboard.lift(@rows, roots, command) else return []
   slot = keyboard.slot_for(lifted, command, accepts) else return []
-  lifted.land(slot, edit @rows)
+  made = lifted.land(slot, edit @rows)
+  proof lifted.moves_whole(slot, nodes, made, old @rows, @rows, accepts)
+  made
 }
 
 // Returns the moves that `run_selection` would make, without making them.
@@ -437,6 +468,7 @@ fn Outline.visible_roots_of(self, nodes: [Node]) -> List<Root<Node>> fails NodeE
   }
 
   roots = selection.find_roots(@rows, nodes) else fail :unknown
+  proof selection.finds_every_root(@rows, roots, nodes)
   if not tree.are_visible(@rows, roots.map(root => root.start)) { fail :hidden }
   roots
 }
@@ -454,7 +486,17 @@ spec fn Outline.can_move_all(self, nodes: [Node]) -> Bool {
 }
 
 spec fn Outline.dragged_roots(self) -> [Node] {
-  if @drag is some(drag) { drag.lifted.roots.map(root => root.node) } else { [] }
+  if @drag is some(drag) { selection.nodes_of(drag.lifted.roots) } else { [] }
+}
+
+// In `after`, the roots are where the line showed them.
+spec fn Outline.showed_landing(self, roots: [Node], after: [Row<Node>]) -> Bool {
+  @drag is some(drag)
+    and drag.aim is some(aim)
+    and moves.lands_at_line(roots, aim.gap, @rows, drag.opened, after)
+    and every row in after {
+      if roots.has(row.node) { row.depth == aim.slot.depth }
+    }
 }
 
 // These nodes have just been picked up, and nothing is left of any earlier drag.
@@ -480,9 +522,7 @@ spec fn Outline.is_drawn_as(self, at: Int, drawn: VisibleRow<Node>) -> Bool {
   0 <= at < @rows.size
     and drawn.node == @rows[at].node
     and drawn.depth == @rows[at].depth
-    and drawn.is_dragged
-      == (@drag is some(drag)
-        and any root in drag.lifted.roots { moves.is_in_branch(@rows, at, root.node) })
+    and drawn.is_dragged == moves.is_carried(@rows, at, @dragged_roots())
     and match drawn.disclosure {
       :leaf => not moves.is_ancestor(@rows, at, at + 1)
       :open => moves.is_ancestor(@rows, at, at + 1)

@@ -1,5 +1,7 @@
 // The nodes that move together, and which of an outline's rows they take along.
 
+part proofs/selection
+
 import ./moves
 import ./tree { Row }
 
@@ -32,9 +34,19 @@ internal fn find_roots<Node: Key + Copy + Owned>(
 
   var roots = List<Root<Node>>(), missing = Set.of(nodes)
   for at, row in rows {
+    invariant every node: Node {
+      missing.has(node) == (nodes.has(node) and every i in 0..at { rows[i].node != node })
+    }
+
+    invariant are_roots_in(rows, roots)
+    invariant every root in roots { root.start < at and nodes.has(root.node) }
+    invariant every i in 0..at {
+      if nodes.has(rows[i].node) { covers(roots, i) }
+    }
+
     is_selected = missing.swap_remove(row.node)
-    is_inside = roots.last() is some(root) and at < root.end
-    if is_selected and not is_inside { roots.push(root_at(rows, at)) }
+    is_carried = roots.last() is some(root) and at < root.end
+    if is_selected and not is_carried { roots.push(root_at(rows, at)) }
   }
 
   if missing.is_empty() { roots } else { none }
@@ -70,14 +82,22 @@ internal fn staying_rows<Node: Key + Copy + Owned>(
   claim are_staying_rows(result, rows, roots)
 
   var rest = List<Row<Node>>(), done: Size = 0
-  for root in roots {
+  for number, root in roots {
+    invariant done == if number == 0 { 0 } else { roots[number - 1].end }
+    invariant done <= rows.size and are_staying_rows(rest, rows[..done], roots)
+
+    proof copies_a_run(rest, rows, roots, number, done, root.start)
     rest.extend(rows[done..root.start])
+    proof skips_a_subtree(rest, rows, roots, number)
     done = root.end
   }
 
+  proof copies_a_run(rest, rows, roots, roots.size, done, rows.size)
   rest.extend(rows[done..])
   rest
 }
+
+pub spec fn nodes_of<Node: Copy>(roots: [Root<Node>]) -> [Node] { roots.map(root => root.node) }
 
 pub spec fn is_root_in<Node: Equal>(rows: [Row<Node>], root: Root<Node>) -> Bool {
   tree.is_subtree(rows, root.start, root.end)

@@ -206,18 +206,25 @@ pub spec fn are_visible_gaps<Node: Key>(rows: [Row<Node>], opened: Set<Node>, ga
   }
 }
 
+pub spec fn are_in_order(gaps: [Gap]) -> Bool {
+  every j in 0..gaps.size {
+    every i in 0..j { gaps[i].end < gaps[j].end }
+  }
+}
+
 // Returns the gaps from the top down. There's one more than there are visible rows.
 internal fn visible_gaps<Node: Key>(rows: [Row<Node>], opened: Set<Node>) -> List<Gap> {
   proved require is_tree(rows)
 
   claim result.size > 0 and every gap in result { is_gap(rows, gap) }
-  claim are_visible_gaps(rows, opened, result)
+  claim are_visible_gaps(rows, opened, result) and are_in_order(result)
 
   var gaps: List<Gap> = [Gap { start: 0, end: 0 }], at: Size = 0
   while at < rows.size {
     // Skipping a closed branch always leads to the next visible row.
     invariant at <= rows.size and (at == rows.size or is_visible(rows, opened, at))
     invariant gaps.size == drawn_above(rows, opened, at) + 1
+    invariant are_in_order(gaps) and every gap in gaps { gap.end <= at }
 
     end = if is_open(rows[at], opened) { at + 1 } else { branch_end(rows, at) }
     proof next_visible_row(rows, opened, at, end)
@@ -237,9 +244,18 @@ internal fn are_visible<Node: Key>(rows: [Row<Node>], indexes: [Size]) -> Bool {
   claim result == every index in indexes { is_visible(rows, Set(), index) }
 
   var at: Size = 0
-  for index in indexes {
+  for number, index in indexes {
+    invariant at == if number == 0 { 0 } else { indexes[number - 1] }
+    invariant at == rows.size or is_visible(rows, Set(), at)
+    invariant every earlier in 0..number { is_visible(rows, Set(), indexes[earlier]) }
+
     while at < index {
-      at = if rows[at].is_expanded { at + 1 } else { branch_end(rows, at) }
+      invariant at == rows.size or is_visible(rows, Set(), at)
+      invariant at <= index or not is_visible(rows, Set(), index)
+
+      next = if rows[at].is_expanded { at + 1 } else { branch_end(rows, at) }
+      proof next_visible_row(rows, Set(), at, next)
+      at = next
     }
 
     if at > index { return false }

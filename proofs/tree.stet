@@ -44,34 +44,37 @@ pub proof fn visible_rows_are_numbered<Node: Key>(rows: [Row<Node>], opened: Set
   }
 }
 
-// Two runs of rows take up the same room on the screen if the same ones are visible in each.
-pub proof fn same_room<Node: Key>(
-  a: [Row<Node>],
-  a_opened: Set<Node>,
-  a_start: Int,
-  b: [Row<Node>],
-  b_opened: Set<Node>,
-  b_start: Int,
-  size: Int,
-) {
-  require a_start >= 0, b_start >= 0, size >= 0
-  require every i in b_start..b_start + size {
-    is_visible(a, a_opened, i - b_start + a_start) == is_visible(b, b_opened, i)
-  }
-
-  claim drawn_above(a, a_opened, a_start + size) - drawn_above(a, a_opened, a_start)
-    == drawn_above(b, b_opened, b_start + size) - drawn_above(b, b_opened, b_start)
-
-  if size > 0 {
-    same_room(a, a_opened, a_start, b, b_opened, b_start, size - 1)
-  }
-}
-
 pub proof fn has_every_gap<Node: Key>(rows: [Row<Node>], opened: Set<Node>, gaps: [Gap], gap: Gap) {
   require are_visible_gaps(rows, opened, gaps), is_visible_gap(rows, opened, gap)
 
   spec number = drawn_above(rows, opened, gap.start)
   claim number == drawn_above(rows, opened, gap.end) and number < gaps.size and gaps[number] == gap
+}
+
+pub proof fn has_gap_above<Node: Key>(rows: [Row<Node>], opened: Set<Node>, gaps: [Gap], at: Int) {
+  require are_visible_gaps(rows, opened, gaps), is_visible(rows, opened, at)
+
+  spec number = drawn_above(rows, opened, at)
+  claim number < gaps.size - 1 and gaps[number].end == at
+
+  numbers_rise(rows, opened, at, rows.size)
+  numbers_rise(rows, opened, min(at, gaps[number].end), max(at, gaps[number].end))
+}
+
+pub proof fn row_is_between_gaps<Node: Key>(
+  rows: [Row<Node>],
+  opened: Set<Node>,
+  gaps: [Gap],
+  number: Int,
+) {
+  require are_visible_gaps(rows, opened, gaps), 0 <= number < gaps.size - 1
+
+  spec at = gaps[number].end
+  claim is_visible(rows, opened, at) and gaps[number + 1].start == at + 1
+
+  prove is_visible_gap(rows, opened, gaps[number])
+    and is_visible_gap(rows, opened, gaps[number + 1])
+  has_gap_above(rows, opened, gaps, gaps[number + 1].start - 1)
 }
 
 pub proof fn closed_branch_hides_rows<Node: Key>(rows: [Row<Node>], opened: Set<Node>, gap: Gap) {
