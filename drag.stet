@@ -78,7 +78,8 @@ internal fn Drag.point_at(
   proved require @is_over(rows)
 
   claim @continues(old self) and @is_over(rows) and @pointer == pointer
-  claim @is_nearest_line(@line(), rows, accepts) and @has_hovered(old self, rows, now)
+  claim if @line() returns line { @is_nearest_line(line, rows, accepts) }
+  claim @has_hovered(old self, rows, now)
 
   @pointer = pointer
   @follow_hover(rows, pointer, now)
@@ -95,7 +96,8 @@ fn Drag.aim_at(edit self, rows: [Row<Node>], pointer: Pointer, accepts: fn(Node?
   proved require @is_drawn_over(rows) and @pointer == pointer
 
   claim identical(self, Drag { ..old self, aim: @aim })
-  claim @is_over(rows) and @is_nearest_line(@line(), rows, accepts)
+  claim @is_over(rows)
+  claim if @line() returns line { @is_nearest_line(line, rows, accepts) }
 
   number = pointer.gap(@row_count(), @held_number)
   gap = @gap_left_behind(number)
@@ -108,6 +110,7 @@ fn Drag.aim_at(edit self, rows: [Row<Node>], pointer: Pointer, accepts: fn(Node?
   drawn = @gap_to_draw(number, slot.depth)
   proof @draws_clear_of_run(rows, number, @top_of_run(number), drawn, slot.depth)
   @aim = Aim { slot, gap: drawn }
+  proof @line_is_nearest(rows, number, gap, accepts)
 }
 
 internal fn Drag.tick(
@@ -119,7 +122,8 @@ internal fn Drag.tick(
   proved require @is_over(rows)
 
   claim @continues(old self) and @is_over(rows) and @pointer == old @pointer
-  claim @is_nearest_line(@line(), rows, accepts) and @has_hovered(old self, rows, now)
+  claim if @line() returns line { @is_nearest_line(line, rows, accepts) }
+  claim @has_hovered(old self, rows, now)
 
   if @pointer is some(pointer) { @point_at(rows, pointer, now, accepts) }
 }

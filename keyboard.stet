@@ -78,8 +78,16 @@ fn first_no_deeper<Node: Key + Copy + Owned>(
       has_none_deeper_than(-1, lifted, gaps[earlier], accepts)
     }
 
-    for slot in lifted.slots_in(gap) {
+    invariant lifted.is_asking_order(order)
+
+    slots = lifted.slots_in(gap)
+    for tried, slot in slots {
+      invariant lifted.is_asking_order(order)
+      invariant every earlier in 0..tried { not is_permitted(slots[earlier], lifted, gap, accepts) }
+
       if slot.depth <= lifted.home.depth and lifted.admits(slot.parent, edit order, accepts) {
+        prove is_permitted(slot, lifted, gap, accepts)
+          and has_none_deeper_than(slot.depth, lifted, gap, accepts)
         return slot
       }
     }
@@ -98,9 +106,19 @@ fn indented<Node: Key + Copy + Owned>(
 
   slots = lifted.slots_in(Gap { start: lifted.home.at, end: lifted.home.at })
   var order = lifted.asking_order()
-  slots.last_where(
-    slot => slot.depth > lifted.home.depth and lifted.admits(slot.parent, edit order, accepts)
-  )
+  for tried, slot in reverse slots {
+    invariant lifted.is_asking_order(order)
+    invariant every later in tried..slots.size {
+      not (slots[later].depth > lifted.home.depth
+        and lifted.may_enter(slots[later].parent, accepts))
+    }
+
+    if slot.depth > lifted.home.depth and lifted.admits(slot.parent, edit order, accepts) {
+      return slot
+    }
+  }
+
+  none
 }
 
 fn outdented<Node: Key + Copy + Owned>(

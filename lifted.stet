@@ -204,7 +204,7 @@ internal fn Lifted.nearest_slot(
 }
 
 // Returns the first of these slots whose parent accepts every root.
-internal fn Lifted.first_permitted(
+fn Lifted.first_permitted(
   self,
   slots: [Slot],
   edit order: List<Size>,
@@ -366,7 +366,7 @@ internal fn Lifted.land(self, slot: Slot, edit rows: List<Row<Node>>) -> List<Mo
 // Returns the whole outline with the roots in the slot. The branches around them are opened, so
 // that they can be seen.
 fn Lifted.put_down(self, slot: Slot, rows: [Row<Node>]) -> List<Row<Node>> {
-  proved require @fits(slot) and @came_from(rows)
+  proved require @fits(slot) and @came_from(rows) and tree.is_tree(rows)
 
   claim @is_put_down(slot, rows, result)
 
@@ -388,6 +388,9 @@ fn Lifted.put_down(self, slot: Slot, rows: [Row<Node>]) -> List<Row<Node>> {
     for at in root.start..root.end {
       invariant @has_put_down(slot, rows, above, after, at)
 
+      prove rows[at].depth >= root.depth
+      proof tree.is_no_deeper_than_its_index(rows, at)
+      proof tree.is_no_deeper_than_its_index(@rest, max(slot.at - 1, 0))
       spec earlier = after
       after.push(Row { ..rows[at], depth: rows[at].depth - root.depth + slot.depth })
       proof @puts_down_a_row(slot, rows, above, earlier, after, number, at)

@@ -194,6 +194,29 @@ proof fn Drag.aims_rightly(self, rows: [Row<Node>], number: Size, gap: Gap) {
   @finds_screen_gap(rows, top, top, gap)
 }
 
+proof fn Drag.line_is_nearest(
+  self,
+  rows: [Row<Node>],
+  number: Int,
+  gap: Gap,
+  accepts: fn(Node?, Node) -> Bool,
+) {
+  require @is_drawn_over(rows)
+  require @pointer is some(pointer)
+    and number == @gap_meant_by(pointer, rows)
+    and @lifted.is_nearest(@aim?.slot, gap, pointer.x - @start_x, @options.indent_width, accepts)
+  require @is_screen_gap(rows, number, gap)
+  require @aim is some(aim)
+    and @is_screen_gap(rows, aim.gap, gap)
+    and @is_clear_of_run(aim.gap, aim.slot.depth, rows, number)
+
+  claim if @line() returns line { @is_nearest_line(line, rows, accepts) }
+
+  prove if @line() returns line {
+    line is some(drawn) and @aim is some(aim) and @shows(drawn, aim.slot) and drawn.gap == aim.gap
+  }
+}
+
 proof fn Drag.finds_closed_branch(self, pointer: Pointer, rows: [Row<Node>], at: Size) {
   require @is_drawn_over(rows)
 

@@ -84,3 +84,11 @@ pub proof fn closed_branch_hides_rows<Node: Key>(rows: [Row<Node>], opened: Set<
   spec has_child = gap.start < rows.size and rows[gap.start].depth > rows[above].depth
   claim (gap.start < gap.end) == (has_child and not is_open(rows[above], opened))
 }
+
+pub proof fn is_no_deeper_than_its_index<Node>(rows: [Row<Node>], at: Int) {
+  require is_tree(rows)
+
+  claim if 0 <= at < rows.size { rows[at].depth <= at }
+
+  if at > 0 { is_no_deeper_than_its_index(rows, at - 1) }
+}
