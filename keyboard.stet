@@ -1,5 +1,6 @@
 // Keyboard commands. Each picks one of the slots that a drag offers, under the same rule about
-// which parents accept the node.
+// which parents accept the node. A selection's roots count as one node, which stands at their
+// `home`.
 
 part proofs/keyboard
 
@@ -184,6 +185,23 @@ pub spec fn are_command_moves<Node: Key + Copy + Owned>(
           some(slot) => not made.is_empty() and made == lifted.moves_to(slot)
           none => made.is_empty()
         }
+      }
+  }
+}
+
+// In `after`, a selection's roots are at the command's first choice.
+pub spec fn lands_at_first_choice<Node: Key + Copy + Owned>(
+  command: Command,
+  nodes: [Node],
+  before: [Row<Node>],
+  after: [Row<Node>],
+  accepts: fn(Node?, Node) -> Bool,
+) -> Bool {
+  any lifted: Lifted<Node> {
+    selection.are_roots_of(lifted.roots, nodes, before)
+      and is_lifted_for(command, lifted, before)
+      and any slot: Slot {
+        is_first_choice(slot, lifted, command, accepts) and lifted.is_put_down(slot, before, after)
       }
   }
 }

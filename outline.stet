@@ -254,6 +254,13 @@ pub fn Outline.line(self) -> DropLine<Node>? {
 pub fn Outline.line_moves(self) -> List<Move<Node>> {
   claim never panics
   claim terminates
+  claim result.is_empty()
+    == if @drag is some(drag) and drag.aim is some(aim) {
+      every origin in drag.lifted.origins { origin.slot == aim.slot }
+    } else {
+      true
+    }
+
   claim if @dragged_roots().size == 1 { result.size <= 1 and result.first() == @line()?.move }
 
   if @drag is some(drag) { drag.line_moves() } else { [] }
@@ -396,6 +403,10 @@ pub fn Outline.run_selection(
   claim (fails :unknown) == any node in nodes { not moves.has_node(old @rows, node) }
   claim if succeeds {
     moves.moves_whole_or_not_at_all(result, nodes, old @rows, @rows, accepts)
+  }
+
+  claim if succeeds and not result.is_empty() {
+    keyboard.lands_at_first_choice(command, nodes, old @rows, @rows, accepts)
   }
 
   claim if succeeds {
