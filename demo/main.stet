@@ -1,5 +1,6 @@
 // A planner in which tasks go in projects, and projects go at the top or in other projects. It
-// plays a drag and a key press, and prints what a screen would show after each event.
+// plays a drag, a key press and a drag of a selection, and prints what a screen would show after
+// each event.
 import outline { DragOptions, Move, Outline, Place, Pointer }
 
 const row_height = 20
@@ -91,4 +92,16 @@ fn main() {
   }
 
   draw("That was Tab, pressed on Trip:", view)
+
+  view.start_selection_drag(["Plant beans", "Buy boots"], "Buy boots", 100, DragOptions {
+    indent_width,
+  })
+
+  view.drag_to(Pointer(76, 20, row_height), 5s, (parent, child) => planner.accepts(parent, child))
+  draw("Select two tasks, and drag them to the top of Home:", view)
+  for move in view.drop_selection((parent, child) => planner.accepts(parent, child)) {
+    planner.apply(move)
+  }
+
+  draw("They land side by side:", view)
 }

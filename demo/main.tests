@@ -1,11 +1,20 @@
 import system { FakeLog, FakeStdout }
 
-test "the demo drops a task into a project, and then indents that project" {
+test "the demo drops a task into a project, indents that project and then drags a selection" {
   var stdout = FakeStdout.new()
   code = with Console = edit stdout, Log = FakeLog.new() { main() }
   expect code == 0
   printed = stdout.out.utf8_lossy()
-  expect printed.lines().filter(line => line.contains(" moved "))
-    == ["Buy boots moved from Home[0] to Trip[0].", "Trip moved from the top[1] to Home[1]."]
-  expect printed.ends_with("      ▾ Trip\n        · Buy boots\n        · Book train\n    ▸ Work\n")
+  expect printed.lines().filter(line => line.contains(" moved ")) == [
+    "Buy boots moved from Home[0] to Trip[0].",
+    "Trip moved from the top[1] to Home[1].",
+    "Plant beans moved from Garden[0] to Home[0].",
+    "Buy boots moved from Trip[0] to Home[1].",
+  ]
+  expect printed.contains(
+    "      ▾ Trip\n        · Buy boots\n        · Book train\n    ▸ Work\n\nSelect two"
+  )
+  expect printed.ends_with(
+    "    ▾ Home\n      · Plant beans\n      · Buy boots\n      · Garden\n      ▾ Trip\n        · Book train\n    ▸ Work\n"
+  )
 }

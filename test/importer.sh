@@ -16,7 +16,8 @@ import scope/outline { DragOptions, Outline, Pointer }
 
 data Id { kind: Text, number: Int }
 
-// Makes every call, and prints whether the drag and the command each moved the last node.
+// Makes every call, and prints whether the drag and the command each moved the last node, and
+// whether they did again when it was a selection.
 fn exercise<Node: Key + Copy + Owned>(nodes: [Node], accepts: fn(Node?, Node) -> Bool) {
   {
     var view = Outline<Node>.from_children(nodes, _ => [], _ => false)
@@ -29,7 +30,13 @@ fn exercise<Node: Key + Copy + Owned>(nodes: [Node], accepts: fn(Node?, Node) ->
     was_dragged = view.line()?.depth == 1 and view.drop(accepts)?.to.parent == some(nodes[0])
     offered = view.preview(:outdent, nodes[1], accepts)
     was_run = offered is not none and view.run(:outdent, nodes[1], accepts) == offered
-    Console.print("{was_dragged} {was_run} {view.visible_rows().size}")
+    view.start_selection_drag(nodes[1..], nodes[1], 0, DragOptions { indent_width: 10 })
+    view.drag_to(Pointer(10, 20, row_height: 20), 0s, accepts)
+    was_selected = view.line_moves().size == 1
+      and view.drop_selection(accepts).size == 1
+      and view.preview_selection(:outdent, nodes[1..], accepts).size == 1
+      and view.run_selection(:outdent, nodes[1..], accepts).size == 1
+    Console.print("{was_dragged} {was_run} {was_selected} {view.visible_rows().size}")
   } catch _ {
     panic("a call failed")
   }
@@ -61,7 +68,7 @@ fn main() {
 END
 
 stet release
-test "$(out/main | grep -cx 'true true 2')" = 5
+test "$(out/main | grep -cx 'true true true 2')" = 5
 
 # The program has no claims, so whatever its release proved was this package's work.
 if grep '^Proved .*claim' out/main.report; then
