@@ -286,3 +286,75 @@ test "a selection of one node gets the lines and moves that the node does by its
 fn as_list(move: Move<Int>?) -> List<Move<Int>> {
   if move is some(only) { [only] } else { [] }
 }
+
+test "a drag can put a selection wherever a command does" (
+  shape: Shape,
+  pick: u8,
+  bits: u16,
+  command: Command,
+) {
+  model = long_model(shape)
+  (held, nodes) = pick_selection(model, pick, bits)
+  var by_key = model.outline(), by_drag = model.outline()
+  made = by_key.run_selection(command, nodes, (_, _) => true)
+  first = made.first() else return
+
+  // Hover over each branch around the new parent, and then look for a line with the same moves.
+  by_drag.start_selection_drag(nodes, held, 0, options)
+  var shown = copy model
+  for branch in reverse model.lineage(first.to.parent) {
+    by_drag.drag_to(Pointer(0, 2, 4, shown.row_of(branch)), 0s, (_, _) => true)
+    shown = shown.with_open([branch])
+  }
+
+  for gap in 0..=shown.visible().size {
+    by_drag.drag_to(Pointer(0, 4 * gap, 4), 0s, (parent, _) => parent == first.to.parent)
+    if by_drag.line_moves() == made { break }
+  }
+
+  expect by_drag.drop_selection((_, _) => true) == made and by_drag.rows == by_key.rows
+}
+
+// A rule that keeps state, which the proofs don't cover. It may answer one question both ways.
+data Fickle { answers: u32, asked: Size = 0, accepted: Set<(Int?, Int)> = Set() }
+
+fn Fickle.accepts(edit self, parent: Int?, child: Int) -> Bool {
+  answer = (@answers >> (@asked % 31)) % 4 != 0
+  @asked += 1
+  if answer { @accepted.add((parent, child)) }
+  answer
+}
+
+test "a selection moves whole even if the rule's answers keep changing" (
+  shape: Shape,
+  pick: u8,
+  bits: u16,
+  command: Command?,
+  motion: Motion,
+  answers: u32,
+) {
+  model = long_model(shape)
+  (held, nodes) = pick_selection(model, pick, bits)
+  roots = model.roots(nodes)
+  var outline = model.outline(), rule = Fickle { answers }
+  made = if command is some(key) {
+    outline.run_selection(key, nodes, (parent, root) => rule.accepts(parent, root))
+  } else {
+    outline.start_selection_drag(nodes, held, 0, options)
+    pointer = Pointer(motion.sideways % 16, motion.y % 48, 4)
+    outline.drag_to(pointer, 0s, (parent, root) => rule.accepts(parent, root))
+
+    // Only the answers that are given at the drop count.
+    rule.accepted = Set()
+    outline.drop_selection((parent, root) => rule.accepts(parent, root))
+  }
+
+  var own = copy model
+  for move in made { own = own.after(move) }
+  to = if made.is_empty() { none } else { some(own.place_of(roots[0])) }
+  if to is some(place) {
+    expect roots.all(root => rule.accepted.has((place.parent, root)))
+  }
+
+  _ = expect_landing(outline, model, roots, to, made)
+}
