@@ -41,7 +41,7 @@ fn main() {
 ```
 
 A node is anything that could be a Map's key, such as your id for it. demo/main.stet is a longer
-program, which hovers, uses the keyboard and makes each move in its own data.
+program, which hovers, uses the keyboard, drags a selection and makes each move in its own data.
 
 | Call | What it does |
 |-|-|
@@ -53,7 +53,7 @@ program, which hovers, uses the keyboard and makes each move in its own data.
 | `start_drag(node, x, options)` | Picks up a visible node. |
 | `drag_to(pointer, now, accepts)` | Returns the line's `gap`, `depth`, `indent` and `move`, or none if the node can't go in that gap. `line()` returns it again. |
 | `next_tick()`, `tick(now, accepts)` | A pointer that's at rest sends no events, so set a timer for `next_tick()` and call `tick` then. |
-| `drop(accepts)` | Moves the node to the last line, and returns the move. It returns none if nothing moved. |
+| `drop(accepts)` | Moves the node to the last line, and returns the move. It returns none if nothing moved. For a selection, use `drop_selection`. |
 | `cancel_drag()` | Ends the drag and changes nothing. |
 | `run(command, node, accepts)` | Makes a keyboard move. `preview` returns the move without making it. |
 
@@ -63,10 +63,10 @@ program, which hovers, uses the keyboard and makes each move in its own data.
 - **The pointer** is `Pointer(x, y, row_height)`, with y measured from the top of the first row. If
   rows differ in height, add `row: n` for the visible row that's under the pointer, and give y and
   the height for that row. For right-to-left text, negate every x.
-- **In a terminal,** give x and y in cells, and a `row_height` of 1. A cell on a row above the
-  dragged rows means the gap above that row, and a cell on any other row means the gap beneath it.
-  So dragging onto the first row reaches the very top. The middle pixel of any row whose height is
-  odd follows the same rule.
+- **In a terminal,** give x and y in cells, and a `row_height` of 1. A cell on a row above the one
+  that was picked up means the gap above that row, and a cell on any other row means the gap beneath
+  it. So dragging onto the first row reaches the very top. The middle pixel of any row whose height
+  is odd follows the same rule.
 - **Hovering** over the middle half of a closed branch opens it after `hover_delay`, which is 600 ms
   unless you set it. In a terminal, that's anywhere on its row. `now` is the time since any fixed
   moment.
@@ -84,15 +84,67 @@ node's subtree, even where `:outdent` would move it.
 A call fails if its node is unknown, or if it would move a node that's hidden. It then changes
 nothing.
 
-Each call takes at most linear time, and nothing recurses. With a million rows, a pointer move took
-up to 10 ms, or 30 ms if they were a million levels deep. Starting a drag, dropping or a command
-took 10 to 45 ms.
+Each call on one node takes at most linear time, and nothing recurses. With a million rows, a
+pointer move took up to 10 ms. Starting a drag, dropping or a command took 10 to 45 ms.
+
+## Moving a selection
+You keep the selection, and pass in its nodes in any order. A selected node that's inside another
+just travels with it, even if it's hidden. The others are the *roots*. They land side by side under
+one parent that accepts them all, in reading order, or else nothing moves.
+
+```stet
+import scope/outline { DragOptions, Outline, Pointer }
+
+fn anything(_parent: Text?, _child: Text) -> Bool { true }
+
+fn main() {
+  // Your own data, with a list of children for each parent.
+  var children = Map<Text?, List<Text>>()
+  children[none] = ["Boots", "Trip", "Map", "Work"]
+  var view = Outline<Text>.from_children(children[none], _ => [], _ => false)
+
+  // Boots and Map are selected. The pointer goes down on Map, and slides in beneath Trip.
+  view.start_selection_drag(["Map", "Boots"], "Map", 100, DragOptions { indent_width: 24 })
+  view.drag_to(Pointer(124, 40, row_height: 20), 0s, anything)
+
+  // Boots goes from the top[0] to Trip[0], and then Map from the top[1] to Trip[1].
+  for move in view.drop_selection(anything) {
+    children.get_or_insert(move.from.parent, []).remove(move.from.position)
+    children.get_or_insert(move.to.parent, []).insert(move.to.position, move.node)
+  }
+
+  Console.print(children["Trip"].join(", "))  // Boots, Map
+}
+```
+
+| Call | What it does |
+|-|-|
+| `start_selection_drag(nodes, held, x, options)` | Picks up a selection. `held` is the node that the pointer went down on, and counts as selected. Follow the pointer with `drag_to` and `tick`, as for one node. |
+| `line_moves()` | Returns the moves that a drop at the last line would make. |
+| `drop_selection(accepts)` | Moves the roots to the last line, and returns those moves. If its parent now refuses any root, nothing moves. |
+| `run_selection(command, nodes, accepts)` | Makes a keyboard move, and returns its moves. `preview_selection` returns them without making them. |
+
+- **Make the moves in order.** Each one's `from` and `to` allow for those before it. A root that
+  doesn't have to move is left out, so the list is empty just when nothing changes.
+- **End the drag with `drop_selection`,** which also works after `start_drag`. `drop` and the line's
+  `move` can only tell you of one move. So with several roots they're always none, and `drop` ends
+  the drag without moving anything.
+- **The depth** starts from that of the root that is or contains the held node.
+- **A command** treats the roots as one node that stands where the first is, or the last for
+  `:down`, among the rows that stay behind. If that has nowhere to go, nothing moves, even if the
+  roots are apart. An empty selection has nowhere to go.
+- **A call fails** as unknown if any of its nodes is, and otherwise as hidden if a root or the held
+  node is.
+
+With half of a million rows selected, each call took up to about 100 ms. A parent is asked about
+each root until it refuses one, beginning with those that the call has already seen refused. So a
+call is only slow if it passes many parents that each refuse a different root of a large selection.
 
 ## What's proved
 These are claims on the calls that you make. They're checked for Int nodes, and for any rule about
 who accepts what that only reads its data. Your own release doesn't have to prove them again.
 
-**Moves,** by `drop` or `run`:
+**Moves of one node,** by `drop` or `run`:
 - A node never goes inside its own subtree, or under a parent that refuses it.
 - No node is lost or repeated, and no other node changes its parent. The subtree keeps its shape,
   and the other rows keep their order and depths.
@@ -100,24 +152,39 @@ who accepts what that only reads its data. Your own release doesn't have to prov
 - Afterward, the branches around the node are open, and every other has the state that it had before
   the drag. A drag that's canceled or moves nothing leaves every row as it was.
 
-**Drags:**
+**Moves of a selection,** by `drop_selection` or `run_selection`:
+- If no moves are returned, every row is as it was. Otherwise all the roots end up side by side, in
+  reading order, under one parent that accepts each of them and isn't in any of their subtrees.
+- No node is lost or repeated, and only roots change their parents. The rows in the subtrees keep
+  their order, and so do the rows that stay behind.
+- The moves that are returned are of roots, each at most once, and name that parent in `to`. For
+  several roots, their `from` and their positions are only tested.
+- Afterward, the branches around the roots are open, and every other has the state that it had
+  before.
+
+**Drags,** of one node or a selection:
 - `drag_to` and `tick` take the gap on the screen that's nearest the pointer. Of its places, they
   return the permitted one whose depth is nearest the pointer, and none only if none is permitted.
-- The line has that depth and its indent. It's drawn in that gap, or just above the dragged rows if
-  it would look as if it were inside them.
-- Of two gaps that are equally near, the pointer means the upper if it's on a row above the dragged
-  rows, and otherwise the lower.
+- The line has that depth and its indent. It's drawn in that gap, or just above a run of dragged
+  rows if it would look as if it were inside them.
+- Of two gaps that are equally near, the pointer means the upper if it's on a row above the held
+  one, and otherwise the lower.
 - Whatever each row's height, some pixel of some row means each gap on the screen, counting those
-  around the dragged rows as one. So the pointer never has to go above or below the outline.
-- A drop makes exactly the move that came with the last line, as long as the parent still accepts
-  the node. The node appears at the line's depth, after just those other rows that were above the
-  line, and no hidden row appears above it.
+  around a run of dragged rows as one. So the pointer never has to go above or below the outline.
+- `drop` makes exactly the move that came with the last line, as long as the parent still accepts
+  the node. `drop_selection` returns exactly `line_moves`, as long as it still accepts every root.
+  What's dropped appears at the line's depth, after just those other rows that were above the line,
+  and no hidden row appears above it.
+- `line_moves` is empty just if there's no line, or every root is there already. With one root, it
+  has just the line's `move`.
 - Hovering opens only the closed branch that the pointer is on, at the first event after it has
-  rested there for `hover_delay`. `next_tick` gives that time.
+  rested there for `hover_delay`. `next_tick` gives that time. A dragged row never opens.
 
 **Commands:**
 - `run` makes the move that `preview` gives. That's the first place in the command's direction whose
   parent accepts the node, and none only if there's no such place.
+- `run_selection` returns the moves that `preview_selection` gives. It puts the roots at the first
+  such place whose parent accepts them all, going from the first root, or the last for `:down`.
 
 **Rows and failures:**
 - `visible_rows` has just the rows that no closed branch hides, in order, with the right `depth`,
@@ -125,23 +192,28 @@ who accepts what that only reads its data. Your own release doesn't have to prov
 - `Outline.new` accepts just the rows that form a tree without repeats. Its error names a node that
   really is repeated, or too deep, as it says.
 - `set_expanded` fails just for an unknown node, and `start_drag`, `run` and `preview` just for an
-  unknown or hidden one. The error says which of the two it was.
-- A call that fails changes nothing, so a drag goes on. A `drop`, `run` or `set_expanded` that
+  unknown or hidden one. The error says which of the two it was. The calls on a selection fail just
+  as "Moving a selection" says.
+- A call that fails changes nothing, so a drag goes on. A drop, a command or `set_expanded` that
   succeeds ends the drag, even if nothing moves.
 - If `from_children` succeeds, it returns a tree that has each of your nodes once, with its expanded
   state.
-- `Pointer` and the calls in the table never panic, unless your function does, memory runs out or an
-  indent overflows (see below).
-- `Outline.new`, `visible_rows`, `set_expanded`, `start_drag`, `drag_to`, `tick`, `drop`, `run` and
-  `preview` always end, if your function does.
+- `Pointer` and the calls in the tables never panic, unless your function does, memory runs out or
+  an indent overflows (see below).
+- `Outline.new`, `visible_rows`, `set_expanded`, `start_drag`, `drag_to`, `tick`, `drop`, `run`,
+  `preview` and the calls on a selection always end, if your function does.
 
 ## What's only tested
+- That making the moves of several roots in your own data, one after another, gives the Outline's
+  tree, that none leaves its node where it was, and that together they change something.
+- That a selection of one node gets the same lines and moves as that node. They share their code.
 - That a drag could make each move that a command makes.
 - That a drag can reach every depth in each gap. Reaching the gap is proved.
 - That `from_children` gives each node the right parent and position, adds no others, and fails just
   for a repeated node.
 - Each error's message, and the default `hover_delay`.
-- That `from_children` ends, and that each call is fast on outlines of 100,000 rows.
+- That `from_children` ends, and that each call is fast on outlines of 100,000 rows and
+  selections of 100,000 nodes.
 - Nodes of types other than Int. The tests use Text, a record and an optional too.
 - That a move is still sound if your function keeps state or uses a port, as a cache does. The tests
   give it answers that keep changing.
@@ -149,7 +221,8 @@ who accepts what that only reads its data. Your own release doesn't have to prov
 
 The tests also compare the package with a plain model: drags and commands on every outline of six
 rows, commands on deeper ones, and generated drags with hovering and changing rules, over rows 1 to
-5 pixels high.
+5 pixels high. For selections, they try every command on every selection in six rows, every drag in
+five, and generated ones in longer outlines.
 
 ## What's checked at run time
 `drag_to`, `tick` and `line` multiply the line's depth by `indent_width`. That could overflow, but
