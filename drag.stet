@@ -212,20 +212,6 @@ fn Drag.top_of_run(self, gap: Size) -> Size {
 
   claim @is_top_of_run(result, gap)
 
-  prove every i in 0..@gaps.size {
-    if i <= gap {
-      @staying_before(i) <= @staying_before(gap)
-    } else {
-      @staying_before(i) >= @staying_before(gap)
-    }
-  } by {
-    selection.counts_rise(
-      @lifted.roots,
-      min(@gaps[i].end, @gaps[gap].end),
-      max(@gaps[i].end, @gaps[gap].end),
-    )
-  }
-
   staying = @lifted.staying_above(@gaps[gap].end)
   @gaps.partition_point(other => @lifted.staying_above(other.end) < staying)
 }

@@ -68,8 +68,6 @@ fn find_origins<Node>(rest: [Row<Node>], roots: [Root<Node>]) -> List<Origin> {
   var next: List<Place<Size>> = [Place { parent: none, position: 0 }], at: Size = 0
   var origins = List<Origin>(), lifted_rows: Size = 0
   for number, root in roots {
-    invariant origins.size == number and every origin in origins { is_origin(rest, origin) }
-    invariant every done in 0..number { is_origin_of(roots[done], origins[done], roots) }
     invariant are_next_places(next, rest, at)
     invariant if number == 0 {
       at == 0 and lifted_rows == 0
@@ -386,10 +384,7 @@ fn Lifted.put_down(self, slot: Slot, rows: [Row<Node>]) -> List<Row<Node>> {
 
     proof @passes_staying_rows(slot, rows, above, after, number, root.start)
     for at in root.start..root.end {
-      invariant @has_put_down(slot, rows, above, after, at)
-
       prove rows[at].depth >= root.depth
-      proof tree.is_no_deeper_than_its_index(rows, at)
       proof tree.is_no_deeper_than_its_index(@rest, max(slot.at - 1, 0))
       spec earlier = after
       after.push(Row { ..rows[at], depth: rows[at].depth - root.depth + slot.depth })
@@ -398,7 +393,6 @@ fn Lifted.put_down(self, slot: Slot, rows: [Row<Node>]) -> List<Row<Node>> {
   }
 
   proof @passes_staying_rows(slot, rows, above, after, @roots.size, rows.size)
-  proof selection.counts_always_rise(@roots, rows.size)
   after.extend(@rest[slot.at..])
   after
 }

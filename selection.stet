@@ -83,12 +83,12 @@ internal fn staying_rows<Node: Key + Copy + Owned>(
 
   var rest = List<Row<Node>>(), done: Size = 0
   for number, root in roots {
+    // Everything up to the end of the last root's subtree has been copied or skipped.
     invariant done == if number == 0 { 0 } else { roots[number - 1].end }
     invariant done <= rows.size and are_staying_rows(rest, rows[..done], roots)
 
     proof copies_a_run(rest, rows, roots, number, done, root.start)
     rest.extend(rows[done..root.start])
-    proof skips_a_subtree(rest, rows, roots, number)
     done = root.end
   }
 

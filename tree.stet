@@ -224,7 +224,6 @@ internal fn visible_gaps<Node: Key>(rows: [Row<Node>], opened: Set<Node>) -> Lis
     // Skipping a closed branch always leads to the next visible row.
     invariant at <= rows.size and (at == rows.size or is_visible(rows, opened, at))
     invariant gaps.size == drawn_above(rows, opened, at) + 1
-    invariant are_in_order(gaps) and every gap in gaps { gap.end <= at }
 
     end = if is_open(rows[at], opened) { at + 1 } else { branch_end(rows, at) }
     proof next_visible_row(rows, opened, at, end)
@@ -246,16 +245,11 @@ internal fn are_visible<Node: Key>(rows: [Row<Node>], indexes: [Size]) -> Bool {
   var at: Size = 0
   for number, index in indexes {
     invariant at == if number == 0 { 0 } else { indexes[number - 1] }
-    invariant at == rows.size or is_visible(rows, Set(), at)
-    invariant every earlier in 0..number { is_visible(rows, Set(), indexes[earlier]) }
 
     while at < index {
       invariant at == rows.size or is_visible(rows, Set(), at)
-      invariant at <= index or not is_visible(rows, Set(), index)
 
-      next = if rows[at].is_expanded { at + 1 } else { branch_end(rows, at) }
-      proof next_visible_row(rows, Set(), at, next)
-      at = next
+      at = if rows[at].is_expanded { at + 1 } else { branch_end(rows, at) }
     }
 
     if at > index { return false }

@@ -41,17 +41,6 @@ proof fn Drag.finds_row(self, rows: [Row<Node>], number: Int) {
   } by {
     if tree.is_visible(rows, @opened, at) { tree.has_gap_above(rows, @opened, @gaps, at) }
   }
-
-  if 0 <= number < @gaps.size - 1 {
-    tree.row_is_between_gaps(rows, @opened, @gaps, number)
-    prove @is_dragged(number) == @is_dragged_at(rows, @gaps[number].end, number)
-  }
-
-  prove every at in 0..rows.size {
-    if @is_dragged_at(rows, at, number) { number < @gaps.size - 1 and at == @gaps[number].end }
-  } by {
-    tree.has_gap_above(rows, @opened, @gaps, at)
-  }
 }
 
 // The rows that a row hides are dragged just if it is.
@@ -97,14 +86,11 @@ proof fn Drag.leaves_a_visible_gap(self, rows: [Row<Node>], top: Int, gap: Gap) 
   Gap { start, end } = @gaps[top]
   prove tree.is_visible_gap(rows, @opened, @gaps[top])
   selection.counts_rise(roots, end, rows.size)
-  selection.counts_rise(roots, start, end)
   if top == 0 {
     tree.numbers_rise(rows, @opened, max(start - 1, 0), start)
-    prove start == 0 and end == 0
   } else {
     @hides_its_own_kind(rows, top)
     selection.shows_alike(rest, rows, roots, @opened, start - 1)
-    prove gap.start > 0 and rest[gap.start - 1] == rows[start - 1]
     prove every i in gap.start..gap.end {
       rest[i].depth > rows[start - 1].depth and not tree.is_visible(rest, @opened, i)
     } by {
@@ -115,11 +101,7 @@ proof fn Drag.leaves_a_visible_gap(self, rows: [Row<Node>], top: Int, gap: Gap) 
     }
   }
 
-  if gap.end < rest.size {
-    selection.next_is_no_deeper(rest, rows, roots, end)
-    selection.shows_alike(rest, rows, roots, @opened, end)
-    prove tree.is_visible(rest, @opened, gap.end)
-  }
+  if gap.end < rest.size { selection.next_is_no_deeper(rest, rows, roots, end) }
 }
 
 proof fn Drag.finds_screen_gap(self, rows: [Row<Node>], number: Int, top: Int, gap: Gap) {
@@ -155,7 +137,6 @@ proof fn Drag.finds_the_run(self, rows: [Row<Node>], number: Int, top: Int) {
     selection.counts_rise(@lifted.roots, @gaps[between].end, @gaps[number].end)
   }
 
-  @finds_row(rows, top - 1)
   if top > 0 { @hides_its_own_kind(rows, top) }
 }
 
@@ -174,10 +155,6 @@ proof fn Drag.draws_clear_of_run(
 
   @finds_the_run(rows, number, top)
   @finds_row(rows, number)
-  @finds_row(rows, number - 1)
-  if @is_dragged(number - 1) {
-    prove @is_dragged_at(rows, @gaps[number - 1].end, number - 1)
-  }
 }
 
 // The gaps that a pointer's gap and its line stand for, before either is stored.
@@ -190,7 +167,6 @@ proof fn Drag.aims_rightly(self, rows: [Row<Node>], number: Size, gap: Gap) {
 
   claim @is_screen_gap(rows, number, gap) and @is_screen_gap(rows, top, gap)
 
-  @finds_screen_gap(rows, number, top, gap)
   @finds_screen_gap(rows, top, top, gap)
 }
 
@@ -211,10 +187,6 @@ proof fn Drag.line_is_nearest(
     and @is_clear_of_run(aim.gap, aim.slot.depth, rows, number)
 
   claim if @line() returns line { @is_nearest_line(line, rows, accepts) }
-
-  prove if @line() returns line {
-    line is some(drawn) and @aim is some(aim) and @shows(drawn, aim.slot) and drawn.gap == aim.gap
-  }
 }
 
 proof fn Drag.finds_closed_branch(self, pointer: Pointer, rows: [Row<Node>], at: Size) {
@@ -227,24 +199,6 @@ proof fn Drag.finds_closed_branch(self, pointer: Pointer, rows: [Row<Node>], at:
     tree.row_is_between_gaps(rows, @opened, @gaps, number)
     tree.closed_branch_hides_rows(rows, @opened, @gaps[number + 1])
   }
-}
-
-// Opening the branches around the slot shows no row above it that was hidden.
-proof fn shows_nothing_above<Node: Key + Copy + Owned>(
-  lifted: Lifted<Node>,
-  opened: Set<Node>,
-  gap: Gap,
-  slot: Slot,
-  before: [Row<Node>],
-  after: [Row<Node>],
-  i: Int,
-) {
-  require tree.is_visible_gap(lifted.rest, opened, gap), lifted.is_in_gap(slot, gap)
-  require lifted.is_put_down(slot, before, after),
-    0 <= i < slot.at,
-    tree.is_visible(after, Set(), i)
-
-  claim tree.is_visible(lifted.rest, opened, i)
 }
 
 proof fn Drag.row_lands_on_its_side(
@@ -269,9 +223,6 @@ proof fn Drag.row_lands_on_its_side(
   }
 
   selection.shows_alike(@lifted.rest, before, @lifted.roots, @opened, i)
-  if j < aim.slot.at and tree.is_visible(after, Set(), j) {
-    shows_nothing_above(@lifted, @opened, gap, aim.slot, before, after, j)
-  }
 }
 
 pub proof fn Drag.lands_at_line(
@@ -322,7 +273,6 @@ pub proof fn Drag.lands_at_line(
     selection.roots_select_themselves(before, @lifted.roots)
     selection.covers_what_is_carried(before, @lifted.roots, roots, i)
     @lifted.follow_row(aim.slot, before, after, i)
-    prove j == @lifted.index_after(aim.slot, before, i)
     @row_lands_on_its_side(aim, gap, before, after, i, moved)
   }
 }
@@ -346,7 +296,6 @@ proof fn Drag.shows_every_gap(self, rows: [Row<Node>], gap: Gap, below: Int) {
     selection.shows_alike(@lifted.rest, rows, roots, @opened, below)
   }
 
-  prove tree.is_visible(rows, @opened, @held)
   tree.numbers_rise(rows, @opened, min(@held, below), max(@held, below))
   prove every at in 0..rows.size {
     if tree.is_visible(rows, @opened, at) and not selection.covers(roots, at) {

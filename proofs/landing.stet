@@ -38,7 +38,6 @@ proof fn Lifted.passes_staying_rows(
 
   claim @has_put_down(slot, before, above, after, end)
 
-  selection.counts_between_roots(@roots, number, done)
   selection.counts_between_roots(@roots, number, end)
 }
 
@@ -58,8 +57,6 @@ proof fn Lifted.puts_down_a_row(
   require @is_carried_to(slot, @roots[number], before, at, after)
 
   claim @has_put_down(slot, before, above, after, at + 1)
-
-  prove selection.covers(@roots, at)
 }
 
 // Where the row at this index goes when the roots are put in the slot.
@@ -99,9 +96,6 @@ pub proof fn Lifted.follow_row(self, slot: Slot, before: [Row<Node>], after: [Ro
     == (before[i].is_expanded or tree.encloses(@rest, j, slot.at, slot.depth))
 
   selection.counts_rise(@roots, i, before.size)
-  if @roots.first_where(root => root.start <= i < root.end) is some(root) {
-    prove @is_carried_to(slot, root, before, i, after)
-  }
 }
 
 proof fn Lifted.trace_row(self, slot: Slot, before: [Row<Node>], after: [Row<Node>], j: Int) {
@@ -111,9 +105,6 @@ proof fn Lifted.trace_row(self, slot: Slot, before: [Row<Node>], after: [Row<Nod
   claim 0 <= i < before.size
     and @index_after(slot, before, i) == j
     and after[j].node == before[i].node
-
-  prove 0 <= i < before.size and @index_after(slot, before, i) == j
-  @follow_row(slot, before, after, i)
 }
 
 // The lifted rows begin at the slot's depth, and none is shallower.
@@ -123,13 +114,11 @@ proof fn Lifted.fills_the_slot(self, slot: Slot, before: [Row<Node>], after: [Ro
   spec end = slot.at + before.size - @rest.size
   claim slot.at < end <= after.size and after[slot.at].depth == slot.depth
   claim every j in slot.at..end { after[j].depth >= slot.depth } by {
-    @trace_row(slot, before, after, j)
     @follow_row(slot, before, after, @index_before(slot, before, j))
   }
 
   selection.counts_between_roots(@roots, 0, @roots[0].start)
   @follow_row(slot, before, after, @roots[0].start)
-  prove @is_carried_to(slot, @roots[0], before, @roots[0].start, after)
 }
 
 // A subtree's rows stay together, and keep their depths below its root.
@@ -151,18 +140,14 @@ proof fn Lifted.follow_subtree(
       and after[j].depth - slot.depth == before[j - shift].depth - root.depth
   }
 
-  prove every i in root.start..root.end { @index_after(slot, before, i) == i + shift } by {
-    selection.lifted_rows_add_nothing(@roots, root.start, i)
-  }
+  prove every i in root.start..root.end { @index_after(slot, before, i) == i + shift }
 
-  @follow_row(slot, before, after, root.start)
   @follow_row(slot, before, after, root.end - 1)
   prove every j in root.start + shift..root.end + shift {
     after[j].node == before[j - shift].node
       and after[j].depth - slot.depth == before[j - shift].depth - root.depth
   } by {
     prove @index_after(slot, before, j - shift) == j
-    prove @is_carried_to(slot, root, before, j - shift, after)
   }
 }
 
@@ -180,16 +165,7 @@ pub proof fn Lifted.stays_a_tree(self, slot: Slot, before: [Row<Node>], after: [
 
   @fills_the_slot(slot, before, after)
   prove every j in 0..after.size { after[j].depth <= tree.deepest_at(after, j) } by {
-    if slot.at < j < slot.at + before.size - @rest.size {
-      i = @index_before(slot, before, j)
-      @trace_row(slot, before, after, j)
-      @follow_row(slot, before, after, i)
-      if @roots.find_where(root => root.start <= i < root.end) is some(number) {
-        @follow_subtree(slot, before, after, number)
-        prove @index_after(slot, before, i) == j
-        prove before[i].depth <= tree.deepest_at(before, i)
-      }
-    }
+    if slot.at < j < slot.at + before.size - @rest.size { @trace_row(slot, before, after, j) }
   }
 }
 
@@ -211,7 +187,6 @@ pub proof fn Lifted.follow_root(
   }
 
   @follow_row(slot, before, after, @roots[number].start)
-  prove @is_carried_to(slot, @roots[number], before, @roots[number].start, after)
   @fills_the_slot(slot, before, after)
 }
 
@@ -257,11 +232,9 @@ proof fn Lifted.follow_parent(
   claim tree.is_parent(after, q, j, after[j].depth)
 
   @follow_row(slot, before, after, i)
-  @follow_row(slot, before, after, parent)
   if @roots.find_where(root => root.start <= i < root.end) is some(number) {
     prove @roots[number].start <= parent
     @follow_subtree(slot, before, after, number)
-    prove q - parent == j - i
   } else {
     selection.encloses_alike(@rest, before, @roots, parent, i)
     @fills_the_slot(slot, before, after)
@@ -280,11 +253,6 @@ proof fn Lifted.keeps_its_parent(
 
   spec j = @index_after(slot, before, i)
   claim moves.has_same_parent(before, i, after, j)
-
-  @follow_row(slot, before, after, i)
-  if @roots.first_where(root => root.start <= i < root.end) is some(root) {
-    prove @is_carried_to(slot, root, before, i, after)
-  }
 
   prove every p in 0..i {
     if tree.is_parent(before, p, i, before[i].depth) {
@@ -338,7 +306,6 @@ proof fn Lifted.gathers_in_order(
   }
 
   prove moves.is_gathered(selected, before, after, slot.at, end)
-  @fills_the_slot(slot, before, after)
 }
 
 proof fn Lifted.gives_parents(
@@ -366,15 +333,8 @@ proof fn Lifted.gives_parents(
     }
   } by {
     selection.finds_every_root(before, @roots, selected)
-    @follow_row(slot, before, after, i)
-    prove j == @index_after(slot, before, i)
     if @roots.find_where(root => root.start == i) is some(number) {
       @follow_root(slot, before, after, number)
-      if slot.parent is some(index) {
-        prove moves.is_ancestor(after, index, j) and tree.is_parent(after, index, j, after[j].depth)
-      }
-
-      prove moves.is_child_of(after, j, parent)
     } else {
       @keeps_its_parent(slot, before, after, i)
     }
@@ -395,13 +355,7 @@ proof fn Lifted.is_sound_together(
   claim moves.is_sound_together(selected, parent, before, after)
 
   @stays_a_tree(slot, before, after)
-  prove moves.stays_out_of_selection(selected, parent, before) by {
-    if slot.parent is some(index) {
-      at = selection.staying_index(@roots, before.size, index)
-      selection.covers_what_is_carried(before, @roots, selected, at)
-      prove parent == some(before[at].node)
-    }
-  }
+  prove moves.stays_out_of_selection(selected, parent, before)
 
   prove every i in 0..before.size { moves.has_node(after, before[i].node) } by {
     @follow_row(slot, before, after, i)
@@ -495,7 +449,6 @@ pub proof fn Lifted.moves_one_soundly(
   claim moves.is_sound(move, before, after)
 
   selected = [move.node]
-  prove selection.are_roots_of(@roots, selected, before)
   @is_sound_together(slot, selected, move.to.parent, before, after)
   @follow_lone_root(slot, before, after)
   @follow_root(slot, before, after, 0)
@@ -503,6 +456,4 @@ pub proof fn Lifted.moves_one_soundly(
   @is_at_slot(slot, move.to, after)
   selection.finds_every_root(before, @roots, selected)
   prove moves.stays_out_of_itself(move, before)
-  prove moves.keeps_other_parents(move.node, before, after)
-  prove moves.moves_only_its_branch(move.node, before, after)
 }

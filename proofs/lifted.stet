@@ -42,14 +42,6 @@ proof fn passes_a_row<Node>(
   require next[depth + 1].parent == some(at), next[depth + 1].position == 0
 
   claim are_next_places(next, rows, at + 1)
-
-  prove every level, place in next {
-    is_next_place(rows, at + 1, level, place.parent, place.position) and place.position <= at + 1
-  } by {
-    if level <= depth {
-      prove is_next_place(rows, at, level, earlier[level].parent, earlier[level].position)
-    }
-  }
 }
 
 // A node that was visible leaves a gap on the screen.
@@ -97,10 +89,6 @@ proof fn Lifted.nearer_side_wins(
     @is_in_gap(right, gap) and right.depth * indent_width > indent
   }
 
-  prove if shallower is some(left) {
-    @is_in_gap(left, gap) and left.depth * indent_width <= indent
-  }
-
   prove every slot: Slot {
     if @is_in_gap(slot, gap) and @may_enter(slot.parent, accepts) {
       (deeper is some(right)
@@ -108,14 +96,6 @@ proof fn Lifted.nearer_side_wins(
           and right.depth * indent_width <= slot.depth * indent_width)
         or (shallower is some(left)
           and (slot.depth == left.depth or slot.depth * indent_width < left.depth * indent_width))
-    }
-  } by {
-    if slots.find(slot) is some(i) {
-      if i < split {
-        prove slots[..split].reversed()[split - 1 - i] == slot
-      } else {
-        prove slots[split..][i - split] == slot
-      }
     }
   }
 }

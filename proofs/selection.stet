@@ -14,36 +14,13 @@ pub proof fn counts_rise<Node>(roots: [Root<Node>], at: Int, below: Int) {
   if at < below { counts_rise(roots, at, below - 1) }
 }
 
-// This is `counts_rise` for every two indexes.
-pub proof fn counts_always_rise<Node>(roots: [Root<Node>], size: Int) {
-  claim every at in 0..size {
-    every below in at + 1..=size {
-      between = staying_above(roots, below) - staying_above(roots, at)
-      if covers(roots, at) { 0 <= between < below - at } else { 0 < between <= below - at }
-    }
-  } by {
-    counts_rise(roots, at, below)
-  }
-}
-
 pub proof fn lifted_rows_add_nothing<Node>(roots: [Root<Node>], start: Int, end: Int) {
   require 0 <= start <= end
 
   claim (staying_above(roots, end) == staying_above(roots, start))
     == every at in start..end { covers(roots, at) }
 
-  if start < end {
-    lifted_rows_add_nothing(roots, start, end - 1)
-    counts_rise(roots, start, end - 1)
-  }
-}
-
-proof fn staying_rows_add_one<Node>(roots: [Root<Node>], start: Int, end: Int) {
-  require 0 <= start <= end, every at in start..end { not covers(roots, at) }
-
-  claim staying_above(roots, end) == staying_above(roots, start) + end - start
-
-  if start < end { staying_rows_add_one(roots, start, end - 1) }
+  if start < end { lifted_rows_add_nothing(roots, start, end - 1) }
 }
 
 // Counts up to an index that has this many roots above it.
@@ -58,14 +35,6 @@ pub proof fn counts_between_roots<Node>(roots: [Root<Node>], number: Int, at: In
     } else {
       staying_above(roots, roots[number - 1].start) + max(at - roots[number - 1].end, 0)
     }
-
-  if number == 0 {
-    staying_rows_add_one(roots, 0, at)
-  } else {
-    root = roots[number - 1]
-    lifted_rows_add_nothing(roots, root.start, min(at, root.end))
-    if at > root.end { staying_rows_add_one(roots, root.end, at) }
-  }
 }
 
 proof fn copies_a_run<Node: Equal>(
@@ -83,23 +52,7 @@ proof fn copies_a_run<Node: Equal>(
 
   claim are_staying_rows(rest + rows[start..end], rows[..end], roots)
 
-  prove every at in start..=end { staying_above(roots, at) == rest.size + at - start } by {
-    staying_rows_add_one(roots, start, at)
-  }
-}
-
-proof fn skips_a_subtree<Node: Equal>(
-  rest: [Row<Node>],
-  rows: [Row<Node>],
-  roots: [Root<Node>],
-  number: Int,
-) {
-  require 0 <= number < roots.size, roots[number].start < roots[number].end <= rows.size
-  require are_staying_rows(rest, rows[..roots[number].start], roots)
-
-  claim are_staying_rows(rest, rows[..roots[number].end], roots)
-
-  lifted_rows_add_nothing(roots, roots[number].start, roots[number].end)
+  prove every at in start..=end { staying_above(roots, at) == rest.size + at - start }
 }
 
 // Of the first `size` rows, this is the index of the one that's numbered `i` among those that stay.
@@ -156,10 +109,8 @@ pub proof fn next_is_no_deeper<Node: Equal>(
   spec i = staying_above(roots, at)
   claim i <= rest.size and (i == rest.size or rest[i].depth <= rows[at].depth)
 
-  counts_rise(roots, at, rows.size)
   if i < rest.size {
     next = staying_index(roots, rows.size, i)
-    counts_rise(roots, min(at, next), max(at, next))
     lifted_rows_add_nothing(roots, at, next)
     run_ends_no_deeper(rows, roots, at, next)
   }
@@ -180,7 +131,6 @@ pub proof fn keeps_a_parent<Node: Equal>(
 
   if roots.first_where(root => root.start <= at - 1 < root.end) is some(root) {
     keeps_a_parent(rest, rows, roots, root.start)
-    lifted_rows_add_nothing(roots, root.start, at)
   }
 }
 
@@ -215,14 +165,10 @@ pub proof fn encloses_alike<Node: Equal>(
   claim tree.encloses(rows, outer, at, depth)
     == (not covers(roots, outer) and tree.encloses(rest, top, i, depth))
 
-  counts_rise(roots, min(outer, at), max(outer, at))
-  counts_rise(roots, at, rows.size)
   if tree.encloses(rows, outer, at, depth) {
-    prove not covers(roots, outer)
     prove every between in top + 1..i { rest[between].depth > rest[top].depth } by {
       index = staying_index(roots, rows.size, between)
       counts_rise(roots, min(index, outer), max(index, outer))
-      counts_rise(roots, min(index, at), max(index, at))
     }
   } else if not covers(roots, outer) and tree.encloses(rest, top, i, depth) {
     prove every between in outer + 1..at { rows[between].depth > rows[outer].depth } by {
@@ -258,7 +204,6 @@ pub proof fn shows_alike<Node: Key>(
   claim tree.is_visible(rows, opened, at) == is_shown
   claim covers(roots, at) or tree.is_visible(rows, opened, at) == tree.is_visible(rest, opened, i)
 
-  counts_rise(roots, at, rows.size)
   if tree.is_visible(rows, opened, at) {
     prove every outer in 0..i {
       if tree.encloses(rest, outer, i, rows[at].depth) {
@@ -300,10 +245,6 @@ pub proof fn covers_what_is_carried<Node: Equal>(
   require are_roots_of(roots, nodes, rows), 0 <= at < rows.size
 
   claim covers(roots, at) == moves.is_carried(rows, at, nodes)
-
-  if roots.first_where(root => root.start <= at < root.end) is some(root) {
-    prove root.start == at or moves.is_ancestor(rows, root.start, at)
-  }
 }
 
 // Selecting just the roots gives the same roots.

@@ -56,9 +56,6 @@ pub proof fn has_gap_above<Node: Key>(rows: [Row<Node>], opened: Set<Node>, gaps
 
   spec number = drawn_above(rows, opened, at)
   claim number < gaps.size - 1 and gaps[number].end == at
-
-  numbers_rise(rows, opened, at, rows.size)
-  numbers_rise(rows, opened, min(at, gaps[number].end), max(at, gaps[number].end))
 }
 
 pub proof fn row_is_between_gaps<Node: Key>(
@@ -71,10 +68,6 @@ pub proof fn row_is_between_gaps<Node: Key>(
 
   spec at = gaps[number].end
   claim is_visible(rows, opened, at) and gaps[number + 1].start == at + 1
-
-  prove is_visible_gap(rows, opened, gaps[number])
-    and is_visible_gap(rows, opened, gaps[number + 1])
-  has_gap_above(rows, opened, gaps, gaps[number + 1].start - 1)
 }
 
 pub proof fn closed_branch_hides_rows<Node: Key>(rows: [Row<Node>], opened: Set<Node>, gap: Gap) {
