@@ -21,12 +21,12 @@ pub fn Pointer.new(x: Pixels, y: Pixels, row_height: Length, row: Size = 0) -> P
 }
 
 // Returns the number of rows above the nearest gap. A pointer that's past either end of the outline
-// means the gap at that end. `home` is the number of rows above the dragged ones. On one of those,
+// means the gap at that end. `held` is the number of rows above the held one. On one of those,
 // a tie goes to the gap above, or else rows that are one cell high would leave the top out of
 // reach.
-internal fn Pointer.gap(self, row_count: Size, home: Size) -> Size {
+internal fn Pointer.gap(self, row_count: Size, held: Size) -> Size {
   row = @quarter.floor_div(4)
-  nearest = if @is_halfway and row < home { row } else { (@quarter + 2).floor_div(4) }
+  nearest = if @is_halfway and row < held { row } else { (@quarter + 2).floor_div(4) }
   nearest.clamp(0, row_count)
 }
 
@@ -38,7 +38,7 @@ internal fn Pointer.hovered_row(self, row_count: Size) -> Size? {
 }
 
 // No gap is nearer to the center of the pointer's pixel. A tie goes to the upper one if the row
-// between the two is above the dragged rows, and otherwise to the lower. Distances are doubled, to
+// between the two is above the held one, and otherwise to the lower. Distances are doubled, to
 // keep them whole.
 pub proof fn means_nearest_gap(
   x: Pixels,
@@ -46,23 +46,23 @@ pub proof fn means_nearest_gap(
   height: Length,
   row: Size,
   row_count: Size,
-  home: Size,
+  held: Size,
 ) {
   spec center = 2 * (row * height + y) + 1
-  spec gap = Pointer(x, y, height, row).gap(row_count, home)
+  spec gap = Pointer(x, y, height, row).gap(row_count, held)
 
   claim Pointer(x, y, height, row).x == x and gap <= row_count
   claim every other in 0..=row_count {
     least = (2 * gap * height - center).abs()
     distance = (2 * other * height - center).abs()
-    wins_tie = if min(gap, other) < home { gap <= other } else { gap >= other }
+    wins_tie = if min(gap, other) < held { gap <= other } else { gap >= other }
     least < distance or (least == distance and wins_tie)
   }
 
   // The pointer is in the row `under`, and means one of that row's two edges.
   under = row + y.floor_div(height)
   offset = 2 * y.floor_mod(height) + 1
-  is_upper = offset < height or (offset == height and under < home)
+  is_upper = offset < height or (offset == height and under < held)
   prove Pointer(x, y, height, row).quarter == 4 * under + (2 * offset).floor_div(height)
   prove gap == (if is_upper { under } else { under + 1 }).clamp(0, row_count)
 }
