@@ -1,9 +1,9 @@
 # Notes
 
 ## Open questions about the spec
-- What should `drop` do in a drag of several roots? It can only report one move, and rule 12 needs
-  them all. For now it ends the drag and moves nothing, and the line's `move` is none to match.
-  `drop_selection` and `line_moves` give the list, and work for every drag.
+- What should a move to a named parent do if that parent is selected, or inside a selected node?
+  Rule 1 forbids the move, and the ticket gives no failure for it. For now it's like a refusal:
+  nothing moves, and the preview is empty, so that a menu grays the entry out.
 
 ## Rules that must always hold
 1. A node is never dropped inside its own subtree.
@@ -26,13 +26,20 @@
 12. Whichever call moves nodes, making the moves that it reports in the caller's own data, one after
     another, gives exactly the tree that the package then has.
 13. A selection of one node gets the same lines and moves as that node does by itself.
+14. If a move to a named place moves anything, all the roots end up at that place. No other is tried.
+15. The preview of a move to a named place gives the same list as the move, and changes nothing.
 
 ## Other rules
 - A selection's order doesn't matter, and a repeat counts once. A selected node that's inside
   another travels with it, even if it's hidden. The others are the roots. The held node, which the
   pointer went down on, counts as selected.
-- A call on a selection fails as unknown if any of its nodes is, and otherwise as hidden if a root
-  or the held node is. A command on an empty selection has nowhere to go.
+- A call on a selection fails as unknown if any of its nodes is, or the parent that it names, even
+  for an empty selection. Otherwise it fails as hidden if a root or the held node is. An empty
+  selection moves nothing.
+- A named parent needn't be visible or have children. A named position counts from 0 among its
+  children that stay behind. With none, or one that's past the end, the roots go last.
+- `drop` can only report one move. So in a drag of several roots it ends the drag and moves nothing,
+  and the line's `move` is none.
 - In a list of moves, only roots move, each at most once, and no move leaves its node where it was.
   The list is empty just when the outline wouldn't change.
 - The depth follows how far the pointer has moved sideways since the drag began, so a row can be
@@ -64,7 +71,7 @@
   hovering over it.
 - Outdenting leaves the node's later siblings with their parent, and does nothing if no ancestor's
   parent accepts the node.
-- Opening or closing a branch, a keyboard command or a new drag cancels the drag in progress, even
-  if the branch was in that state already or the command has nowhere to go.
-- A node that's only on the screen because of hovering counts as hidden for a command or a new drag,
-  since either would close its branch again.
+- Opening or closing a branch, a keyboard command, a move to a named place or a new drag cancels the
+  drag in progress, even if the branch was in that state already or nothing moves.
+- A node that's only on the screen because of hovering counts as hidden for a command, a move to a
+  named place or a new drag, since each would close its branch again.
