@@ -143,6 +143,36 @@ internal fn Lifted.slot(self, at: Size, depth: Size) -> Slot {
   Slot { at, depth, parent }
 }
 
+// Returns the slot at this position among the parent's children, or after them all if there's no
+// position or it's past the end.
+fn Lifted.slot_under(self, parent: Size?, position: Size?) -> Slot {
+  depth = if parent is some(index) { @rest[index].depth + 1 } else { 0 }
+  var at: Size = if parent is some(index) { index + 1 } else { 0 }, passed: Size = 0
+  while at < @rest.size and @rest[at].depth >= depth {
+    if @rest[at].depth == depth {
+      if position == passed { break }
+      passed += 1
+    }
+
+    at += 1
+  }
+
+  Slot { at, depth, parent }
+}
+
+// Returns the slot at a place that the caller named. That's none if the parent refuses a root, or
+// has been lifted itself.
+internal fn Lifted.named_slot(
+  self,
+  parent: Node?,
+  position: Size?,
+  accepts: fn(Node?, Node) -> Bool,
+) -> Slot? {
+  var index: Size? = none
+  if parent is some(node) { index = try @rest.find_where(row => row.node == node) }
+  if @may_enter(index, accepts) { @slot_under(index, position) } else { none }
+}
+
 // Returns the number of the gap that `home` is in, which has to have been visible.
 internal fn Lifted.home_gap(self, gaps: [Gap]) -> Size {
   proved require any gap in gaps { gap.end == @home.at }

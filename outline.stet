@@ -444,6 +444,45 @@ pub fn Outline.preview_selection(
   lifted.moves_to(slot)
 }
 
+// Moves a selection straight to a parent, which is none for the top level and needn't be visible.
+// `position` counts the children that stay behind. Without one, or past the end, the roots go last.
+// It returns the moves for you to make in order. There are none if the roots are there already, or
+// the parent refuses one of them or is in one of their subtrees. Either way, it cancels any drag.
+pub fn Outline.move_selection(
+  edit self,
+  nodes: [Node],
+  parent: Node?,
+  accepts: fn(Node?, Node) -> Bool,
+  position: Size? = none,
+) -> List<Move<Node>> fails NodeError {
+  chosen = @lift_toward(nodes, parent)
+  @drag = none
+  lifted = chosen else return []
+  slot = lifted.named_slot(parent, position, accepts) else return []
+  lifted.land(slot, edit @rows)
+}
+
+// Returns the moves that `move_selection` would make, without making them.
+pub fn Outline.preview_move_selection(
+  self,
+  nodes: [Node],
+  parent: Node?,
+  accepts: fn(Node?, Node) -> Bool,
+  position: Size? = none,
+) -> List<Move<Node>> fails NodeError {
+  lifted = @lift_toward(nodes, parent) else return []
+  slot = lifted.named_slot(parent, position, accepts) else return []
+  lifted.moves_to(slot)
+}
+
+// Lifts a selection that's to go to this parent. It returns none if the selection is empty.
+fn Outline.lift_toward(self, nodes: [Node], parent: Node?) -> Lifted<Node>? fails NodeError {
+  // An unknown parent is reported before a hidden root.
+  if parent is some(node) { _ = @index_of(node) }
+  roots = @visible_roots_of(nodes)
+  if roots.is_empty() { none } else { Lifted.new(@rows, roots, 0) }
+}
+
 // Returns the branches that hovering is holding open.
 fn Outline.opened(self) -> Set<Node> {
   // The claims about what's on the screen call this too, so they wouldn't notice a slip here.
