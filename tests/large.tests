@@ -88,6 +88,18 @@ test "every second row of a very long outline can be indented under its first" {
   expect outline.rows.filter(row => row.depth == 0).map(row => row.node) == every_second(0)
 }
 
+test "every second row of a very long outline can be moved straight to its top" {
+  var outline = flat_outline()
+  offered = outline.preview_move_selection(every_second(1), none, (_, _) => true, position: 0)
+  expect outline.move_selection(every_second(1), none, (_, _) => true, position: 0) == offered
+  expect outline.rows == (every_second(1) + every_second(0)).map(node => Row<Int> { node })
+  expect offered == List.filled_by(size, number => Move<Int> {
+    node: 2 * number + 1,
+    from: Place { parent: none, position: 2 * number + 1 },
+    to: Place { parent: none, position: number },
+  })
+}
+
 // The first `size` nodes are a staircase, and the others are siblings at this depth beneath it.
 fn beneath_a_staircase(depth: Size) -> Outline<Int> {
   Outline.new(List.filled_by(2 * size, node => Row<Int> {
@@ -98,6 +110,12 @@ fn beneath_a_staircase(depth: Size) -> Outline<Int> {
 }
 
 const siblings = List.filled_by(size, number => size + number)
+
+test "a large selection can be moved straight to the bottom of a very deep branch" {
+  var outline = beneath_a_staircase(0)
+  expect outline.move_selection(siblings, size - 1, (_, _) => true).size == size
+  expect outline.rows == beneath_a_staircase(size).rows
+}
 
 // Each parent refuses just one root, which is one of the last three.
 fn is_fussy(parent: Int?, child: Int, edit asked: Int) -> Bool {

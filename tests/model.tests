@@ -196,6 +196,13 @@ pub fn Model.with_only(self, lead: Int, roots: [Int]) -> Model {
   Model { ..self, children }
 }
 
+// Returns the place that a caller names, unless the roots can't go there or there are none.
+pub fn Model.named_place(self, roots: [Int], parent: Int?, position: Size?) -> Place<Int>? {
+  if roots.is_empty() or @root_of(parent, roots) is not none { return none }
+  last = @children_of(parent).count(child => not roots.has(child))
+  Place { parent, position: min(position else last, last) }
+}
+
 // Puts the roots side by side at a place among the nodes that stay behind.
 pub fn Model.gathered(self, roots: [Int], to: Place<Int>) -> Model {
   var model = @with_open(@lineage(to.parent))

@@ -183,6 +183,47 @@ test "commands on selections in longer outlines do what the model does" (
   expect_every_choice(model, command, pick_selection(model, pick, bits).1)
 }
 
+// Previews and makes a move to a named place, and returns what the model should then be.
+fn expect_named_move(
+  edit outline: Outline<Int>,
+  model: Model,
+  nodes: [Int],
+  parent: Int?,
+  position: Size?,
+  refusals: Refusals,
+) -> Model {
+  roots = model.roots(nodes)
+  to = if allows(refusals, parent, roots) {
+    model.named_place(roots, parent, position)
+  } else {
+    none
+  }
+
+  offered = outline.preview_move_selection(
+    nodes,
+    parent,
+    (up, root) => allows(refusals, up, [root]),
+    position,
+  )
+  made = outline.move_selection(nodes, parent, (up, root) => allows(refusals, up, [root]), position)
+  expect made == offered
+  expect_landing(outline, model, roots, to, made)
+}
+
+test "every selection in every outline of six rows goes to every named place as the model says" {
+  set_time_limit(120s)
+  model = Model.new(each(all_shapes(6)))
+  for roots in all_roots(model) {
+    for parent, children in model.children {
+      positions = List.filled_by(children.size + 2, position => Size.of(position - 1))
+      for position in positions {
+        var outline = model.outline()
+        _ = expect_named_move(edit outline, model, roots, parent, position, [])
+      }
+    }
+  }
+}
+
 type SmallRefusals = List<(Small?, Small)> where it.size <= 8
 data Motion { y: u8, sideways: i8, refusals: SmallRefusals }
 data Gesture { pick: u8, bits: u16, motions: Motions, refusals: SmallRefusals }
@@ -232,6 +273,22 @@ test "drags of selections with hovering and changing rules agree with the model"
 ) {
   var model = long_model(shape), outline = model.outline()
   for gesture in gestures { model = perform(edit outline, model, gesture, height) }
+}
+
+data NamedMove { pick: u8, bits: u16, parent: u8?, position: Small?, refusals: SmallRefusals }
+type NamedMoves = List<NamedMove> where it.size <= 4
+
+test "moves to named places in longer outlines, with changing rules, agree with the model" (
+  shape: Shape,
+  steps: NamedMoves,
+) {
+  var model = long_model(shape), outline = model.outline()
+  for step in steps {
+    nodes = pick_selection(model, step.pick, step.bits).1
+    parent = step.parent.map(number => Int(number) % model.nodes().size)
+    model =
+      expect_named_move(edit outline, model, nodes, parent, step.position, widened(step.refusals))
+  }
 }
 
 test "every place for every selection in five rows can be reached without leaving a terminal's rows" {
@@ -356,5 +413,21 @@ test "a selection moves whole even if the rule's answers keep changing" (
     expect roots.all(root => rule.accepted.has((place.parent, root)))
   }
 
+  _ = expect_landing(outline, model, roots, to, made)
+}
+
+test "a selection goes whole to a named place even if the rule's answers keep changing" (
+  shape: Shape,
+  step: NamedMove,
+  answers: u32,
+) {
+  model = long_model(shape)
+  nodes = pick_selection(model, step.pick, step.bits).1
+  parent = step.parent.map(number => Int(number) % model.nodes().size)
+  roots = model.roots(nodes)
+  var outline = model.outline(), rule = Fickle { answers }
+  made = outline.move_selection(nodes, parent, (up, root) => rule.accepts(up, root), step.position)
+  is_accepted = roots.all(root => rule.accepted.has((parent, root)))
+  to = if is_accepted { model.named_place(roots, parent, step.position) } else { none }
   _ = expect_landing(outline, model, roots, to, made)
 }
