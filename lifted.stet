@@ -2,7 +2,7 @@
 // somewhere else. Places are only looked for among the rows that stay behind, so none is inside one
 // of the subtrees.
 
-part proofs/lifted, proofs/landing
+part proofs/lifted, proofs/landing, proofs/named_place
 
 import ./moves { Move, Place }
 import ./pointer { Length }
@@ -146,9 +146,18 @@ internal fn Lifted.slot(self, at: Size, depth: Size) -> Slot {
 // Returns the slot at this position among the parent's children, or after them all if there's no
 // position or it's past the end.
 fn Lifted.slot_under(self, parent: Size?, position: Size?) -> Slot {
+  proved require if parent is some(index) { index < @rest.size }
+
+  claim result.parent == parent and @fits(result) and @is_at_position(result, position)
+
   depth = if parent is some(index) { @rest[index].depth + 1 } else { 0 }
   var at: Size = if parent is some(index) { index + 1 } else { 0 }, passed: Size = 0
   while at < @rest.size and @rest[at].depth >= depth {
+    invariant at <= @rest.size and depth <= tree.deepest_at(@rest, at)
+    invariant tree.is_parent(@rest, parent, at, depth)
+    invariant passed == @children_above(parent, at) and passed <= at
+    invariant if position is some(limit) { passed <= limit }
+
     if @rest[at].depth == depth {
       if position == passed { break }
       passed += 1
@@ -168,6 +177,14 @@ internal fn Lifted.named_slot(
   position: Size?,
   accepts: fn(Node?, Node) -> Bool,
 ) -> Slot? {
+  claim (result is not none) == @is_open_to(parent, accepts)
+  claim if result is some(slot) {
+    @fits(slot)
+      and @is_parent_of(slot, parent)
+      and @is_at_position(slot, position)
+      and @may_enter(slot.parent, accepts)
+  }
+
   var index: Size? = none
   if parent is some(node) { index = try @rest.find_where(row => row.node == node) }
   if @may_enter(index, accepts) { @slot_under(index, position) } else { none }
@@ -493,6 +510,31 @@ pub spec fn Lifted.is_parent_of(self, slot: Slot, parent: Node?) -> Bool {
 // Describes a slot as the caller does.
 pub spec fn Lifted.is_place(self, slot: Slot, place: Place<Node>) -> Bool {
   @is_parent_of(slot, place.parent) and is_origin(@rest, Origin { slot, position: place.position })
+}
+
+// The parent stays behind, and accepts every root.
+pub spec fn Lifted.is_open_to(self, parent: Node?, accepts: fn(Node?, Node) -> Bool) -> Bool {
+  (if parent is some(node) { moves.has_node(@rest, node) })
+    and every root in @roots { accepts(parent, root.node) }
+}
+
+// The slot has this many siblings before it, or else has fewer and none after it.
+pub spec fn Lifted.is_at_position(self, slot: Slot, position: Size?) -> Bool {
+  passed = @children_above(slot.parent, slot.at)
+  is_last = slot.at == @rest.size or @rest.get(slot.at) is some(next) and next.depth < slot.depth
+  if position is some(limit) { passed == limit or (passed < limit and is_last) } else { is_last }
+}
+
+pub spec fn Lifted.children_above(self, parent: Size?, at: Int) -> Int {
+  claim result >= 0
+  claim if parent is some(index) and at <= index + 1 { result == 0 }
+
+  if at <= 0 { return 0 }
+  @children_above(parent, at - 1) + if @is_child(parent, at - 1) { 1 } else { 0 }
+}
+
+pub spec fn Lifted.is_child(self, parent: Size?, at: Int) -> Bool {
+  0 <= at < @rest.size and tree.is_parent(@rest, parent, at, @rest[at].depth)
 }
 
 // Each move takes one of the first `count` roots to the slot's parent, and no root moves twice.

@@ -308,3 +308,66 @@ pub spec fn moves_whole_or_not_at_all<Node: Equal + Copy>(
         and every earlier in 0..number { made[earlier].node != move.node }
     }
 }
+
+// The parent accepts every root, and isn't in any of their subtrees.
+pub spec fn may_receive<Node: Equal + Copy>(
+  parent: Node?,
+  selected: [Node],
+  rows: [Row<Node>],
+  accepts: fn(Node?, Node) -> Bool,
+) -> Bool {
+  stays_out_of_selection(selected, parent, rows) and every at in 0..rows.size {
+    if is_root(rows, at, selected) { accepts(parent, rows[at].node) }
+  }
+}
+
+// In `after`, every root is a child of this parent. Of its children that stay behind, the first
+// `position` come before the roots and the others after them. With no position, all come before.
+pub spec fn lands_at_place<Node: Equal + Copy>(
+  selected: [Node],
+  parent: Node?,
+  position: Size?,
+  before: [Row<Node>],
+  after: [Row<Node>],
+) -> Bool {
+  every root in 0..before.size {
+    every moved in 0..after.size {
+      if is_root(before, root, selected) and before[root].node == after[moved].node {
+        is_child_of(after, moved, parent) and every i in 0..before.size {
+          every j in 0..after.size {
+            if is_staying_child(before, i, parent, selected) and before[i].node == after[j].node {
+              (j < moved)
+                == is_within(staying_children_above(before, i, parent, selected), position)
+            }
+          }
+        }
+      }
+    }
+  }
+}
+
+// The child with this many siblings before it is above the position. Every child is if there's
+// none.
+pub spec fn is_within(siblings: Int, position: Size?) -> Bool {
+  if position is some(limit) { siblings < limit }
+}
+
+pub spec fn is_staying_child<Node: Equal + Copy>(
+  rows: [Row<Node>],
+  at: Int,
+  parent: Node?,
+  selected: [Node],
+) -> Bool {
+  is_child_of(rows, at, parent) and not is_carried(rows, at, selected)
+}
+
+pub spec fn staying_children_above<Node: Equal + Copy>(
+  rows: [Row<Node>],
+  at: Int,
+  parent: Node?,
+  selected: [Node],
+) -> Int {
+  if at <= 0 { return 0 }
+  staying_children_above(rows, at - 1, parent, selected)
+    + if is_staying_child(rows, at - 1, parent, selected) { 1 } else { 0 }
+}

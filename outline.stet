@@ -455,11 +455,44 @@ pub fn Outline.move_selection(
   accepts: fn(Node?, Node) -> Bool,
   position: Size? = none,
 ) -> List<Move<Node>> fails NodeError {
+  claim never panics
+  claim terminates
+  claim succeeds == ((old self).has_parent(parent) and (old self).can_move_all(nodes))
+  claim (fails :unknown)
+    == (not (old self).has_parent(parent)
+      or any node in nodes { not moves.has_node(old @rows, node) })
+  claim if succeeds {
+    moves.moves_whole_or_not_at_all(result, nodes, old @rows, @rows, accepts)
+      and every move in result { move.to.parent == parent }
+  }
+
+  claim if succeeds {
+    if moves.may_receive(parent, nodes, old @rows, accepts) {
+      moves.lands_at_place(nodes, parent, position, old @rows, @rows)
+    } else {
+      result.is_empty()
+    }
+  }
+
+  claim if succeeds and nodes.size == 1 and result.first() is some(move) {
+    moves.is_sound(move, old @rows, @rows)
+  }
+
+  claim if succeeds {
+    result == (old self).preview_move_selection(nodes, parent, accepts, position) and @drag is none
+  } else {
+    identical(self, old self)
+  }
+
   chosen = @lift_toward(nodes, parent)
   @drag = none
   lifted = chosen else return []
+  proof lifted.may_receive(parent, nodes, @rows, accepts)
   slot = lifted.named_slot(parent, position, accepts) else return []
-  lifted.land(slot, edit @rows)
+  made = lifted.land(slot, edit @rows)
+  proof lifted.moves_whole(slot, nodes, made, old @rows, @rows, accepts)
+  proof lifted.lands_at_place(slot, nodes, parent, position, old @rows, @rows)
+  made
 }
 
 // Returns the moves that `move_selection` would make, without making them.
@@ -470,6 +503,12 @@ pub fn Outline.preview_move_selection(
   accepts: fn(Node?, Node) -> Bool,
   position: Size? = none,
 ) -> List<Move<Node>> fails NodeError {
+  claim never panics
+  claim terminates
+  claim succeeds == (@has_parent(parent) and @can_move_all(nodes))
+  claim (fails :unknown)
+    == (not @has_parent(parent) or any node in nodes { not moves.has_node(@rows, node) })
+
   lifted = @lift_toward(nodes, parent) else return []
   slot = lifted.named_slot(parent, position, accepts) else return []
   lifted.moves_to(slot)
@@ -477,9 +516,20 @@ pub fn Outline.preview_move_selection(
 
 // Lifts a selection that's to go to this parent. It returns none if the selection is empty.
 fn Outline.lift_toward(self, nodes: [Node], parent: Node?) -> Lifted<Node>? fails NodeError {
+  claim succeeds == (@has_parent(parent) and @can_move_all(nodes))
+  claim (fails :unknown)
+    == (not @has_parent(parent) or any node in nodes { not moves.has_node(@rows, node) })
+  claim if succeeds { (result is none) == nodes.is_empty() }
+  claim if succeeds and result is some(lifted) {
+    lifted.came_from(@rows)
+      and selection.are_roots_of(lifted.roots, nodes, @rows)
+      and if nodes.size == 1 { lifted.roots.size == 1 }
+  }
+
   // An unknown parent is reported before a hidden root.
   if parent is some(node) { _ = @index_of(node) }
   roots = @visible_roots_of(nodes)
+  prove if roots.size > 1 { roots[0].node != roots[1].node }
   if roots.is_empty() { none } else { Lifted.new(@rows, roots, 0) }
 }
 
@@ -533,6 +583,11 @@ spec fn Outline.can_move_all(self, nodes: [Node]) -> Bool {
   (every node in nodes { moves.has_node(@rows, node) }) and every at in 0..@rows.size {
     if moves.is_root(@rows, at, nodes) { tree.is_visible(@rows, Set(), at) }
   }
+}
+
+// The parent is the top level, or a node in the outline.
+spec fn Outline.has_parent(self, parent: Node?) -> Bool {
+  if parent is some(node) { moves.has_node(@rows, node) }
 }
 
 spec fn Outline.dragged_roots(self) -> [Node] {

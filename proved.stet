@@ -15,6 +15,8 @@ pub type Event =
   | preview(Command, Int)
   | run_selection(Command, List<Int>)
   | preview_selection(Command, List<Int>)
+  | move_selection(List<Int>, Int?, Size?)
+  | preview_move_selection(List<Int>, Int?, Size?)
 
 pub fn send(edit outline: Outline<Int>, event: Event, accepted: Accepted) {
   match event {
@@ -31,6 +33,14 @@ pub fn send(edit outline: Outline<Int>, event: Event, accepted: Accepted) {
       _ = outline.run_selection(command, nodes, (parent, child) => accepted.has((parent, child)))
     :preview_selection(command, nodes) => _ =
       outline.preview_selection(command, nodes, (parent, child) => accepted.has((parent, child)))
+    :move_selection(nodes, to, position) => _ =
+      outline.move_selection(nodes, to, (parent, child) => accepted.has((parent, child)), position)
+    :preview_move_selection(nodes, to, position) => _ = outline.preview_move_selection(
+      nodes,
+      to,
+      (parent, child) => accepted.has((parent, child)),
+      position,
+    )
   }
 }
 
