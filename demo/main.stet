@@ -1,6 +1,6 @@
 // A planner in which tasks go in projects, and projects go at the top or in other projects. It
-// plays a drag, a key press and a drag of a selection, and prints what a screen would show after
-// each event.
+// plays a drag, a key press, a drag of a selection and a "Move to…" menu, and prints what a screen
+// would show after each event.
 import outline { DragOptions, Move, Outline, Place, Pointer }
 
 const row_height = 20
@@ -104,4 +104,25 @@ fn main() {
   }
 
   draw("They land side by side:", view)
+
+  // The menu grays out each project that Trip wouldn't move to.
+  offered = planner.contents.keys().filter(project => {
+    moves = view.preview_move_selection(
+      ["Trip"],
+      project,
+      (parent, child) => planner.accepts(parent, child),
+    )
+    not moves.is_empty()
+  })
+
+  Console.print("\nThe menu offers to move Trip to {offered.join(" or ")}.")
+  for move in view.move_selection(
+    ["Trip"],
+    "Work",
+    (parent, child) => planner.accepts(parent, child),
+  ) {
+    planner.apply(move)
+  }
+
+  draw("Work opens to show it:", view)
 }

@@ -1,6 +1,6 @@
 import system { FakeLog, FakeStdout }
 
-test "the demo drops a task into a project, indents that project and then drags a selection" {
+test "the demo drops a task into a project, indents it, drags a selection and uses a menu" {
   var stdout = FakeStdout.new()
   code = with Console = edit stdout, Log = FakeLog.new() { main() }
   expect code == 0
@@ -10,11 +10,15 @@ test "the demo drops a task into a project, indents that project and then drags 
     "Trip moved from the top[1] to Home[1].",
     "Plant beans moved from Garden[0] to Home[0].",
     "Buy boots moved from Trip[0] to Home[1].",
+    "Trip moved from Home[3] to Work[1].",
   ]
   expect printed.contains(
     "      ▾ Trip\n        · Buy boots\n        · Book train\n    ▸ Work\n\nSelect two"
   )
+  expect printed.contains(
+    "    ▾ Home\n      · Plant beans\n      · Buy boots\n      · Garden\n      ▾ Trip\n        · Book train\n    ▸ Work\n\nThe menu offers to move Trip to Garden or Work.\n"
+  )
   expect printed.ends_with(
-    "    ▾ Home\n      · Plant beans\n      · Buy boots\n      · Garden\n      ▾ Trip\n        · Book train\n    ▸ Work\n"
+    "      · Garden\n    ▾ Work\n      · Send invoice\n      ▾ Trip\n        · Book train\n"
   )
 }

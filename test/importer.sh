@@ -36,6 +36,8 @@ fn exercise<Node: Key + Copy + Owned>(nodes: [Node], accepts: fn(Node?, Node) ->
       and view.drop_selection(accepts).size == 1
       and view.preview_selection(:outdent, nodes[1..], accepts).size == 1
       and view.run_selection(:outdent, nodes[1..], accepts).size == 1
+      and view.preview_move_selection(nodes[1..], some(nodes[0]), accepts).size == 1
+      and view.move_selection(nodes[1..], some(nodes[0]), accepts, position: 0).size == 1
     Console.print("{was_dragged} {was_run} {was_selected} {view.visible_rows().size}")
   } catch _ {
     panic("a call failed")
