@@ -41,7 +41,8 @@ fn main() {
 ```
 
 A node is anything that could be a Map's key, such as your id for it. demo/main.stet is a longer
-program, which hovers, uses the keyboard, drags a selection and makes each move in its own data.
+program, which hovers, uses the keyboard, drags a selection, has a "Move to…" menu and makes each
+move in its own data.
 
 | Call | What it does |
 |-|-|
@@ -123,6 +124,8 @@ fn main() {
 | `line_moves()` | Returns the moves that a drop at the last line would make. |
 | `drop_selection(accepts)` | Moves the roots to the last line, and returns those moves. If its parent now refuses any root, nothing moves. |
 | `run_selection(command, nodes, accepts)` | Makes a keyboard move, and returns its moves. `preview_selection` returns them without making them. |
+| `move_selection(nodes, parent, accepts, position)` | Moves the roots straight to a parent, or to the top level if that's none, and returns the moves. `position` is optional. |
+| `preview_move_selection(nodes, parent, accepts, position)` | Returns those moves without making them. If there are none, gray out the menu entry. |
 
 - **Make the moves in order.** Each one's `from` and `to` allow for those before it. A root that
   doesn't have to move is left out, so the list is empty just when nothing changes.
@@ -133,12 +136,21 @@ fn main() {
 - **A command** treats the roots as one node that stands where the first is, or the last for
   `:down`, among the rows that stay behind. If that has nowhere to go, nothing moves, even if the
   roots are apart. An empty selection has nowhere to go.
-- **A call fails** as unknown if any of its nodes is, and otherwise as hidden if a root or the held
-  node is.
+- **A named parent** needn't be visible or have children, and the branches around the landing place
+  open. `position` counts from 0 among its children that stay behind. With none, or one that's past
+  the end, the roots go last. So `move_selection(nodes, "Trip", accepts)` adds them to the end of
+  Trip, and `move_selection(nodes, none, accepts, position: 0)` puts them at the very top.
+- **No other place is tried.** Nothing moves if the named parent refuses any root, is selected or is
+  inside a selected node, or if the selection is empty.
+- **A command or `move_selection` ends any drag,** even if nothing moves. A preview or a failure
+  leaves it going.
+- **A call fails** as unknown if any of its nodes or its parent is, and otherwise as hidden if a
+  root or the held node is.
 
-With half of a million rows selected, each call took up to about 100 ms. A parent is asked about
+With half of a million rows selected, each call took up to about 150 ms. A parent is asked about
 each root until it refuses one, beginning with those that the call has already seen refused. So a
 call is only slow if it passes many parents that each refuse a different root of a large selection.
+A preview reads the whole outline, so in a long menu, preview just the entries that are on show.
 
 ## What's proved
 These are claims on the calls that you make. They're checked for Int nodes, and for any rule about
@@ -152,7 +164,7 @@ who accepts what that only reads its data. Your own release doesn't have to prov
 - Afterward, the branches around the node are open, and every other has the state that it had before
   the drag. A drag that's canceled or moves nothing leaves every row as it was.
 
-**Moves of a selection,** by `drop_selection` or `run_selection`:
+**Moves of a selection,** by `drop_selection`, `run_selection` or `move_selection`:
 - If no moves are returned, every row is as it was. Otherwise all the roots end up side by side, in
   reading order, under one parent that accepts each of them and isn't in any of their subtrees.
 - No node is lost or repeated, and only roots change their parents. The rows in the subtrees keep
@@ -186,6 +198,14 @@ who accepts what that only reads its data. Your own release doesn't have to prov
 - `run_selection` returns the moves that `preview_selection` gives. It puts the roots at the first
   such place whose parent accepts them all, going from the first root, or the last for `:down`.
 
+**Moves to a named place:**
+- If the parent accepts every root and is outside their subtrees, the roots are its children after
+  `move_selection`. Of its children that stay behind, the first `position` come before them and the
+  others after. With no position, all come before. For any other parent, nothing moves.
+- If you pass one node, its move has all that's listed under "Moves of one node".
+- `move_selection` returns the moves that `preview_move_selection` gives. A preview can't edit the
+  Outline.
+
 **Rows and failures:**
 - `visible_rows` has just the rows that no closed branch hides, in order, with the right `depth`,
   `disclosure` and `is_dragged`. `set_expanded` changes only its own row.
@@ -194,8 +214,8 @@ who accepts what that only reads its data. Your own release doesn't have to prov
 - `set_expanded` fails just for an unknown node, and `start_drag`, `run` and `preview` just for an
   unknown or hidden one. The error says which of the two it was. The calls on a selection fail just
   as "Moving a selection" says.
-- A call that fails changes nothing, so a drag goes on. A drop, a command or `set_expanded` that
-  succeeds ends the drag, even if nothing moves.
+- A call that fails changes nothing, so a drag goes on. A drop, a command, `move_selection` or
+  `set_expanded` that succeeds ends the drag, even if nothing moves.
 - If `from_children` succeeds, it returns a tree that has each of your nodes once, with its expanded
   state.
 - `Pointer` and the calls in the tables never panic, unless your function does, memory runs out or
@@ -221,8 +241,8 @@ who accepts what that only reads its data. Your own release doesn't have to prov
 
 The tests also compare the package with a plain model: drags and commands on every outline of six
 rows, commands on deeper ones, and generated drags with hovering and changing rules, over rows 1 to
-5 pixels high. For selections, they try every command on every selection in six rows, every drag in
-five, and generated ones in longer outlines.
+5 pixels high. For selections, they try every command and every named place for every selection in
+six rows, every drag in five, and generated ones in longer outlines.
 
 ## What's checked at run time
 `drag_to`, `tick` and `line` multiply the line's depth by `indent_width`. That could overflow, but
