@@ -153,10 +153,8 @@ fn Lifted.slot_under(self, parent: Size?, position: Size?) -> Slot {
   depth = if parent is some(index) { @rest[index].depth + 1 } else { 0 }
   var at: Size = if parent is some(index) { index + 1 } else { 0 }, passed: Size = 0
   while at < @rest.size and @rest[at].depth >= depth {
-    invariant at <= @rest.size and depth <= tree.deepest_at(@rest, at)
     invariant tree.is_parent(@rest, parent, at, depth)
     invariant passed == @children_above(parent, at) and passed <= at
-    invariant if position is some(limit) { passed <= limit }
 
     if @rest[at].depth == depth {
       if position == passed { break }

@@ -24,12 +24,9 @@ pub proof fn Lifted.may_receive(
   selection.finds_every_root(rows, @roots, selected)
   if parent is some(node) and rows.find_where(row => row.node == node) is some(at) {
     selection.covers_what_is_carried(rows, @roots, selected, at)
-    prove moves.stays_out_of_selection(selected, parent, rows) == not selection.covers(@roots, at)
     if @rest.find_where(row => row.node == node) is some(i) {
       prove selection.staying_index(@roots, rows.size, i) == at
     }
-
-    prove moves.has_node(@rest, node) == not selection.covers(@roots, at)
   }
 }
 
@@ -43,7 +40,6 @@ proof fn Lifted.is_child_alike(self, slot: Slot, parent: Node?, rows: [Row<Node>
 
   if slot.parent is some(index) {
     outer = selection.staying_index(@roots, rows.size, index)
-    prove rows[outer] == @rest[index]
     selection.encloses_alike(@rest, rows, @roots, outer, at)
   }
 }
@@ -132,7 +128,6 @@ pub proof fn Lifted.lands_at_place(
   } by {
     if @roots.find_where(other => other.start == root) is some(number) {
       if was_there {
-        prove @origins[number].slot == slot
         @is_child_alike(slot, parent, before, root)
       } else {
         @gives_parents(slot, selected, parent, before, after)
@@ -160,7 +155,6 @@ pub proof fn Lifted.lands_at_place(
     @splits_children(slot, selected, parent, position, before, i)
     if @roots.find_where(other => other.start == root) is some(number) {
       if was_there {
-        prove @origins[number].slot == slot
         selection.counts_rise(@roots, min(i, root), max(i, root))
       } else {
         @follow_row(slot, before, after, root)
