@@ -169,8 +169,8 @@ who accepts what that only reads its data. Your own release doesn't have to prov
   reading order, under one parent that accepts each of them and isn't in any of their subtrees.
 - No node is lost or repeated, and only roots change their parents. The rows in the subtrees keep
   their order, and so do the rows that stay behind.
-- The moves that are returned are of roots, each at most once, and name that parent in `to`. For
-  several roots, their `from` and their positions are only tested.
+- Each move that's returned takes a root to that parent, and no root moves twice. For several roots,
+  it's only tested that no move is missing, and that each `from` and position is right.
 - Afterward, the branches around the roots are open, and every other has the state that it had
   before.
 
@@ -181,12 +181,12 @@ who accepts what that only reads its data. Your own release doesn't have to prov
   rows if it would look as if it were inside them.
 - Of two gaps that are equally near, the pointer means the upper if it's on a row above the held
   one, and otherwise the lower.
-- Whatever each row's height, some pixel of some row means each gap on the screen, counting those
-  around a run of dragged rows as one. So the pointer never has to go above or below the outline.
+- The pointer can reach every gap without going above or below the outline, whatever each row's
+  height. The gaps around a run of dragged rows count as one.
 - `drop` makes exactly the move that came with the last line, as long as the parent still accepts
   the node. `drop_selection` returns exactly `line_moves`, as long as it still accepts every root.
-  What's dropped appears at the line's depth, after just those other rows that were above the line,
-  and no hidden row appears above it.
+- What's dropped appears at the line's depth, between the rows that were above and below the line.
+  No row that was hidden appears above it.
 - `line_moves` is empty just if there's no line, or every root is there already. With one root, it
   has just the line's `move`.
 - Hovering opens only the closed branch that the pointer is on, at the first event after it has
@@ -194,7 +194,8 @@ who accepts what that only reads its data. Your own release doesn't have to prov
 
 **Commands:**
 - `run` makes the move that `preview` gives. That's the first place in the command's direction whose
-  parent accepts the node, and none only if there's no such place.
+  parent accepts the node, and none only if there's no such place. For `:up` and `:down`, a place
+  only counts if it's on the screen, past at least one row and no deeper than the node.
 - `run_selection` returns the moves that `preview_selection` gives. It puts the roots at the first
   such place whose parent accepts them all, going from the first root, or the last for `:down`.
 
@@ -202,7 +203,7 @@ who accepts what that only reads its data. Your own release doesn't have to prov
 - If the parent accepts every root and is outside their subtrees, the roots are its children after
   `move_selection`. Of its children that stay behind, the first `position` come before them and the
   others after. With no position, all come before. For any other parent, nothing moves.
-- If you pass one node, its move has all that's listed under "Moves of one node".
+- If you pass one node, everything under "Moves of one node" holds too.
 - `move_selection` returns the moves that `preview_move_selection` gives. A preview can't edit the
   Outline.
 
@@ -218,8 +219,8 @@ who accepts what that only reads its data. Your own release doesn't have to prov
   `set_expanded` that succeeds ends the drag, even if nothing moves.
 - If `from_children` succeeds, it returns a tree that has each of your nodes once, with its expanded
   state.
-- `Pointer` and the calls in the tables never panic, unless your function does, memory runs out or
-  an indent overflows (see below).
+- `Pointer` and the calls in the tables never panic, unless your function does, memory runs out, you
+  pass a number that's out of range or an indent overflows. The last two are explained below.
 - `Outline.new`, `visible_rows`, `set_expanded`, `start_drag`, `drag_to`, `tick`, `drop`, `run`,
   `preview` and the calls on a selection always end, if your function does.
 
@@ -248,4 +249,6 @@ six rows, every drag in five, and generated ones in longer outlines.
 `drag_to`, `tick` and `line` multiply the line's depth by `indent_width`. That could overflow, but
 only in an outline that's billions of levels deep, and is checked as it runs.
 
-So are the ranges of the numbers that you pass in, such as a row height of at least 1.
+So are the numbers that you pass in. Your program panics if a `position`, `row` or `depth` is
+negative, a `row_height` or `indent_width` is less than 1, or a number of pixels doesn't fit in 32
+bits.
