@@ -1,15 +1,7 @@
 #!/bin/sh
 # Adds the package to a new program, as README.md says to, and releases that program. That has to
 # work for every call, whatever the program's nodes are and whatever its `accepts` does.
-set -eu
-
-package=$PWD
-scratch=$(mktemp -d)
-trap 'rm -rf "$scratch"' EXIT
-cd "$scratch"
-stet new importer tool empty
-cd importer
-stet add "$package" scope/outline
+. test/support/importer.sh
 
 cat > src/main.stet <<'END'
 import scope/outline { DragOptions, Outline, Pointer }

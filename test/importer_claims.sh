@@ -1,0 +1,36 @@
+#!/bin/sh
+# README.md's examples are released with a true claim that has nothing to do with the outline, and
+# refused with a false one.
+. test/support/importer.sh
+
+line='a line beneath 2 rows, 24 pixels in'
+move='Boots goes to Home[1]'
+
+readme_example 'Using it' > src/main.stet
+echo 'claim every n in 0..9 { n * n >= n }' >> src/main.stet
+expect_release_prints "$line" "$move"
+
+readme_example 'Moving a selection' > src/main.stet
+echo 'claim every n in 0..9 { n * n >= n }' >> src/main.stet
+expect_release_prints 'Boots, Map'
+
+readme_example 'Using it' | sed 's/indent_width: 24/indent_width: larger(8, 24)/' > src/main.stet
+grep -q 'larger(8, 24)' src/main.stet
+cat >> src/main.stet <<'END'
+
+fn larger(a: Int, b: Int) -> Int {
+  claim result >= a
+
+  max(a, b)
+}
+END
+expect_release_prints "$line" "$move"
+
+readme_example 'Using it' > src/main.stet
+echo 'claim every n in 0..9 { n * n > n }' >> src/main.stet
+if stet release > "$scratch/refusal" 2>&1; then
+  echo "A program with a false claim was released."
+  exit 1
+fi
+
+grep -F "the claim at src/main.stet:$(grep -c '' src/main.stet) is false" "$scratch/refusal"
