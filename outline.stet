@@ -272,19 +272,21 @@ pub fn Outline.line_moves(self) -> List<Move<Node>> {
 // it. Nor does it if several roots are being dragged, since one move couldn't tell you about them
 // all.
 pub fn Outline.drop(edit self, accepts: fn(Node?, Node) -> Bool) -> Move<Node>? {
-  spec promised = (old self).line()?.move
-
   claim never panics
   claim terminates
-  claim result
-    == if promised is some(move) and accepts(move.to.parent, move.node) { promised } else { none }
+  claim if (old self).line() returns line {
+    promised = line?.move
+    result
+      == if promised is some(move) and accepts(move.to.parent, move.node) { promised } else { none }
+  }
+
   claim if result is some(move) {
     moves.is_sound(move, old @rows, @rows)
   } else {
     @rows == old @rows
   }
 
-  claim if result is some(move) and (old self).line() is some(line) {
+  claim if result is some(move) and (old self).line() returns some(line) {
     moves.lands_at_line([move.node], line.gap, old @rows, (old self).opened(), @rows)
       and every row in @rows {
         if row.node == move.node { row.depth == line.depth }
@@ -358,10 +360,9 @@ pub fn Outline.run(
     @rows == old @rows
   }
 
-  claim if succeeds {
-    result == (old self).preview(command, node, accepts) and @drag is none
-  } else {
-    identical(self, old self)
+  claim if succeeds { @drag is none } else { identical(self, old self) }
+  claim if succeeds and (old self).preview(command, node, accepts) returns offered {
+    result == offered
   }
 
   branch = Lifted.new(@rows, [selection.root_at(@rows, @visible_index_of(node))], 0)
@@ -409,10 +410,9 @@ pub fn Outline.run_selection(
     keyboard.lands_at_first_choice(command, nodes, old @rows, @rows, accepts)
   }
 
-  claim if succeeds {
-    result == (old self).preview_selection(command, nodes, accepts) and @drag is none
-  } else {
-    identical(self, old self)
+  claim if succeeds { @drag is none } else { identical(self, old self) }
+  claim if succeeds and (old self).preview_selection(command, nodes, accepts) returns offered {
+    result == offered
   }
 
   roots = @visible_roots_of(nodes)
@@ -478,10 +478,10 @@ pub fn Outline.move_selection(
     moves.is_sound(move, old @rows, @rows)
   }
 
-  claim if succeeds {
-    result == (old self).preview_move_selection(nodes, parent, accepts, position) and @drag is none
-  } else {
-    identical(self, old self)
+  claim if succeeds { @drag is none } else { identical(self, old self) }
+  claim if succeeds
+      and (old self).preview_move_selection(nodes, parent, accepts, position) returns offered {
+    result == offered
   }
 
   chosen = @lift_toward(nodes, parent)
