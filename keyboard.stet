@@ -46,7 +46,8 @@ internal fn slot_for<Node: Key + Copy + Owned>(
 ) -> Slot? {
   proved require lifted.was_visible()
 
-  claim if result is some(slot) { lifted.fits(slot) and lifted.may_enter(slot.parent, accepts) }
+  claim if result is some(slot) { lifted.fits(slot) }
+  claim if result is some(slot) { lifted.may_enter(slot.parent, accepts) }
   claim is_first_choice(result, lifted, command, accepts)
 
   match command {
@@ -71,6 +72,7 @@ fn first_no_deeper<Node: Key + Copy + Owned>(
 ) -> Slot? {
   proved require every gap in gaps { tree.is_gap(lifted.rest, gap) }
 
+  claim if result is some(slot) { lifted.fits(slot) }
   claim is_first_no_deeper(result, lifted, gaps, accepts)
 
   var order = lifted.asking_order()
@@ -103,6 +105,7 @@ fn indented<Node: Key + Copy + Owned>(
   lifted: Lifted<Node>,
   accepts: fn(Node?, Node) -> Bool,
 ) -> Slot? {
+  claim if result is some(slot) { lifted.fits(slot) }
   claim is_first_choice(result, lifted, :indent, accepts)
 
   slots = lifted.slots_in(Gap { start: lifted.home.at, end: lifted.home.at })
@@ -126,6 +129,7 @@ fn outdented<Node: Key + Copy + Owned>(
   lifted: Lifted<Node>,
   accepts: fn(Node?, Node) -> Bool,
 ) -> Slot? {
+  claim if result is some(slot) { lifted.fits(slot) }
   claim is_first_choice(result, lifted, :outdent, accepts)
 
   var ancestor = lifted.home.parent, order = lifted.asking_order()

@@ -1,6 +1,9 @@
 // Some nodes and their subtrees, lifted out of an outline so that they can be put down together
 // somewhere else. Places are only looked for among the rows that stay behind, so none is inside one
 // of the subtrees.
+//
+// That a slot fits is claimed apart from anything about `accepts`, here and in keyboard.stet. An
+// importer's release may have to prove the first again, for a rule that no claim can speak of.
 
 part proofs/lifted, proofs/landing, proofs/named_place
 
@@ -175,13 +178,12 @@ internal fn Lifted.named_slot(
   position: Size?,
   accepts: fn(Node?, Node) -> Bool,
 ) -> Slot? {
-  claim (result is not none) == @is_open_to(parent, accepts)
   claim if result is some(slot) {
-    @fits(slot)
-      and @is_parent_of(slot, parent)
-      and @is_at_position(slot, position)
-      and @may_enter(slot.parent, accepts)
+    @fits(slot) and @is_parent_of(slot, parent) and @is_at_position(slot, position)
   }
+
+  claim (result is not none) == @is_open_to(parent, accepts)
+  claim if result is some(slot) { @may_enter(slot.parent, accepts) }
 
   var index: Size? = none
   if parent is some(node) { index = try @rest.find_where(row => row.node == node) }
@@ -231,6 +233,7 @@ internal fn Lifted.nearest_slot(
 ) -> Slot? {
   proved require tree.is_gap(@rest, gap)
 
+  claim if result is some(slot) { @is_in_gap(slot, gap) }
   claim @is_nearest(result, gap, sideways, indent_width, accepts)
 
   // Permitting a slot takes a question about every root, so this stops at the first on each side.
@@ -255,7 +258,8 @@ fn Lifted.first_permitted(
 ) -> Slot? {
   proved require @is_asking_order(order) and every slot in slots { @fits(slot) }
 
-  claim @is_first_permitted(result, slots, accepts) and @is_asking_order(order)
+  claim @is_asking_order(order) and if result is some(slot) { slots.has(slot) }
+  claim @is_first_permitted(result, slots, accepts)
 
   for number, slot in slots {
     invariant @is_asking_order(order)
@@ -297,7 +301,8 @@ internal fn Lifted.admits(
 ) -> Bool {
   proved require @is_asking_order(order)
 
-  claim result == @may_enter(parent, accepts) and @is_asking_order(order)
+  claim @is_asking_order(order)
+  claim result == @may_enter(parent, accepts)
 
   node = @node_at(parent)
   refused = order.find_where(number => not accepts(node, @roots[number].node)) else return true

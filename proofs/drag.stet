@@ -178,15 +178,17 @@ proof fn Drag.line_is_nearest(
   accepts: fn(Node?, Node) -> Bool,
 ) {
   require @is_drawn_over(rows)
-  require @pointer is some(pointer)
-    and number == @gap_meant_by(pointer, rows)
-    and @lifted.is_nearest(@aim?.slot, gap, pointer.x - @start_x, @options.indent_width, accepts)
+  require @pointer is some(pointer) and number == @gap_meant_by(pointer, rows)
   require @is_screen_gap(rows, number, gap)
   require @aim is some(aim)
     and @is_screen_gap(rows, aim.gap, gap)
     and @is_clear_of_run(aim.gap, aim.slot.depth, rows, number)
 
-  claim if @line() returns line { @is_nearest_line(line, rows, accepts) }
+  claim if @pointer is some(pointer)
+      and @lifted.is_nearest(@aim?.slot, gap, pointer.x - @start_x, @options.indent_width, accepts)
+      and @line() returns line {
+    @is_nearest_line(line, rows, accepts)
+  }
 }
 
 proof fn Drag.finds_closed_branch(self, pointer: Pointer, rows: [Row<Node>], at: Size) {

@@ -72,9 +72,11 @@ proof fn searches_in_order<Node: Key + Copy + Owned>(
   require 0 <= home < gaps.size, gaps[home].end == lifted.home.at, lifted.was_visible()
   require command is :up | :down
   require ahead == if command is :up { gaps[..home].reversed() } else { gaps[home + 1..] }
-  require is_first_no_deeper(choice, lifted, ahead, accepts)
 
-  claim is_first_choice(choice, lifted, command, accepts)
+  spec is_found = is_first_no_deeper(choice, lifted, ahead, accepts)
+  claim if is_found { is_first_choice(choice, lifted, command, accepts) }
+
+  if not is_found { return }
 
   // The search skips the node's own gap. If the row above hides any rows, the node isn't its child,
   // so the one other position in that gap is too deep to be a choice.

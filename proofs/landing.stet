@@ -386,11 +386,11 @@ pub proof fn Lifted.moves_whole(
 ) {
   require if made.is_empty() { after == before } else { @has_landed(slot, before, after) }
   require selection.are_roots_of(@roots, selected, before)
-  require @are_moves_of_roots(made, slot, @roots.size),
-    @fits(slot),
-    @may_enter(slot.parent, accepts)
+  require @are_moves_of_roots(made, slot, @roots.size), @fits(slot)
 
-  claim moves.moves_whole_or_not_at_all(made, selected, before, after, accepts)
+  claim if @may_enter(slot.parent, accepts) {
+    moves.moves_whole_or_not_at_all(made, selected, before, after, accepts)
+  }
 
   first = made.first() else return
   @is_sound_together(slot, selected, first.to.parent, before, after)

@@ -72,19 +72,16 @@ proof fn Lifted.nearer_side_wins(
   require 0 <= split <= slots.size
   require split == 0 or slots[split - 1].depth * indent_width > indent
   require split == slots.size or slots[split].depth * indent_width <= indent
-  require @is_first_permitted(deeper, slots[..split].reversed(), accepts)
-  require @is_first_permitted(shallower, slots[split..], accepts)
 
+  spec are_first = @is_first_permitted(deeper, slots[..split].reversed(), accepts)
+    and @is_first_permitted(shallower, slots[split..], accepts)
   spec is_deeper = deeper is some(right)
     and if shallower is some(left) { (left.depth + right.depth) * indent_width < 2 * indent }
-  claim @is_nearest(
-    if is_deeper { deeper } else { shallower },
-    gap,
-    sideways,
-    indent_width,
-    accepts,
-  )
+  claim if are_first {
+    @is_nearest(if is_deeper { deeper } else { shallower }, gap, sideways, indent_width, accepts)
+  }
 
+  if not are_first { return }
   prove if deeper is some(right) {
     @is_in_gap(right, gap) and right.depth * indent_width > indent
   }
