@@ -187,7 +187,7 @@ internal fn Lifted.named_slot(
 
   var index: Size? = none
   if parent is some(node) { index = try @rest.find_where(row => row.node == node) }
-  if @may_enter(index, accepts) { @slot_under(index, position) } else { none }
+  if @is_accepted_by(index, accepts) { @slot_under(index, position) } else { none }
 }
 
 // Returns the number of the gap that `home` is in, which has to have been visible.
@@ -274,11 +274,8 @@ fn Lifted.first_permitted(
 fn Lifted.node_at(self, index: Size?) -> Node? { @rest[try index].node }
 
 // Says whether the parent accepts every root.
-pub fn Lifted.may_enter(self, parent: Size?, accepts: fn(Node?, Node) -> Bool) -> Bool {
-  claim match parent {
-    some(index) => result == every root in @roots { accepts(some(@rest[index].node), root.node) }
-    none => result == every root in @roots { accepts(none, root.node) }
-  }
+pub fn Lifted.is_accepted_by(self, parent: Size?, accepts: fn(Node?, Node) -> Bool) -> Bool {
+  claim result == @may_enter(parent, accepts)
 
   node = @node_at(parent)
   @roots.all(root => accepts(node, root.node))
@@ -291,7 +288,7 @@ pub fn Lifted.asking_order(self) -> List<Size> {
   List.filled_by(@roots.size, number => number)
 }
 
-// This is `may_enter` for a search that tries many parents. A root that's refused moves to the
+// This is `is_accepted_by` for a search that tries many parents. A root that's refused moves to the
 // front of `order`, so that all the others aren't asked about before it each time.
 internal fn Lifted.admits(
   self,
@@ -460,6 +457,16 @@ pub spec fn is_slot<Node>(rows: [Row<Node>], slot: Slot) -> Bool {
 }
 
 pub spec fn Lifted.fits(self, slot: Slot) -> Bool { is_slot(@rest, slot) }
+
+// The parent accepts every root. Claims say this and not `is_accepted_by`, which has no answer if
+// the rule would panic on a root that the code never asked about.
+pub spec fn Lifted.may_enter(self, parent: Size?, accepts: fn(Node?, Node) -> Bool) -> Bool {
+  match parent {
+    some(index) => index < @rest.size
+      and every root in @roots { accepts(some(@rest[index].node), root.node) }
+    none => every root in @roots { accepts(none, root.node) }
+  }
+}
 
 pub spec fn Lifted.is_first_permitted(
   self,
