@@ -229,7 +229,7 @@ proof fn Lifted.follow_parent(
   spec j = @index_after(slot, before, i)
   spec q = @index_after(slot, before, parent)
   claim 0 <= q < j < after.size and after[q].node == before[parent].node
-  claim tree.is_parent(after, q, j, after[j].depth)
+  claim tree.encloses(after, q, j, after[j].depth) and after[q].depth == after[j].depth - 1
 
   @follow_row(slot, before, after, i)
   if @roots.find_where(root => root.start <= i < root.end) is some(number) {
