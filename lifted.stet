@@ -263,6 +263,8 @@ fn Lifted.first_permitted(
 
   for number, slot in slots {
     invariant @is_asking_order(order)
+
+    // Each slot that's been passed refuses some root.
     invariant every earlier in 0..number { not @may_enter(slots[earlier].parent, accepts) }
 
     if @admits(slot.parent, edit order, accepts) { return slot }

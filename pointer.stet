@@ -76,9 +76,10 @@ pub proof fn means_middle_half(x: Pixels, y: Pixels, height: Length, row: Size, 
       == (other < row_count and (4 * other + 1) * height <= 2 * center < (4 * other + 3) * height)
   }
 
+  quarter = Pointer(x, y, height, row).quarter
+
   // The center lies in this quarter of a row, so comparing pixels is the same as comparing
   // quarters.
-  quarter = Pointer(x, y, height, row).quarter
   prove quarter * height <= 2 * center < (quarter + 1) * height
   prove every other: Size {
     ((4 * other + 1) * height <= 2 * center) == (4 * other + 1 <= quarter)

@@ -85,6 +85,8 @@ internal fn staying_rows<Node: Key + Copy + Owned>(
   for number, root in roots {
     // Everything up to the end of the last root's subtree has been copied or skipped.
     invariant done == if number == 0 { 0 } else { roots[number - 1].end }
+
+    // Of those rows, `rest` has just the ones that stay.
     invariant done <= rows.size and are_staying_rows(rest, rows[..done], roots)
 
     proof copies_a_run(rest, rows, roots, number, done, root.start)

@@ -244,6 +244,7 @@ internal fn are_visible<Node: Key>(rows: [Row<Node>], indexes: [Size]) -> Bool {
 
   var at: Size = 0
   for number, index in indexes {
+    // The walk goes on from the last row that was asked about.
     invariant at == if number == 0 { 0 } else { indexes[number - 1] }
 
     while at < index {

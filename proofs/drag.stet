@@ -119,6 +119,7 @@ proof fn Drag.finds_screen_gap(self, rows: [Row<Node>], number: Int, top: Int, g
         == (tree.drawn_above(rows, @opened, at) < number)
     }
   } by {
+    // No visible row is inside the gap, so this one is on one side of it or the other.
     prove tree.is_visible_gap(rows, @opened, @gaps[top])
     tree.numbers_rise(rows, @opened, min(at, below), max(at, below))
     selection.counts_rise(roots, min(at, below), max(at, below))

@@ -143,6 +143,8 @@ proof fn Lifted.follow_subtree(
   prove every i in root.start..root.end { @index_after(slot, before, i) == i + shift }
 
   @follow_row(slot, before, after, root.end - 1)
+
+  // Read backward, each row there came from the one that's `shift` rows earlier.
   prove every j in root.start + shift..root.end + shift {
     after[j].node == before[j - shift].node
       and after[j].depth - slot.depth == before[j - shift].depth - root.depth

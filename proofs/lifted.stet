@@ -82,6 +82,8 @@ proof fn Lifted.nearer_side_wins(
   }
 
   if not are_first { return }
+
+  // The deeper choice is to the right of the pointer.
   prove if deeper is some(right) {
     @is_in_gap(right, gap) and right.depth * indent_width > indent
   }
