@@ -7,7 +7,7 @@ stet run src/main.stet > "$scratch/printed"
 echo 'Home, Trip, Map, Boots' | diff - "$scratch/printed"
 
 # The rest calls README's `copy_tree` from a `main` of its own.
-sed -i '/^fn main/,/^}/d' src/main.stet
+sed -i -e '/^fn main/,/^}/d' -e '/^import/s/{ Outline }/{ Outline, Row }/' src/main.stet
 cat >> src/main.stet <<'END'
 fn main() {
   names = List.filled_by(200_000, number => "{number + 1}")
@@ -35,6 +35,38 @@ test "a parent that loses its last child is left with none" {
   copy_tree(view, edit children)
   expect children[none] == ["a", "c", "p", "q"] and children["a"] == ["b"]
   expect children["c"].is_empty() and children.size == 3
+}
+
+// Each row is a depth, as far as the row above allows, and says if it's expanded and selected.
+test "the lists are as if each move had been made in turn" (
+  shape: List<(u8, Bool, Bool)>,
+  parent_number: u8?,
+  position: u8?,
+) {
+  var rows = List<Row<Text>>(), selected = List<Text>()
+  var children = Map<Text?, List<Text>>(), path = List<Text>()
+  children["not in the outline"] = ["left alone"]
+  for number, (depth, is_expanded, is_selected) in shape {
+    node = "{number}"
+    path.truncate(Int(depth) % (path.size + 1))
+    rows.push(Row { node, depth: path.size, is_expanded })
+    children.get_or_insert(path.last(), []).push(node)
+    path.push(node)
+    if is_selected { selected.push(node) }
+  }
+
+  var view = Outline.new(rows), one_by_one = copy children
+  visible = view.visible_rows().map(row => row.node)
+  selected.retain(node => visible.has(node))
+  parent: Text? = if parent_number is some(n) and rows.size > 0 { "{n % rows.size}" } else { none }
+  place: Size? = if position is some(n) { n % 4 } else { none }
+  for move in view.move_selection(selected, parent, (_, _) => true, place) {
+    one_by_one.get_or_insert(move.from.parent, []).remove(move.from.position)
+    one_by_one.get_or_insert(move.to.parent, []).insert(move.to.position, move.node)
+  }
+
+  copy_tree(view, edit children)
+  expect children == one_by_one
 }
 END
 expect_release_prints 'true true'
