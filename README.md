@@ -128,7 +128,8 @@ fn main() {
 | `preview_move_selection(nodes, parent, accepts, position)` | Returns those moves without making them. If there are none, gray out the menu entry. |
 
 - **Make the moves in order.** Each one's `from` and `to` allow for those before it. A root that
-  doesn't have to move is left out, so the list is empty just when nothing changes.
+  doesn't have to move is left out, so the list is empty just when nothing changes. That loop is
+  slow for a very large selection, so see "A large move" below.
 - **End the drag with `drop_selection`,** which also works after `start_drag`. `drop` and the line's
   `move` can only tell you of one move. So with several roots they're always none, and `drop` ends
   the drag without moving anything.
@@ -151,6 +152,43 @@ With half of a million rows selected, each call took up to about 150 ms. A paren
 each root until it refuses one, beginning with those that the call has already seen refused. So a
 call is only slow if it passes many parents that each refuse a different root of a large selection.
 A preview reads the whole outline, so in a long menu, preview just the entries that are on show.
+
+## A large move
+The times above are only the package's. Making a move in your own List shifts the items after it,
+so making them one by one takes time that grows with the square of the size. With half of the rows
+selected, that loop took a second for 50,000 siblings, and 24 seconds for 200,000.
+
+So when there may be more than a few thousand moves, skip the loop and copy the tree from `rows`.
+That leaves your lists just as the moves would, and took about 10 ms for the 200,000.
+
+```stet
+import scope/outline { Outline }
+
+// Refills the list of each parent in the outline. One that has lost all its children is left empty.
+fn copy_tree(view: Outline<Text>, edit children: Map<Text?, List<Text>>) {
+  if edit children.get(none) is some(top) { top.clear() }
+
+  // `path` has the ancestors of the row, from the top down.
+  var path = List<Text>()
+  for row in view.rows {
+    if edit children.get(row.node) is some(nodes) { nodes.clear() }
+    path.truncate(row.depth)
+    children.get_or_insert(path.last(), []).push(row.node)
+    path.push(row.node)
+  }
+}
+
+fn main() {
+  var children = Map<Text?, List<Text>>()
+  children[none] = ["Home", "Boots", "Trip"]
+  children["Home"] = ["Map"]
+  var view = Outline.from_children(children[none], node => children.get(node) else [], _ => true)
+
+  moves = view.move_selection(["Boots", "Map"], none, (_, _) => true)
+  if not moves.is_empty() { copy_tree(view, edit children) }
+  Console.print(children[none].join(", "))  // Home, Trip, Map, Boots
+}
+```
 
 ## What's proved
 These are claims on the calls that you make. They're checked for Int nodes, and for any rule about
@@ -227,6 +265,7 @@ who accepts what that only reads its data. Your own release doesn't have to prov
 ## What's only tested
 - That making the moves of several roots in your own data, one after another, gives the Outline's
   tree, that none leaves its node where it was, and that together they change something.
+- That `copy_tree`, in "A large move", leaves your lists as those moves would, and is quick.
 - That a selection of one node gets the same lines and moves as that node. They share their code.
 - That a drag could make each move that a command makes.
 - That a drag can reach every depth in each gap. Reaching the gap is proved.
