@@ -50,7 +50,7 @@ move in its own data.
 | `Outline.from_children(roots, children_of, is_expanded)` | Reads your own tree. |
 | `visible_rows()` | Returns the rows to draw. Ask again after each event, since hovering opens branches. |
 | `rows` | Has every row, with its expanded state, for you to save. |
-| `set_expanded(node, is_expanded)` | Opens or closes a branch. |
+| `set_expanded(node, is_expanded)` | Opens or closes a branch. For many at once, see "Opening or closing many branches". |
 | `start_drag(node, x, options)` | Picks up a visible node. |
 | `drag_to(pointer, now, accepts)` | Returns the line's `gap`, `depth`, `indent` and `move`, or none if the node can't go in that gap. `line()` returns it again. |
 | `next_tick()`, `tick(now, accepts)` | A pointer that's at rest sends no events, so set a timer for `next_tick()` and call `tick` then. |
@@ -87,6 +87,39 @@ nothing.
 
 Each call on one node takes at most linear time, and nothing recurses. With a million rows, a
 pointer move took up to 10 ms. Starting a drag, dropping or a command took 10 to 45 ms.
+
+## Opening or closing many branches
+`set_expanded` searches the rows for its node, so calling it for each branch takes time that grows
+with the square of the size. Opening 50,000 branches that way took 5 seconds. For more than a few
+hundred, as in "Expand all", make a new Outline from changed rows, which took about 30 ms. Like
+`set_expanded`, that ends any drag.
+
+```stet
+import scope/outline { Outline, Row }
+
+// Returns the outline with the picked nodes open or closed, and the others as they were.
+fn with_expanded(view: Outline<Text>, is_expanded: Bool, pick: fn(Text) -> Bool) -> Outline<Text> {
+  Outline.new(view.rows.map(row => if pick(row.node) { Row { ..row, is_expanded } } else { row }))
+}
+
+fn main() {
+  var view = Outline<Text>.new([
+    Row { node: "Home" },
+    Row { node: "Garden", depth: 1 },
+    Row { node: "Beans", depth: 2 },
+    Row { node: "Trip" },
+  ])
+
+  // Open them all. With `false`, this would close them all.
+  view = with_expanded(view, true, _ => true)
+  Console.print(view.visible_rows().map(row => row.node).join(", "))  // Home, Garden, Beans, Trip
+
+  // Close just some. Keep those in a Set, since searching a List for each row would be slow too.
+  selected = Set<Text>.of(["Garden", "Trip"])
+  view = with_expanded(view, false, node => selected.has(node))
+  Console.print(view.visible_rows().map(row => row.node).join(", "))  // Home, Garden, Trip
+}
+```
 
 ## Moving a selection
 You keep the selection, and pass in its nodes in any order. A selected node that's inside another
@@ -266,6 +299,7 @@ who accepts what that only reads its data. Your own release doesn't have to prov
 - That making the moves of several roots in your own data, one after another, gives the Outline's
   tree, that none leaves its node where it was, and that together they change something.
 - That `copy_tree`, in "A large move", leaves your lists as those moves would, and is quick.
+- That `with_expanded` gives the rows that `set_expanded` would for each branch, and is quick.
 - That a selection of one node gets the same lines and moves as that node. They share their code.
 - That a drag could make each move that a command makes.
 - That a drag can reach every depth in each gap. Reaching the gap is proved.

@@ -134,7 +134,8 @@ pub fn Outline.visible_rows(self) -> List<VisibleRow<Node>> {
 }
 
 // Opens or closes a branch. The branches inside it keep their own states. This cancels any drag,
-// since its line would no longer be in the right place.
+// since its line would no longer be in the right place. It searches the rows, so to change many
+// branches, pass changed rows to `Outline.new`.
 pub fn Outline.set_expanded(edit self, node: Node, is_expanded: Bool) fails NodeError {
   claim never panics
   claim terminates
