@@ -1,9 +1,7 @@
 # Notes
 
 ## Open questions about the spec
-- What should a move to a named parent do if that parent is selected, or inside a selected node?
-  Rule 1 forbids the move, and the ticket gives no failure for it. For now it's like a refusal:
-  nothing moves, and the preview is empty, so that a menu grays the entry out.
+None.
 
 ## Rules that must always hold
 1. A node is never dropped inside its own subtree.

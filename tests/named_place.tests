@@ -69,6 +69,7 @@ test "if the parent refuses any root, nothing moves or opens, and no other place
 test "nothing moves to a parent that's selected or inside a selected node" {
   before = "p+ .a+ ..b c q"
   expect moved(before, ["p", "q"], each("p", "a", "b", "q"), none, before).is_empty()
+  expect moved("p .c q", ["p", "q"], "c", none, "p .c q").is_empty()
 }
 
 test "every second row can be gathered at the very top" {
