@@ -14,6 +14,13 @@ readme_example 'Moving a selection' > src/main.stet
 echo 'claim every n in 0..9 { n * n >= n }' >> src/main.stet
 expect_release_prints 'Boots, Map'
 
+# The package adds nothing to what the program's report claims or assumes.
+grep '^Proved  *1 claim,' out/main.report
+if grep 'claims on or under' out/main.report; then exit 1; fi
+
+readme_example 'Using it' | sed '1i must terminate' > src/main.stet
+expect_release_prints "$line" "$move"
+
 readme_example 'Using it' | sed 's/indent_width: 24/indent_width: larger(8, 24)/' > src/main.stet
 grep -q 'larger(8, 24)' src/main.stet
 cat >> src/main.stet <<'END'
