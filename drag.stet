@@ -54,8 +54,8 @@ internal fn Drag.new(
 ) -> Drag<Node> {
   proved require tree.is_tree(rows) and tree.has_no_repeats(rows)
   proved require selection.are_roots_in(rows, roots) and selection.covers(roots, held)
-  proved require tree.is_visible(rows, Set(), held)
-  proved require every root in roots { tree.is_visible(rows, Set(), root.start) }
+  proved require tree.is_in_open_branches(rows, held)
+  proved require every root in roots { tree.is_in_open_branches(rows, root.start) }
 
   claim result.lifted.roots == old roots and result.held == held and result.aim is none
   claim result.is_over(rows) and result.pointer is none and result.opened.is_empty()
@@ -256,7 +256,7 @@ spec fn Drag.is_drawn_over(self, rows: [Row<Node>]) -> Bool {
     and tree.has_no_repeats(rows)
     and @lifted.came_from(rows)
     and tree.are_visible_gaps(rows, @opened, @gaps)
-    and tree.is_visible(rows, Set(), @held)
+    and tree.is_in_open_branches(rows, @held)
     and (any number, root in @lifted.roots {
       root.start <= @held < root.end and @lifted.home == @lifted.origins[number].slot
     })
@@ -264,7 +264,7 @@ spec fn Drag.is_drawn_over(self, rows: [Row<Node>]) -> Bool {
     and (every at in 0..rows.size {
       not (selection.covers(@lifted.roots, at) and @opened.has(rows[at].node))
     })
-    and every root in @lifted.roots { tree.is_visible(rows, Set(), root.start) }
+    and every root in @lifted.roots { tree.is_in_open_branches(rows, root.start) }
 }
 
 // This is the same drag as `earlier`, and no branch that it had opened has closed.

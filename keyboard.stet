@@ -26,7 +26,7 @@ internal fn lift<Node: Key + Copy + Owned>(
   command: Command,
 ) -> Lifted<Node>? {
   proved require tree.is_tree(rows) and selection.are_roots_in(rows, roots)
-  proved require every root in roots { tree.is_visible(rows, Set(), root.start) }
+  proved require every root in roots { tree.is_in_open_branches(rows, root.start) }
 
   claim (result is none) == (old roots).is_empty()
   claim if result is some(lifted) {

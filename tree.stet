@@ -181,6 +181,14 @@ pub spec fn is_visible<Node: Key>(rows: [Row<Node>], opened: Set<Node>, at: Int)
   }
 }
 
+// The row is visible even if no branch is being held open. A `proved require` says this, since
+// calling `Set()` in one would make an importer's proofs assume that the call returns.
+pub spec fn is_in_open_branches<Node>(rows: [Row<Node>], at: Int) -> Bool {
+  0 <= at < rows.size and every outer in 0..at {
+    if encloses(rows, outer, at, rows[at].depth) { rows[outer].is_expanded }
+  }
+}
+
 // How many rows are drawn above this index. For a visible row, that's its number on the screen.
 pub spec fn drawn_above<Node: Key>(rows: [Row<Node>], opened: Set<Node>, at: Int) -> Int {
   claim 0 <= result <= max(at, 0)
