@@ -1,7 +1,7 @@
 #!/bin/sh
 # A program that has a true claim is released, whichever calls it makes, whatever its nodes are and
 # whatever its `accepts` does. Run this from the package's folder after changing a claim, a proof or
-# the code under one. It takes about a quarter of an hour.
+# the code under one. It takes five to ten minutes.
 . test/support/importer.sh
 
 calls='visible_rows()
@@ -24,23 +24,14 @@ move_selection([two], some(one), RULE)
 preview_move_selection([two], some(one), RULE)'
 
 # The arguments are the type of the nodes, two nodes, the rule and the calls. Each call is made by a
-# function that claims to keep the number of rows.
+# function that claims to keep the number of rows. Any sixth argument is more of the program.
 expect_released() {
   echo "Nodes of type $1, under $4, for: $5"
   {
     cat <<END
 import scope/outline { DragOptions, Outline, Pointer, Row }
 
-data Id { kind: Text, number: Int }
-
-fn reaches_one(start: Int) -> Bool {
-  var n = start
-  while n > 1 {
-    n = if n % 2 == 0 { n / 2 } else { 3 * n + 1 }
-  }
-
-  true
-}
+${6-}
 
 fn main() {
   one: $1 = $2
@@ -68,12 +59,51 @@ echo "$calls" | while read -r call; do
 done
 
 expect_released Text '"a"' '"b"' "$refuses_one" "$calls"
-expect_released Id 'Id { kind: "a", number: 1 }' 'Id { kind: "a", number: 2 }' "$refuses_one" "$calls"
+expect_released Id 'Id { kind: "a", n: 1 }' 'Id { kind: "a", n: 2 }' "$refuses_one" "$calls" \
+  'data Id { kind: Text, n: Int }'
 expect_released 'List<Text>' '["a"]' '["a", "b"]' '(_, _) => false' "$calls"
 expect_released 'Int?' none 'some(2)' '(_, _) => true' "$calls"
 
 # These rules could panic, loop, keep state and use a port.
 expect_released Int 1 2 '(parent, _) => flags[if parent is none { 0 } else { two - 2 }]' "$calls"
-expect_released Int 1 2 '(_, child) => reaches_one(child)' "$calls"
+expect_released Int 1 2 '(_, child) => reaches_one(child)' "$calls" '
+fn reaches_one(start: Int) -> Bool {
+  var n = start
+  while n > 1 {
+    n = if n % 2 == 0 { n / 2 } else { 3 * n + 1 }
+  }
+
+  true
+}'
 expect_released Int 1 2 '(_, child) => cache.get_or_insert(child, child != one)' "$calls"
 expect_released Int 1 2 '(_, _) => Env.args().is_empty()' "$calls"
+
+# Only the calls that work out an indent can overflow.
+expect_released Int 1 2 "$refuses_one" "$calls" 'must terminate'
+expect_released Int 1 2 "$refuses_one" "$(echo "$calls" | grep -Ev '^(drag_to|tick|line)\(')" \
+  'must not panic'
+
+# This is what README.md says to write in place of the programs that are still refused.
+cat > src/main.stet <<'END'
+must only panic explicitly
+
+import scope/outline { DragOptions, Move, Outline, Pointer, Row }
+
+fn aim(edit view: Outline<Text>) {
+  view.start_drag("b", 0, DragOptions { indent_width: 10 })
+  view.drag_to(Pointer(10, 20, 20), 0s, (_, _) => true)
+}
+
+fn let_go(edit view: Outline<Text>) -> Move<Text>? {
+  claim if result is not none { result == (old view).line()?.move }
+
+  view.drop((_, _) => true)
+}
+
+fn main() {
+  var view = Outline<Text>.new([Row { node: "a" }, Row { node: "b" }])
+  aim(edit view)
+  Console.print("{let_go(edit view) is not none}")
+}
+END
+expect_release_prints true
