@@ -14,8 +14,18 @@ None.
    changes nothing.
 7. A keyboard command only makes a move that a drag could make, and `preview` gives that same move.
 8. A call that fails changes nothing, so a drag that's in progress goes on.
-9. A program that imports the package can be released without proving the package's claims, whatever
-   its `accepts` does. So a function with a `proved require` is `internal` or private, never `pub`.
+9. A program whose own claims are true is never refused a release over one of the package's,
+   whatever its nodes are and whatever its `accepts` does.
+   - One with no claims proves none of the package's. So a function with a `proved require` is
+     `internal` or private, never `pub`.
+   - One with any claim, even a tested or unrelated one, or with `must terminate` or `must not
+     panic`, has to prove the package's claims on types and its `proved require`s again. Its author
+     only has to wait. So those never rest on a claim about `accepts`, or call `Set()`, and a claim
+     on a move asks whether `line` or a preview `returns`.
+   - Three kinds are still refused. If a claim names `line()`, the code has to call `line`,
+     `drag_to` or `tick` somewhere. A program that calls those can't say `must not panic`, but can
+     say `must only panic explicitly`. Under `must terminate`, a tree with children has to be made
+     by `Outline.new`, and not by `from_children`.
 10. Whatever the height of the rows, a drag can reach every place that the outline on the screen
     offers without the pointer going above its first row or below its last.
 11. A selection moves whole or not at all. Its roots land together, in reading order, exactly where

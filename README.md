@@ -223,9 +223,36 @@ fn main() {
 }
 ```
 
+## Releasing your program
+**A program that has no claims** is released without proving any of the package's, unless it says
+`must terminate` or `must not panic`.
+
+**A program that has any claim,** even a `tested claim` or one that has nothing to do with the
+outline, has to prove some of the package's again, for its own nodes and rule. So does one with
+either of those two lines. Stet asks that of every claim on a type and every `proved require` in the
+code that you call, though your report doesn't count them. The package's say that the rows stay a
+tree, and that a drag fits them. It can't do without them and still claim that its calls never
+panic, or let your claims rely on any Outline being sound.
+
+You only have to wait. With a claim added, the first example took about 10 seconds to release, where
+it took 1 without. A program that makes every call took up to a minute, or two to four if its rule
+uses a port. Stet remembers the proofs, so later releases are quick. Keep its cache between runs of
+your CI, and commit any proofs/found/ that it writes.
+
+**These programs are still refused:**
+
+| The program | Why | What to do |
+|-|-|-|
+| Has a claim that names `line()`, but never calls `line`, `drag_to` or `tick` | Stet says that the claim "assumes a claim that isn't confirmed". | Call one of those anywhere in your code. |
+| Says `must not panic`, and calls `line`, `drag_to` or `tick` | An indent could overflow, as "What's checked at run time" explains. | Say `must only panic explicitly`. |
+| Says `must terminate`, and gives `from_children` a function that can return children | Your function could go on making up new nodes. | List the rows yourself, and use `Outline.new`. |
+
+Stet also has to find a proof of your own claim. It may not if the claim passes your rule to a second
+call, as in comparing `run_selection` with `preview_selection`. Make that one a `tested claim`.
+
 ## What's proved
 These are claims on the calls that you make. They're checked for Int nodes, and for any rule about
-who accepts what that only reads its data. Your own release doesn't have to prove them again.
+who accepts what that only reads its data.
 
 **Moves of one node,** by `drop` or `run`:
 - A node never goes inside its own subtree, or under a parent that refuses it.
@@ -311,7 +338,9 @@ who accepts what that only reads its data. Your own release doesn't have to prov
 - Nodes of types other than Int. The tests use Text, a record and an optional too.
 - That a move is still sound if your function keeps state or uses a port, as a cache does. The tests
   give it answers that keep changing.
-- That a program that imports the package can be released, whatever its function does.
+- That a program that imports the package can be released, with or without claims of its own. That's
+  tried for every call, for five types of node, and for rules that could panic, loop, keep state or
+  use a port. Most of the programs with claims are in slow/importer_kinds.sh.
 
 The tests also compare the package with a plain model: drags and commands on every outline of six
 rows, commands on deeper ones, and generated drags with hovering and changing rules, over rows 1 to
