@@ -247,8 +247,8 @@ your CI, and commit any proofs/found/ that it writes.
 | Says `must not panic`, and calls `line`, `drag_to` or `tick` | An indent could overflow, as "What's checked at run time" explains. | Say `must only panic explicitly`. |
 | Says `must terminate`, and gives `from_children` a function that can return children | Your function could go on making up new nodes. | List the rows yourself, and use `Outline.new`. |
 
-Stet also has to find a proof of your own claim. It may not if the claim passes your rule to a second
-call, as in comparing `run_selection` with `preview_selection`. Make that one a `tested claim`.
+Stet also has to find a proof of your own claim. It may not if the claim passes your rule to a
+second call, as in comparing `run_selection` with `preview_selection`. Make that a `tested claim`.
 
 ## What's proved
 These are claims on the calls that you make. They're checked for Int nodes, and for any rule about
