@@ -1,5 +1,6 @@
 import outline { DragOptions, DropLine, Move, Place, Pointer }
-import ./sketch { anything, at_gap, dragging, drawn, sketch }
+import ./rules { anything }
+import ./sketch { at_gap, dragging, drawn, sketch }
 
 test "sideways movement settles the depth beneath a nested row" {
   (levels, after) = each(

@@ -1,5 +1,6 @@
 import outline { DragOptions, Outline, Pointer }
-import ./sketch { anything, at_gap, dragging, drawn, sketch }
+import ./rules { anything }
+import ./sketch { at_gap, dragging, drawn, sketch }
 
 fn on_row(row: Size) -> Pointer { Pointer(100, 10, 20, row) }
 

@@ -1,6 +1,7 @@
 // What the other calls do to a drag that's in progress.
 import outline { Command, DragOptions, Outline, Pointer }
-import ./sketch { anything, at_gap, dragging, drawn, sketch }
+import ./rules { anything }
+import ./sketch { at_gap, dragging, drawn, expect_moves_give, sketch }
 
 const rows = "a+ .b c+ .d x .y"
 
@@ -84,4 +85,39 @@ test "a new drag keeps nothing of the last one" {
   expect outline.visible_rows() == dragging(rows, node).visible_rows()
   expect outline.line() is none and outline.next_tick() is none
   expect outline.tick(1h, anything) is none and drawn(outline) == "a+ c+ x .y"
+}
+
+test "a move to a named place ends the drag, and its failure or its preview doesn't" {
+  var outline = in_mid_drag()
+  if each(true, false) { outline.tick(2600ms, anything) }  // This opens c too.
+  before = copy outline
+  expect outline.move_selection(["x"], "z", anything) fails :unknown
+  expect outline.move_selection(["b"], "z", anything) fails :unknown
+  expect outline.move_selection([], "z", anything) fails :unknown
+  expect outline.move_selection(["b", "z"], "c", anything) fails :unknown
+  expect outline.move_selection(["b"], "c", anything) fails :hidden
+  expect outline.preview_move_selection(["b"], "z", anything) fails :unknown
+  expect outline.preview_move_selection(["b"], "c", anything) fails :hidden
+  offered = outline.preview_move_selection(["x"], "d", anything)
+  expect outline.line() is not none and outline.line() == before.line()
+  expect outline.visible_rows() == before.visible_rows()
+
+  expect outline.move_selection(["x"], "d", anything) == offered
+  expect outline.line() is none and outline.rows == sketch("a+ .b c .d ..x ...y").rows
+  expect drawn(outline) == "a+ c .d ..x ...y"
+  expect_moves_give(outline, rows, offered)
+}
+
+test "a move to a named place ends the drag even if nothing moves" {
+  var outline = in_mid_drag()
+  if each(true, false) { outline.tick(2600ms, anything) }  // This opens c too.
+  made = match each(0..4) {
+    0 => outline.move_selection([], "d", anything)
+    1 => outline.move_selection(["x"], "d", (_, _) => false)
+    2 => outline.move_selection(["c"], "d", anything)
+    else => outline.move_selection(["x"], none, anything, position: 2)
+  }
+
+  expect made.is_empty()
+  expect_drag_is_over(outline)
 }

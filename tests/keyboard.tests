@@ -1,12 +1,7 @@
+// Keyboard commands on one node, which is x.
 import outline { Command }
-import ./sketch { anything, at_gap, dragging, drawn, sketch }
-
-// Returns what's drawn once x has moved, or none if it didn't. The top level is called "top".
-fn after(text: Str, command: Command, refusing: [Text] = []) -> Text? {
-  var outline = sketch(text)
-  _ = try outline.run(command, "x", (parent, _) => not refusing.has(parent else "top"))
-  drawn(outline)
-}
+import ./rules { anything, refusing }
+import ./sketch { after, at_gap, dragging, drawn, sketch }
 
 test "up and down pass a whole sibling" {
   expect after("a .b ..c x .y", :up) == "x .y a .b ..c"
@@ -24,27 +19,28 @@ test "past the last sibling, they go into the neighboring branch or out of this 
 }
 
 test "they skip parents that refuse the node" {
-  expect after("a .x b .c d .e", :down, refusing: ["top", "b"]) == "a b .c d .x .e"
-  expect after("a b .c d .x", :up, refusing: ["top", "b"]) == "a .x b .c d"
+  expect after("a .x b .c d .e", :down, refusals: refusing("x", [none, "b"])) == "a b .c d .x .e"
+  expect after("a b .c d .x", :up, refusals: refusing("x", [none, "b"])) == "a .x b .c d"
 }
 
 test "indent makes a last child, even of a closed branch" {
   expect after("a x .y", :indent) == "a .x ..y"
   expect after("a+ .b+ ..c x", :indent) == "a .b+ .x"
-  expect after("a+ .b+ ..c x", :indent, refusing: ["a"]) == "a .b ..c ..x"
-  expect after("a+ .b+ ..c x", :indent, refusing: ["a", "b"]) == "a .b ..c ...x"
+  expect after("a+ .b+ ..c x", :indent, refusals: refusing("x", ["a"])) == "a .b ..c ..x"
+  expect after("a+ .b+ ..c x", :indent, refusals: refusing("x", ["a", "b"])) == "a .b ..c ...x"
 }
 
 test "outdent follows the parent, and leaves later siblings where they are" {
   expect after("a .x ..y .b c", :outdent) == "a .b x .y c"
-  expect after("a .b ..x .c d", :outdent, refusing: ["a"]) == "a .b .c x d"
+  expect after("a .b ..x .c d", :outdent, refusals: refusing("x", ["a"])) == "a .b .c x d"
 }
 
 test "a command with nowhere to go does nothing" {
   expect after("x .y", each(Command.all)) is none
   expect after("a .x .b", :indent) is none
   expect after("a .x ..y", :down) is none
-  expect after("a .b .x .c d", each(Command.all), refusing: ["top", "a", "b", "c", "d"]) is none
+  refusals = refusing<Text>("x", [none, "a", "b", "c", "d"])
+  expect after("a .b .x .c d", each(Command.all), refusals: refusals) is none
 }
 
 test "a command cancels a drag, and a preview doesn't" {
@@ -57,7 +53,8 @@ test "a command cancels a drag, and a preview doesn't" {
 }
 
 test "a command needs a visible node" {
-  expect after("a+ .x", :outdent) fails :hidden
-  expect after(each("a+ .b ..c ...x", "a .b ..c+ ...x"), :outdent) fails :hidden
-  expect after("a", :outdent) fails :unknown
+  var outline = sketch(each("a+ .x", "a+ .b ..c ...x", "a .b ..c+ ...x"))
+  expect outline.run(:outdent, "x", anything) fails :hidden
+  outline = sketch("a")
+  expect outline.run(:outdent, "x", anything) fails :unknown
 }

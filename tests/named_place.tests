@@ -1,25 +1,25 @@
 // Moving a selection straight to a parent and a position.
-import outline { Move, Outline, Place, Pointer }
-import ./sketch { anything, dragging, drawn, expect_moves_give, sketch }
+import outline { Move, Place }
+import ./rules { Refusals, allows }
+import ./sketch { expect_moves_give, sketch }
 
 // Previews and makes the move, and expects every row to be as in `after`, including hidden ones.
-// Each refusal is a parent and a child.
 fn moved(
   before: Str,
   nodes: [Text],
   parent: Text?,
   position: Size?,
   after: Str,
-  refusals: [(Text?, Text)] = [],
+  refusals: Refusals<Text> = [],
 ) -> List<Move<Text>> {
   var outline = sketch(before)
   offered = outline.preview_move_selection(
     nodes,
     parent,
-    (up, root) => not refusals.has((up, root)),
+    (up, root) => allows(refusals, up, root),
     position,
   )
-  made = outline.move_selection(nodes, parent, (up, root) => not refusals.has((up, root)), position)
+  made = outline.move_selection(nodes, parent, (up, root) => allows(refusals, up, root), position)
   expect made == offered and outline.rows == sketch(after).rows
   expect_moves_give(outline, before, made)
   made
@@ -77,50 +77,4 @@ test "every second row can be gathered at the very top" {
   odds = List.filled_by(10, number => "{2 * number + 1}")
   before = List.filled_by(20, number => "{number + 1}").join(" ")
   expect moved(before, evens, none, 0, (evens + odds).join(" ")).size == 10
-}
-
-const hovered_rows = "a+ .b c+ .d p"
-
-// Node p is being dragged, and hovering has opened a and c.
-fn in_mid_drag() -> Outline<Text> {
-  var outline = dragging(hovered_rows, "p")
-  outline.drag_to(Pointer(100, 10, 20, row: 0), 0s, anything)
-  outline.tick(1s, anything)
-  outline.drag_to(Pointer(100, 10, 20, row: 2), 2s, anything)
-  outline.tick(3s, anything)
-  expect drawn(outline) == "a .b c .d p" and outline.line() is not none
-  outline
-}
-
-test "a failure or a preview leaves the drag going, and a move ends it" {
-  var outline = in_mid_drag()
-  expect outline.move_selection(["p"], "z", anything) fails :unknown
-  expect outline.move_selection(["b"], "z", anything) fails :unknown
-  expect outline.move_selection([], "z", anything) fails :unknown
-  expect outline.move_selection(["b", "z"], "c", anything) fails :unknown
-  expect outline.move_selection(["b"], "c", anything) fails :hidden
-  expect outline.preview_move_selection(["b"], "z", anything) fails :unknown
-  expect outline.preview_move_selection(["b"], "c", anything) fails :hidden
-  offered = outline.preview_move_selection(["p"], "d", anything)
-  expect outline.line() == in_mid_drag().line()
-  expect outline.visible_rows() == in_mid_drag().visible_rows()
-
-  expect outline.move_selection(["p"], "d", anything) == offered
-  expect outline.line() is none and outline.rows == sketch("a+ .b c .d ..p").rows
-  expect drawn(outline) == "a+ c .d ..p"
-  expect_moves_give(outline, hovered_rows, offered)
-}
-
-test "a move ends the drag even if nothing moves" {
-  var outline = in_mid_drag()
-  made = match each(0..4) {
-    0 => outline.move_selection([], "d", anything)
-    1 => outline.move_selection(["p"], "d", (_, _) => false)
-    2 => outline.move_selection(["c"], "d", anything)
-    else => outline.move_selection(["p"], none, anything, position: 2)
-  }
-
-  expect made.is_empty() and outline.line() is none
-  expect outline.rows == sketch(hovered_rows).rows
-  expect outline.visible_rows() == sketch(hovered_rows).visible_rows()
 }

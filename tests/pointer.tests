@@ -1,6 +1,7 @@
 // Which gap and which row the pointer means, for rows of any height.
 import outline { Pointer }
-import ./sketch { anything, dragging }
+import ./rules { anything }
+import ./sketch { dragging }
 
 // Returns the gap that the pointer means, and whether it's resting on a closed branch.
 fn meaning(pointer: Pointer, dragged: Text) -> (Int?, Bool) {

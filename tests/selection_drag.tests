@@ -1,20 +1,9 @@
 // Drags of several nodes at once, over rows that are one cell high and indented by two.
 import outline { DragOptions, Outline, Pointer }
-import ./sketch { anything, drawn, expect_moves_give, sketch }
+import ./rules { anything }
+import ./sketch { dragging, drawn, expect_moves_give, line_at, sketch }
 
 const options = DragOptions { indent_width: 2 }
-
-fn holding(text: Str, held: Text, nodes: [Text] = ["p", "q"]) -> Outline<Text> {
-  var outline = sketch(text)
-  outline.start_selection_drag(nodes, held, 0, options)
-  outline
-}
-
-// Moves the pointer to a cell, and returns the line's gap and depth.
-fn line_at(edit outline: Outline<Text>, x: Int, y: Int) -> (Int, Int) {
-  line = outline.drag_to(Pointer(x, y, 1), 0s, anything) else panic("there should be a line")
-  (line.gap, line.depth)
-}
 
 // Drops at the line, and returns what's then drawn.
 fn dropped(take outline: Outline<Text>, before: Str) -> Text {
@@ -39,13 +28,13 @@ test "roots that are apart land side by side at the line" {
     (0, 3, 4, 0, "a b p q"),
   )
 
-  var outline = holding("p a q b", "q")
-  expect line_at(edit outline, x, y) == (gap, depth)
+  var outline = dragging("p a q b", "q", :cells, ["p", "q"])
+  expect line_at(edit outline, x, y) == "gap {gap}, depth {depth}"
   expect dropped(outline, "p a q b") == after
 }
 
 test "each move is true once those before it are made" {
-  var outline = holding("p a q b", "q")
+  var outline = dragging("p a q b", "q", :cells, ["p", "q"])
   _ = line_at(edit outline, 0, 3)
   expect outline.line_moves().map(move => (move.node, move.from.position, move.to.position))
     == [("p", 0, 3), ("q", 1, 3)]
@@ -59,22 +48,22 @@ test "the depth starts from the root around the held node, and the line goes by 
   )
 
   before = "a .p ..c q+ .d b"
-  var outline = holding(before, "c", ["d", "q", "p", "p"])
+  var outline = dragging(before, "c", :cells, ["d", "q", "p", "p"])
   expect marked(outline) == ["p", "c", "q"]
-  expect line_at(edit outline, x, y) == (gap, depth)
+  expect line_at(edit outline, x, y) == "gap {gap}, depth {depth}"
   expect dropped(outline, before) == after
 }
 
 test "roots that are together at the line already have no moves" {
   (y, gap) = each((2, 2), (3, 4))
-  var outline = holding("a .b p q", "p")
-  expect line_at(edit outline, 0, y) == (gap, 0) and outline.line_moves().is_empty()
+  var outline = dragging("a .b p q", "p", :cells, ["p", "q"])
+  expect line_at(edit outline, 0, y) == "gap {gap}, depth 0" and outline.line_moves().is_empty()
   expect dropped(outline, "a .b p q") == "a .b p q"
 }
 
 test "a parent that refuses one root refuses them all" {
   (refused, depth, after) = each(("z", 2, "a .b ..p ..q"), ("q", 1, "a .b .p .q"))
-  var outline = holding("a .b p q", "p")
+  var outline = dragging("a .b p q", "p", :cells, ["p", "q"])
   line = outline.drag_to(Pointer(4, 2, 1), 0s, (parent, child) => parent != "b" or child != refused)
   expect line?.gap == 2 and line?.depth == depth
   expect dropped(outline, "a .b p q") == after
@@ -82,15 +71,15 @@ test "a parent that refuses one root refuses them all" {
 
 test "one refusal at the drop means that nothing moves" {
   refused = each("p", "q")
-  var outline = holding("a .b p q", "p")
-  expect line_at(edit outline, 2, 2) == (2, 1)
+  var outline = dragging("a .b p q", "p", :cells, ["p", "q"])
+  expect line_at(edit outline, 2, 2) == "gap 2, depth 1"
   expect outline.drop_selection((parent, child) => parent != "a" or child != refused).is_empty()
   expect outline.rows == sketch("a .b p q").rows and marked(outline).is_empty()
 }
 
 test "hovering opens the branches that stay behind, and never a root" {
   before = "a+ .b c+ .d p+ .e q"
-  var outline = holding(before, "q")
+  var outline = dragging(before, "q", :cells, ["p", "q"])
   _ = line_at(edit outline, 0, 2)
   expect outline.next_tick() is none
   for y in [1, 0] {
@@ -98,18 +87,18 @@ test "hovering opens the branches that stay behind, and never a root" {
     outline.tick(600ms, anything)
   }
 
-  expect drawn(outline) == "a .b c .d p+ q" and line_at(edit outline, 0, 3) == (3, 1)
+  expect drawn(outline) == "a .b c .d p+ q" and line_at(edit outline, 0, 3) == "gap 3, depth 1"
   expect dropped(outline, before) == "a+ c .p+ .q .d"
 }
 
 test "the held node counts as selected" {
-  expect marked(holding("p a q b", "q", ["p"])) == ["p", "q"]
-  expect marked(holding("p a q b", "q", [])) == ["q"]
+  expect marked(dragging("p a q b", "q", :cells, ["p"])) == ["p", "q"]
+  expect marked(dragging("p a q b", "q", :cells, [])) == ["q"]
 }
 
 test "a call on a selection that fails leaves the drag going" {
-  var outline = holding("a+ .b p q", "q", ["q"])
-  expect line_at(edit outline, 0, 0) == (0, 0)
+  var outline = dragging("a+ .b p q", "q", :cells, ["q"])
+  expect line_at(edit outline, 0, 0) == "gap 0, depth 0, top[0]"
   promised = outline.line_moves()
   expect outline.start_selection_drag(["b", "p"], "p", 0, options) fails :hidden
   expect outline.start_selection_drag(["a", "b"], "b", 0, options) fails :hidden
@@ -126,7 +115,7 @@ test "a call on a selection that fails leaves the drag going" {
 }
 
 test "a node that only hovering shows is hidden, as a root or as the held node" {
-  var outline = holding("a+ .b p q", "q")
+  var outline = dragging("a+ .b p q", "q", :cells, ["p", "q"])
   _ = line_at(edit outline, 0, 0)
   outline.tick(600ms, anything)
   expect outline.start_selection_drag(["b"], "p", 0, options) fails :hidden
@@ -136,7 +125,7 @@ test "a node that only hovering shows is hidden, as a root or as the held node" 
 }
 
 test "drop can only report one move, so it ends a drag of several roots without moving any" {
-  var outline = holding("p a q b", "q")
+  var outline = dragging("p a q b", "q", :cells, ["p", "q"])
   _ = line_at(edit outline, 0, each(0, 3))
   expect outline.line()?.move is none and not outline.line_moves().is_empty()
   expect outline.drop(anything) is none
@@ -144,7 +133,7 @@ test "drop can only report one move, so it ends a drag of several roots without 
 }
 
 test "either way of dropping ends a drag of one root, however it began" {
-  var outline = holding("p .q a", "q")
+  var outline = dragging("p .q a", "q", :cells, ["p", "q"])
   if each(true, false) { outline.start_drag("p", 0, options) }
   _ = line_at(edit outline, 0, 2)
   move = outline.line()?.move else panic("there should be a move")

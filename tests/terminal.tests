@@ -1,58 +1,45 @@
 // Drags over rows that are one cell high, where the pointer is always halfway between two gaps.
-import outline { DragOptions, Outline, Place, Pointer }
-import ./sketch { anything, drawn, sketch }
-
-// Each level is indented by two cells, and the pointer goes down at x = 0.
-fn picking_up(text: Str, node: Text) -> Outline<Text> {
-  var outline = sketch(text)
-  outline.start_drag(node, 0, DragOptions { indent_width: 2 })
-  outline
-}
-
-// Moves the pointer to a cell, and returns the line's gap and where a drop would put the node.
-fn line_at(edit outline: Outline<Text>, x: Int, y: Int) -> Text {
-  line = outline.drag_to(Pointer(x, y, row_height: 1), 0s, anything) else return "no line"
-  move = line.move else return "gap {line.gap}, no move"
-  "gap {line.gap}, {move.to.parent else "top"}[{move.to.position}]"
-}
+import outline { Place, Pointer }
+import ./rules { anything }
+import ./sketch { dragging, drawn, line_at }
 
 test "a drag onto the first row reaches the very top" {
-  var outline = picking_up("a b c", "c")
-  expect line_at(edit outline, 0, 2) == "gap 3, no move"
-  expect line_at(edit outline, 0, -1) == "gap 0, top[0]"
-  expect line_at(edit outline, 0, 0) == "gap 0, top[0]"
+  var outline = dragging("a b c", "c", :cells)
+  expect line_at(edit outline, 0, 2) == "gap 3, depth 0"
+  expect line_at(edit outline, 0, -1) == "gap 0, depth 0, top[0]"
+  expect line_at(edit outline, 0, 0) == "gap 0, depth 0, top[0]"
   expect outline.drop(anything) is not none
   expect drawn(outline) == "c a b"
 }
 
 test "a drag of one cell passes the neighbor, whether it's up or down" {
   (node, y, line) = each(
-    ("c", 1, "gap 1, top[1]"),
-    ("b", 0, "gap 0, top[0]"),
-    ("b", 1, "gap 2, no move"),
-    ("b", 2, "gap 3, top[2]"),
-    ("b", 9, "gap 3, top[2]"),
+    ("c", 1, "gap 1, depth 0, top[1]"),
+    ("b", 0, "gap 0, depth 0, top[0]"),
+    ("b", 1, "gap 2, depth 0"),
+    ("b", 2, "gap 3, depth 0, top[2]"),
+    ("b", 9, "gap 3, depth 0, top[2]"),
   )
 
-  var outline = picking_up("a b c", node)
+  var outline = dragging("a b c", node, :cells)
   expect line_at(edit outline, 0, y) == line
 }
 
 test "sideways movement settles the depth in the gap that a cell means" {
   (x, y, line) = each(
-    (0, 3, "gap 3, top[1]"),
-    (2, 3, "gap 3, a[1]"),
-    (4, 3, "gap 3, b[1]"),
-    (6, 3, "gap 3, c[0]"),
-    (2, 4, "gap 4, d[0]"),
+    (0, 3, "gap 3, depth 0, top[1]"),
+    (2, 3, "gap 3, depth 1, a[1]"),
+    (4, 3, "gap 3, depth 2, b[1]"),
+    (6, 3, "gap 3, depth 3, c[0]"),
+    (2, 4, "gap 4, depth 1, d[0]"),
   )
 
-  var outline = picking_up("a .b ..c d x", "x")
+  var outline = dragging("a .b ..c d x", "x", :cells)
   expect line_at(edit outline, x, y) == line
 }
 
 test "a cell whose gap has no permitted depth has no line, although the row's other gap has one" {
-  var outline = picking_up("a .b ..c d x", "x")
+  var outline = dragging("a .b ..c d x", "x", :cells)
   expect outline.drag_to(Pointer(0, 0, 1), 0s, (parent, _) => parent is not none) is none
   line = try outline.drag_to(Pointer(0, 1, 1), 0s, (parent, _) => parent is not none)
   expect line.gap == 1 and line.depth == 1
@@ -60,8 +47,8 @@ test "a cell whose gap has no permitted depth has no line, although the row's ot
 }
 
 test "hovering opens the branch that the pointer is on, while the line stays above it" {
-  var outline = picking_up("a+ .b c x", "x")
-  expect line_at(edit outline, 0, 0) == "gap 0, top[0]" and outline.next_tick() == 600ms
+  var outline = dragging("a+ .b c x", "x", :cells)
+  expect line_at(edit outline, 0, 0) == "gap 0, depth 0, top[0]" and outline.next_tick() == 600ms
   expect outline.tick(600ms, anything)?.gap == 0 and drawn(outline) == "a .b c x"
 
   goes_on = each(false, true)
@@ -75,8 +62,8 @@ test "hovering opens the branch that the pointer is on, while the line stays abo
 }
 
 test "above and beneath go by the screen, with the branches that hovering has opened" {
-  var outline = picking_up("a+ .b .c x d", "x")
-  expect line_at(edit outline, 0, 2) == "gap 3, top[2]"
+  var outline = dragging("a+ .b .c x d", "x", :cells)
+  expect line_at(edit outline, 0, 2) == "gap 3, depth 0, top[2]"
   outline.drag_to(Pointer(0, 0, 1), 0s, anything)
   outline.tick(600ms, anything)
   line = try outline.drag_to(Pointer(0, 2, 1), 700ms, anything)
@@ -85,7 +72,7 @@ test "above and beneath go by the screen, with the branches that hovering has op
 }
 
 test "in a taller row, only a pixel that's exactly halfway goes by where the dragged row is" {
-  var outline = picking_up("a b x c", "x")
+  var outline = dragging("a b x c", "x", :cells)
   gaps = [3, 4, 5, 9, 10, 11].map(y => outline.drag_to(Pointer(0, y, 3), 0s, anything)?.gap)
   expect gaps == [1, 1, 2, 3, 4, 4]
   expect outline.drag_to(Pointer(0, 1, 3, row: 1), 0s, anything)?.gap == 1
