@@ -92,3 +92,15 @@ test "a branch opens even where there's no line" {
   outline.tick(600ms, (parent, _) => parent == "b")
   expect drawn(outline) == "a .b x"
 }
+
+test "a clock that's set back opens nothing, and doesn't change when the branch is due" {
+  var outline = dragging("a+ .b x", "x", :cells)
+  outline.drag_to(Pointer(0, 0, 1), 1000ms, anything)
+  for now in [400ms, 1599ms] {
+    outline.tick(now, anything)
+    expect drawn(outline) == "a+ x" and outline.next_tick() == 1600ms
+  }
+
+  outline.tick(1600ms, anything)
+  expect drawn(outline) == "a .b x"
+}

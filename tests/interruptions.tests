@@ -1,7 +1,9 @@
 // What the other calls do to a drag that's in progress.
 import outline { Command, DragOptions, Outline, Pointer }
 import ./rules { anything }
-import ./sketch { at_gap, dragging, drawn, expect_moves_give, sketch }
+import ./sketch {
+  at_gap, describe_line, describe_move, dragging, drawn, expect_moves_give, line_at, sketch,
+}
 
 const rows = "a+ .b c+ .d x .y"
 
@@ -120,4 +122,27 @@ test "a move to a named place ends the drag even if nothing moves" {
 
   expect made.is_empty()
   expect_drag_is_over(outline)
+}
+
+test "a command can move a node into a branch that hovering opened, which then stays open" {
+  var outline = dragging("a+ .b c x", "x", :cells)
+  outline.drag_to(Pointer(0, 0, 1), 0s, anything)
+  outline.tick(600ms, anything)
+  expect drawn(outline) == "a .b c x"
+  expect outline.run(:indent, "c", anything).map(describe_move) == "c from top[1] to a[1]"
+  expect outline.line() is none and not outline.visible_rows().any(row => row.is_dragged)
+  expect outline.rows == sketch("a .b .c x").rows
+}
+
+test "previews in the middle of a selection's drag leave its line and its drop alone" {
+  var outline = dragging("a p q b", "p", :cells, ["p", "q"])
+  expect line_at(edit outline, 0, 3) == "gap 4, depth 0"
+  expect outline.preview_selection(:up, ["p", "q"], anything).map(describe_move)
+    == ["p from top[1] to top[0]", "q from top[2] to top[1]"]
+  expect outline.preview_move_selection(["p", "q"], "a", anything).map(describe_move)
+    == ["p from top[1] to a[0]", "q from top[1] to a[1]"]
+  expect describe_line(outline.line()) == "gap 4, depth 0"
+  expect outline.drop_selection(anything).map(describe_move)
+    == ["p from top[1] to top[3]", "q from top[1] to top[3]"]
+  expect drawn(outline) == "a b p q"
 }

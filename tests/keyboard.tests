@@ -1,7 +1,7 @@
 // Keyboard commands on one node, which is x.
 import outline { Command }
 import ./rules { anything, refusing }
-import ./sketch { after, at_gap, dragging, drawn, sketch }
+import ./sketch { after, at_gap, describe_move, dragging, drawn, sketch }
 
 test "up and down pass a whole sibling" {
   expect after("a .b ..c x .y", :up) == "x .y a .b ..c"
@@ -57,4 +57,10 @@ test "a command needs a visible node" {
   expect outline.run(:outdent, "x", anything) fails :hidden
   outline = sketch("a")
   expect outline.run(:outdent, "x", anything) fails :unknown
+}
+
+test "down goes into the next branch as deep as it can without passing a second row" {
+  var outline = sketch("a .b ..x c .d ..e")
+  expect outline.run(:down, "x", anything).map(describe_move) == "x from b[0] to c[0]"
+  expect drawn(outline) == "a .b c .x .d ..e"
 }

@@ -2,7 +2,7 @@
 import outline { Command }
 import ./moving { Moving }
 import ./rules { anything }
-import ./sketch { after, at_gap, dragging, drawn }
+import ./sketch { after, at_gap, describe_move, dragging, drawn, sketch }
 
 const p_and_q = Moving<Text>.selection(["p", "q"])
 
@@ -49,4 +49,12 @@ test "an empty selection has nowhere to go, and running it still cancels a drag"
   expect outline.preview_selection(command, [], anything).is_empty() and outline.line() is not none
   expect outline.run_selection(command, [], anything).is_empty() and outline.line() is none
   expect drawn(outline) == "a b x" and after("", command, :selection([])) is none
+}
+
+test "parents that lose their only children are drawn as leaves" {
+  var outline = sketch("a .p b .q")
+  expect outline.run_selection(:outdent, ["p", "q"], anything).map(describe_move)
+    == ["p from a[0] to top[1]", "q from b[0] to top[2]"]
+  expect drawn(outline) == "a p q b"
+  expect outline.visible_rows().all(row => row.disclosure is :leaf)
 }

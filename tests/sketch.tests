@@ -1,6 +1,6 @@
 // Outlines written on one line, for tests. Each word is a row, with a dot for each level of depth,
 // and a + at the end if it's closed. So "a .b+ ..c d" has a and d at the top, and b hides c.
-import outline { Command, DragOptions, DropLine, Move, Outline, Pointer, Row }
+import outline { Command, DragOptions, DropLine, Move, Outline, Place, Pointer, Row }
 import ./moving { Moving }
 import ./rules { Refusals, allows, anything }
 
@@ -96,5 +96,11 @@ pub fn describe_line(drawn_line: DropLine<Text>?) -> Text {
   line = drawn_line else return "no line"
   position = "gap {line.gap}, depth {line.depth}"
   move = line.move else return position
-  "{position}, {move.to.parent else "top"}[{move.to.position}]"
+  "{position}, {describe_place(move.to)}"
 }
+
+pub fn describe_move(move: Move<Text>) -> Text {
+  "{move.node} from {describe_place(move.from)} to {describe_place(move.to)}"
+}
+
+fn describe_place(place: Place<Text>) -> Text { "{place.parent else "top"}[{place.position}]" }

@@ -1,7 +1,7 @@
 // Drags over rows that are one cell high, where the pointer is always halfway between two gaps.
 import outline { Place, Pointer }
-import ./rules { anything }
-import ./sketch { dragging, drawn, line_at }
+import ./rules { allows, anything, refusing }
+import ./sketch { describe_line, dragging, drawn, line_at }
 
 test "a drag onto the first row reaches the very top" {
   var outline = dragging("a b c", "c", :cells)
@@ -79,4 +79,20 @@ test "in a taller row, only a pixel that's exactly halfway goes by where the dra
   expect outline.drag_to(Pointer(0, 1, 3, row: 3), 0s, anything)?.gap == 4
   expect outline.drag_to(Pointer(0, 29, 20), 0s, anything)?.gap == 1
   expect outline.drag_to(Pointer(0, 30, 20), 0s, anything)?.gap == 2
+}
+
+test "the line follows the rule as it changes, while the pointer stays where it is" {
+  var outline = dragging("a .b x", "x", :cells)
+  expect line_at(edit outline, 2, 2) == "gap 2, depth 1, a[1]"
+  for (refusals, line) in [
+    (refusing<Text>("x", ["a"]), "gap 3, depth 0"),
+    (refusing<Text>("x", ["a", none]), "gap 2, depth 2, b[0]"),
+    (refusing<Text>("x", ["a", none, "b"]), "no line"),
+    (refusing<Text>("x", []), "gap 2, depth 1, a[1]"),
+  ] {
+    expect describe_line(outline.tick(0s, (up, root) => allows(refusals, up, root))) == line
+  }
+
+  expect outline.drop(anything) is not none
+  expect drawn(outline) == "a .b .x"
 }
