@@ -58,16 +58,20 @@ pub fn Model.visible(self, parent: Int? = none, depth: Size = 0) -> List<Row<Int
   })
 }
 
+pub fn Model.shows(self, nodes: [Int]) -> Bool {
+  nodes.all(node => @visible().any(row => row.node == node))
+}
+
 pub fn Model.disclosure(self, node: Int) -> Disclosure {
   if @children_of(node).is_empty() { :leaf } else if @expanded.has(node) { :open } else { :closed }
 }
 
-pub fn Model.picture(self, dragged: Int?) -> List<VisibleRow<Int>> {
+pub fn Model.picture(self, dragged: [Int]) -> List<VisibleRow<Int>> {
   @visible().map(row => VisibleRow {
     node: row.node,
     depth: row.depth,
     disclosure: @disclosure(row.node),
-    is_dragged: @lineage(row.node).any(node => dragged == node),
+    is_dragged: @root_of(row.node, dragged) is not none,
   })
 }
 
@@ -92,8 +96,8 @@ pub fn Model.moves(self, node: Int, accepts: fn(Int?, Int) -> Bool) -> List<Move
 }
 
 // Returns the nodes that are drawn above this gap, apart from the dragged ones.
-pub fn Model.above_gap(self, gap: Int, dragged: Int) -> List<Int> {
-  @visible()[..gap].map(row => row.node).filter(node => not @lineage(node).has(dragged))
+pub fn Model.above_gap(self, gap: Int, dragged: [Int]) -> List<Int> {
+  @visible()[..gap].map(row => row.node).filter(node => @root_of(node, dragged) is none)
 }
 
 pub fn Model.row_of(self, node: Int) -> Size {
@@ -109,12 +113,20 @@ pub fn Model.gap_at(self, y: Int, row_height: Int, dragged: Int) -> Int {
   if is_tie and upper >= @row_of(dragged) { upper + 1 } else { upper }
 }
 
+// Returns the closed branch that this pixel is in the middle half of, unless it's being dragged.
+pub fn Model.closed_branch_at(self, y: Int, row_height: Int, dragged: [Int]) -> Int? {
+  is_in_middle = y >= 0 and row_height <= 4 * (y % row_height) + 2 < 3 * row_height
+  if not is_in_middle { return none }
+  node = try @visible().get(y / row_height)?.node
+  if @disclosure(node) is :closed and @root_of(node, dragged) is none { node } else { none }
+}
+
 pub fn Model.depth_of(self, place: Place<Int>) -> Size { @lineage(place.parent).size }
 
 // Returns the nodes that would be drawn above the moving one, once it had moved.
 fn Model.above_after(self, move: Move<Int>) -> List<Int> {
   moved = @after(move)
-  moved.above_gap(moved.row_of(move.node), move.node)
+  moved.above_gap(moved.row_of(move.node), [move.node])
 }
 
 // Returns the moves that the screen offers, which are those that show no hidden row above the node.
@@ -132,7 +144,7 @@ pub fn Model.aim(
   indent_width: Int,
   accepts: fn(Int?, Int) -> Bool,
 ) -> Move<Int>? {
-  in_gap = @moves(node, accepts).filter(move => @above_after(move) == @above_gap(gap, node))
+  in_gap = @moves(node, accepts).filter(move => @above_after(move) == @above_gap(gap, [node]))
   in_gap.min_by(move => ((@depth_of(move.to) * indent_width - indent).abs(), @depth_of(move.to)))
 }
 

@@ -4,6 +4,13 @@ import outline { Command, DragOptions, Move, Outline }
 
 pub type Moving<Node: Key + Copy + Owned> = one(Node) | selection(List<Node>)
 
+pub fn Moving.nodes(self) -> List<Node> {
+  match self {
+    :one(node) => [node]
+    :selection(nodes) => nodes
+  }
+}
+
 pub fn Moving.start_drag(
   self,
   edit outline: Outline<Node>,
@@ -14,6 +21,24 @@ pub fn Moving.start_drag(
   match self {
     :one(node) => outline.start_drag(node, x, options)
     :selection(nodes) => outline.start_selection_drag(nodes, held, x, options)
+  }
+}
+
+pub fn Moving.line_moves(self, outline: Outline<Node>) -> List<Move<Node>> {
+  match self {
+    :one(_) => as_list(outline.line()?.move)
+    :selection(_) => outline.line_moves()
+  }
+}
+
+pub fn Moving.drop(
+  self,
+  edit outline: Outline<Node>,
+  accepts: fn(Node?, Node) -> Bool,
+) -> List<Move<Node>> {
+  match self {
+    :one(_) => as_list(outline.drop(accepts))
+    :selection(_) => outline.drop_selection(accepts)
   }
 }
 

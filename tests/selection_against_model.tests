@@ -1,97 +1,31 @@
-import outline { Command, DragOptions, Move, Outline, Place, Pointer, Row }
+// The calls on a selection, compared with the model.
+import outline { Command, DragOptions, Outline, Pointer, Row }
+import ./comparisons {
+  expect_every_choice, expect_landing, expect_right_drop, expect_right_line, expect_same_picture,
+  perform,
+}
+import ./generated {
+  Gestures, Height, Motion, Motions, RefusalPicks, Shape, Small, chosen, long_model, models_of,
+  pick_parent, pick_rule, pick_selection, pick_visible,
+}
 import ./model { Model, all_shapes }
+import ./moving { as_list }
+import ./rules { Fickle, Rule }
 
 const options = DragOptions { indent_width: 4, hover_delay: 0s }
-
-type Small = Int where 0 <= it < 6
-type Shape = List<(Small, Bool)> where it.size <= 12
-type Height = Int where 1 <= it <= 5
-
-// Each is a parent and a child that it refuses.
-type Refusals = List<(Int?, Int)>
-
-fn allows(refusals: Refusals, parent: Int?, roots: [Int]) -> Bool {
-  roots.all(root => not refusals.has((parent, root)))
-}
-
-// Returns the nodes whose bits are set, last first.
-fn chosen(model: Model, bits: Int) -> List<Int> {
-  model.nodes().filter(node => (bits >> node) % 2 == 1).reversed()
-}
-
-fn are_shown(model: Model, nodes: [Int]) -> Bool {
-  nodes.all(node => model.visible().any(row => row.node == node))
-}
 
 // Returns every selection of visible nodes that has none inside another.
 fn all_roots(model: Model) -> List<List<Int>> {
   List
     .filled_by(1 << model.nodes().size, bits => chosen(model, bits).reversed())
-    .filter(
-      nodes => not nodes.is_empty() and model.roots(nodes) == nodes and are_shown(model, nodes)
-    )
-}
-
-// Makes the moves one at a time, as a caller would. They have to put the roots at `to`, as the
-// outline has. Returns what the model should then be.
-fn expect_landing(
-  outline: Outline<Int>,
-  model: Model,
-  roots: [Int],
-  to: Place<Int>?,
-  moves: [Move<Int>],
-) -> Model {
-  expected = to.map(place => model.gathered(roots, place)) else model
-  expect outline.rows == expected.outline().rows
-  expect moves.is_empty() == (expected == model)
-
-  var own = copy model, moved = Set<Int>()
-  for move in moves {
-    expect roots.has(move.node) and moved.add(move.node)
-    expect own.place_of(move.node) == move.from and move.from != move.to
-    own = own.after(move)
-    expect own.place_of(move.node) == move.to
-  }
-
-  expect own == expected
-  expected
-}
-
-// Checks the line for this gap of `shown`, and returns the place that it stands for.
-fn expect_right_line(
-  outline: Outline<Int>,
-  shown: Model,
-  roots: [Int],
-  held: Int,
-  gap: Int,
-  sideways: Int,
-  refusals: Refusals,
-) -> Place<Int>? {
-  owners = shown.visible().map(row => shown.root_of(row.node, roots))
-  lead = shown.root_of(held, roots) else panic("the held node is selected")
-  lone_gap = owners[..gap].count(owner => owner is none or owner == lead)
-  indent = shown.depth_of(shown.place_of(lead)) * 4 + sideways
-  alone = shown.with_only(lead, roots)
-  move = alone.aim(lead, lone_gap, indent, 4, (parent, _) => allows(refusals, parent, roots)) else {
-    expect outline.line() is none and outline.line_moves().is_empty()
-    return none
-  }
-
-  line = outline.line() else panic("there should be a line")
-  expect line.depth == shown.depth_of(move.to) and line.indent == line.depth * 4
-
-  var top = gap
-  while top > 0 and owners[top - 1] is not none { top -= 1 }
-  is_among = top < gap and gap < owners.size and owners[gap] is not none
-  is_deeper = top < gap and line.depth >= shown.lineage(owners[gap - 1]).size
-  expect line.gap == if is_among or is_deeper { top } else { gap }
-  move.to
+    .filter(nodes => not nodes.is_empty() and model.roots(nodes) == nodes and model.shows(nodes))
 }
 
 test "every drag of every selection in every outline of five rows lands where the model says" {
   set_time_limit(120s)
   model = Model.new(each(all_shapes(5)))
   for roots in all_roots(model) {
+    rule = Rule { roots }
     for held in roots {
       depth = model.depth_of(model.place_of(held))
       for gap in 0..=model.visible().size {
@@ -99,10 +33,8 @@ test "every drag of every selection in every outline of five rows lands where th
           var outline = model.outline()
           outline.start_selection_drag(roots, held, 0, options)
           outline.drag_to(Pointer(4 * levels, 4 * gap, 4), 0s, (_, _) => true)
-          to = expect_right_line(outline, model, roots, held, gap, 4 * levels, [])
-          moves = outline.line_moves()
-          expect outline.drop_selection((_, _) => true) == moves
-          _ = expect_landing(outline, model, roots, to, moves)
+          to = expect_right_line(outline, model, rule, held, gap, 4 * levels)
+          _ = expect_right_drop(edit outline, model, :selection(roots), rule, to)
         }
       }
     }
@@ -116,36 +48,13 @@ test "any nodes of any outline of six rows mark just their branches, unless one 
     nodes = chosen(model, bits)
     roots = model.roots(nodes)
     var outline = model.outline()
-    if not are_shown(model, roots + [nodes[0]]) {
+    if not model.shows(roots + [nodes[0]]) {
       expect outline.start_selection_drag(nodes, nodes[0], 0, options) fails :hidden
       continue
     }
 
     outline.start_selection_drag(nodes, nodes[0], 0, options)
-    expect_marked(outline, model, roots)
-  }
-}
-
-fn expect_marked(outline: Outline<Int>, shown: Model, roots: [Int]) {
-  expect outline.visible_rows().map(row => (row.node, row.is_dragged))
-    == shown.visible().map(row => (row.node, shown.root_of(row.node, roots) is not none))
-}
-
-// Each parent that the roots go to refuses one of them the next time, until there's nowhere left.
-fn expect_every_choice(model: Model, command: Command, nodes: [Int]) {
-  roots = model.roots(nodes)
-  lead = roots[if command is :down { roots.size - 1 } else { 0 }]
-  choices = model.with_only(lead, roots).choices(command, lead).map(move => move.to)
-  var refusals: Refusals = []
-  loop {
-    to: Place<Int>? = choices.first_where(place => allows(refusals, place.parent, roots))
-    var outline = model.outline()
-    offered = outline.preview_selection(command, nodes, (up, root) => allows(refusals, up, [root]))
-    made = outline.run_selection(command, nodes, (up, root) => allows(refusals, up, [root]))
-    expect made == offered
-    _ = expect_landing(outline, model, roots, to, made)
-    place = to else return
-    refusals.push((place.parent, roots[(refusals.size + 1) % roots.size]))
+    expect_same_picture(outline, model, roots)
   }
 }
 
@@ -153,34 +62,18 @@ test "every command on every selection in every outline of six rows does what th
   set_time_limit(120s)
   model = Model.new(each(all_shapes(6)))
   for roots in all_roots(model) {
-    for command in Command.all { expect_every_choice(model, command, roots) }
+    for command in Command.all { expect_every_choice(model, command, :selection(roots)) }
   }
-}
-
-// The first two rows are there so that no outline is empty, and each has a closed branch.
-fn long_model(shape: Shape) -> Model {
-  Model.new([(0, false), (1, false)].list() + shape.map(row => (Int(row.0), row.1)))
-}
-
-// Returns a visible node, and the selection that these bits add to it, without any hidden roots.
-fn pick_selection(model: Model, pick: u8, bits: u16) -> (Int, List<Int>) {
-  held = model.visible()[pick % model.visible().size].node
-  nodes = chosen(model, bits) + [held]
-  roots = model.roots(nodes)
-  (
-    held,
-    nodes.filter(node => model.root_of(node, roots) is some(root) and are_shown(model, [root])),
-  )
 }
 
 test "commands on selections in longer outlines do what the model does" (
   shape: Shape,
   pick: u8,
-  bits: u16,
+  bits: u32,
   command: Command,
 ) {
   model = long_model(shape)
-  expect_every_choice(model, command, pick_selection(model, pick, bits).1)
+  expect_every_choice(model, command, :selection(pick_selection(model, pick, bits).1))
 }
 
 // Previews and makes a move to a named place, and returns what the model should then be.
@@ -190,22 +83,14 @@ fn expect_named_move(
   nodes: [Int],
   parent: Int?,
   position: Size?,
-  refusals: Refusals,
+  refusals: RefusalPicks,
 ) -> Model {
   roots = model.roots(nodes)
-  to = if allows(refusals, parent, roots) {
-    model.named_place(roots, parent, position)
-  } else {
-    none
-  }
-
-  offered = outline.preview_move_selection(
-    nodes,
-    parent,
-    (up, root) => allows(refusals, up, [root]),
-    position,
-  )
-  made = outline.move_selection(nodes, parent, (up, root) => allows(refusals, up, [root]), position)
+  rule = pick_rule(model, roots, refusals)
+  to = if rule.accepts_all(parent) { model.named_place(roots, parent, position) } else { none }
+  offered =
+    outline.preview_move_selection(nodes, parent, (up, root) => rule.accepts(up, root), position)
+  made = outline.move_selection(nodes, parent, (up, root) => rule.accepts(up, root), position)
   expect made == offered
   expect_landing(outline, model, roots, to, made)
 }
@@ -224,58 +109,23 @@ test "every selection in every outline of six rows goes to every named place as 
   }
 }
 
-type SmallRefusals = List<(Small?, Small)> where it.size <= 8
-data Motion { y: u8, sideways: i8, refusals: SmallRefusals }
-data Gesture { pick: u8, bits: u16, motions: Motions, refusals: SmallRefusals }
-type Motions = List<Motion> where it.size <= 5
-type Gestures = List<Gesture> where it.size <= 3
-
-fn widened(refusals: SmallRefusals) -> Refusals {
-  refusals.map(((parent, child)) => (parent.map(node => Int(node)), Int(child)))
-}
-
-// Makes the drag in the outline, and returns what the model should then be.
-fn perform(edit outline: Outline<Int>, model: Model, gesture: Gesture, height: Height) -> Model {
-  (held, nodes) = pick_selection(model, gesture.pick, gesture.bits)
-  roots = model.roots(nodes)
-  outline.start_selection_drag(nodes, held, 50, options)
-  var shown = copy model, to: Place<Int>? = none
-  for motion in gesture.motions {
-    y = Int(motion.y) % (height * (shown.visible().size + 2)) - height
-    sideways = Int(motion.sideways) % 16
-    refusals = widened(motion.refusals)
-    pointer = Pointer(50 + sideways, y, height)
-    outline.drag_to(pointer, 0s, (parent, root) => allows(refusals, parent, [root]))
-
-    is_in_middle = y >= 0 and height <= 4 * (y % height) + 2 < 3 * height
-    under = if is_in_middle { shown.visible().get(y / height)?.node } else { none }
-    if under is some(branch) and shown.root_of(branch, roots) is none {
-      shown = shown.with_open([branch])
-    }
-
-    expect_marked(outline, shown, roots)
-    gap = shown.gap_at(y, height, held)
-    to = expect_right_line(outline, shown, roots, held, gap, sideways, refusals)
-  }
-
-  refusals = widened(gesture.refusals)
-  if to is some(place) and not allows(refusals, place.parent, roots) { to = none }
-  promised = outline.line_moves()
-  made = outline.drop_selection((parent, root) => allows(refusals, parent, [root]))
-  expect if to is none { made.is_empty() } else { made == promised }
-  expect_landing(outline, model, roots, to, made)
-}
-
 test "drags of selections with hovering and changing rules agree with the model" (
   shape: Shape,
   gestures: Gestures,
   height: Height,
 ) {
-  var model = long_model(shape), outline = model.outline()
-  for gesture in gestures { model = perform(edit outline, model, gesture, height) }
+  for start in models_of(shape) {
+    for hover_delay in [0s, 2s] {
+      var model = copy start, outline = model.outline()
+      for gesture in gestures {
+        (held, nodes) = pick_selection(model, gesture.pick, gesture.bits)
+        model = perform(edit outline, model, :selection(nodes), held, gesture, height, hover_delay)
+      }
+    }
+  }
 }
 
-data NamedMove { pick: u8, bits: u16, parent: u8?, position: Small?, refusals: SmallRefusals }
+data NamedMove { pick: u8, bits: u32, parent: u8?, position: Small?, refusals: RefusalPicks }
 type NamedMoves = List<NamedMove> where it.size <= 4
 
 test "moves to named places in longer outlines, with changing rules, agree with the model" (
@@ -285,9 +135,8 @@ test "moves to named places in longer outlines, with changing rules, agree with 
   var model = long_model(shape), outline = model.outline()
   for step in steps {
     nodes = pick_selection(model, step.pick, step.bits).1
-    parent = step.parent.map(number => Int(number) % model.nodes().size)
-    model =
-      expect_named_move(edit outline, model, nodes, parent, step.position, widened(step.refusals))
+    parent = pick_parent(model, step.parent)
+    model = expect_named_move(edit outline, model, nodes, parent, step.position, step.refusals)
   }
 }
 
@@ -322,32 +171,28 @@ test "a selection of one node gets the lines and moves that the node does by its
   height: Height,
 ) {
   model = long_model(shape)
-  node = model.visible()[pick % model.visible().size].node
+  node = pick_visible(model, pick)
   var alone = model.outline(), selected = model.outline()
   alone.start_drag(node, 0, options)
   selected.start_selection_drag([node], node, 0, options)
   for motion in motions {
-    refusals = widened(motion.refusals)
+    rule = pick_rule(model, [node], motion.refusals)
     pointer = Pointer(motion.sideways % 16, motion.y % 32, height)
-    line = alone.drag_to(pointer, 0s, (up, root) => allows(refusals, up, [root]))
-    expect selected.drag_to(pointer, 0s, (up, root) => allows(refusals, up, [root])) == line
+    line = alone.drag_to(pointer, 0s, (up, root) => rule.accepts(up, root))
+    expect selected.drag_to(pointer, 0s, (up, root) => rule.accepts(up, root)) == line
     expect selected.line_moves() == as_list(line?.move)
-    expect selected.preview_selection(command, [node], (up, root) => allows(refusals, up, [root]))
-      == as_list(alone.preview(command, node, (up, root) => allows(refusals, up, [root])))
+    expect selected.preview_selection(command, [node], (up, root) => rule.accepts(up, root))
+      == as_list(alone.preview(command, node, (up, root) => rule.accepts(up, root)))
   }
 
   expect selected.drop_selection((_, _) => true) == as_list(alone.drop((_, _) => true))
   expect selected.rows == alone.rows
 }
 
-fn as_list(move: Move<Int>?) -> List<Move<Int>> {
-  if move is some(only) { [only] } else { [] }
-}
-
 test "a drag can put a selection wherever a command does" (
   shape: Shape,
   pick: u8,
-  bits: u16,
+  bits: u32,
   command: Command,
 ) {
   model = long_model(shape)
@@ -372,20 +217,10 @@ test "a drag can put a selection wherever a command does" (
   expect by_drag.drop_selection((_, _) => true) == made and by_drag.rows == by_key.rows
 }
 
-// A rule that keeps state, which the proofs don't cover. It may answer one question both ways.
-data Fickle { answers: u32, asked: Size = 0, accepted: Set<(Int?, Int)> = Set() }
-
-fn Fickle.accepts(edit self, parent: Int?, child: Int) -> Bool {
-  answer = (@answers >> (@asked % 31)) % 4 != 0
-  @asked += 1
-  if answer { @accepted.add((parent, child)) }
-  answer
-}
-
 test "a selection moves whole even if the rule's answers keep changing" (
   shape: Shape,
   pick: u8,
-  bits: u16,
+  bits: u32,
   command: Command?,
   motion: Motion,
   answers: u32,
@@ -393,7 +228,7 @@ test "a selection moves whole even if the rule's answers keep changing" (
   model = long_model(shape)
   (held, nodes) = pick_selection(model, pick, bits)
   roots = model.roots(nodes)
-  var outline = model.outline(), rule = Fickle { answers }
+  var outline = model.outline(), rule = Fickle { answers, refuses_one_in: 4 }
   made = if command is some(key) {
     outline.run_selection(key, nodes, (parent, root) => rule.accepts(parent, root))
   } else {
@@ -423,9 +258,9 @@ test "a selection goes whole to a named place even if the rule's answers keep ch
 ) {
   model = long_model(shape)
   nodes = pick_selection(model, step.pick, step.bits).1
-  parent = step.parent.map(number => Int(number) % model.nodes().size)
+  parent = pick_parent(model, step.parent)
   roots = model.roots(nodes)
-  var outline = model.outline(), rule = Fickle { answers }
+  var outline = model.outline(), rule = Fickle { answers, refuses_one_in: 4 }
   made = outline.move_selection(nodes, parent, (up, root) => rule.accepts(up, root), step.position)
   is_accepted = roots.all(root => rule.accepted.has((parent, root)))
   to = if is_accepted { model.named_place(roots, parent, step.position) } else { none }
