@@ -58,7 +58,7 @@ internal fn Drag.new(
   proved require every root in roots { tree.is_in_open_branches(rows, root.start) }
 
   claim result.lifted.roots == old roots and result.held == held and result.aim is none
-  claim result.is_over(rows) and result.pointer is none and result.opened.is_empty()
+  claim result.agrees_with(rows) and result.pointer is none and result.opened.is_empty()
   claim result.start_x == start_x and result.options == options and result.next_tick() is none
 
   lead = selection.root_around(roots, held)
@@ -75,9 +75,9 @@ internal fn Drag.point_at(
   now: Duration,
   accepts: fn(Node?, Node) -> Bool,
 ) {
-  proved require @is_over(rows)
+  proved require @agrees_with(rows)
 
-  claim @continues(old self) and @is_over(rows) and @pointer == pointer
+  claim @continues(old self) and @agrees_with(rows) and @pointer == pointer
   claim if @line() returns line { @is_nearest_line(line, rows, accepts) }
   claim @has_hovered(old self, rows, now)
 
@@ -96,7 +96,7 @@ fn Drag.aim_at(edit self, rows: [Row<Node>], pointer: Pointer, accepts: fn(Node?
   proved require @is_drawn_over(rows) and @pointer == pointer
 
   claim identical(self, Drag { ..old self, aim: @aim })
-  claim @is_over(rows)
+  claim @agrees_with(rows)
   claim if @line() returns line { @is_nearest_line(line, rows, accepts) }
 
   number = pointer.gap(@row_count(), @held_number)
@@ -119,9 +119,9 @@ internal fn Drag.tick(
   now: Duration,
   accepts: fn(Node?, Node) -> Bool,
 ) {
-  proved require @is_over(rows)
+  proved require @agrees_with(rows)
 
-  claim @continues(old self) and @is_over(rows) and @pointer == old @pointer
+  claim @continues(old self) and @agrees_with(rows) and @pointer == old @pointer
   claim if @line() returns line { @is_nearest_line(line, rows, accepts) }
   claim @has_hovered(old self, rows, now)
 
@@ -161,7 +161,7 @@ fn Drag.is_dragged(self, number: Int) -> Bool {
   claim result
     == (0 <= number < @gaps.size - 1 and selection.covers(@lifted.roots, @gaps[number].end))
 
-  0 <= number < @row_count() and selection.has_row(@lifted.roots, @gaps[number].end)
+  0 <= number < @row_count() and selection.covers_by_search(@lifted.roots, @gaps[number].end)
 }
 
 fn Drag.follow_hover(edit self, rows: [Row<Node>], pointer: Pointer, now: Duration) {
@@ -239,11 +239,12 @@ fn Drag.gap_to_draw(self, gap: Size, depth: Size) -> Size {
 }
 
 // These are the rows that the drag began in, and its line is in the gap that it's drawn in.
-pub spec fn Drag.is_over(self, rows: [Row<Node>]) -> Bool {
-  @is_drawn_over(rows) and if @aim is some(aim) { @is_on_screen(aim, rows) }
+pub spec fn Drag.agrees_with(self, rows: [Row<Node>]) -> Bool {
+  @is_drawn_over(rows) and if @aim is some(aim) { @is_drawn_at_slot(aim, rows) }
 }
 
-pub spec fn Drag.is_on_screen(self, aim: Aim, rows: [Row<Node>]) -> Bool {
+// The gap that the line is drawn in is one that offers its slot.
+pub spec fn Drag.is_drawn_at_slot(self, aim: Aim, rows: [Row<Node>]) -> Bool {
   any gap: Gap {
     @is_screen_gap(rows, aim.gap, gap) and @lifted.is_in_gap(aim.slot, gap)
   }
@@ -315,7 +316,7 @@ pub proof fn Drag.reaches_every_gap(
   gap: Gap,
   x: Pixels,
 ) {
-  require @is_over(rows), heights.size == tree.drawn_above(rows, @opened, rows.size)
+  require @agrees_with(rows), heights.size == tree.drawn_above(rows, @opened, rows.size)
   require tree.is_visible_gap(@lifted.rest, @opened, gap)
 
   claim any row in 0..heights.size {

@@ -247,8 +247,8 @@ spec fn is_choice<Node: Key + Copy + Owned>(
 ) -> Bool {
   depth = lifted.home.depth
   lifted.fits(slot) and match command {
-    :up => slot.at < lifted.home.at and slot.depth <= depth and is_on_screen(slot, lifted)
-    :down => slot.at > lifted.home.at and slot.depth <= depth and is_on_screen(slot, lifted)
+    :up => slot.at < lifted.home.at and slot.depth <= depth and is_in_visible_gap(slot, lifted)
+    :down => slot.at > lifted.home.at and slot.depth <= depth and is_in_visible_gap(slot, lifted)
     :indent => slot.at == lifted.home.at and slot.depth > depth
     :outdent => any outer in 0..lifted.home.at {
       tree.encloses(lifted.rest, outer, lifted.home.at, depth)
@@ -259,7 +259,7 @@ spec fn is_choice<Node: Key + Copy + Owned>(
 }
 
 // A drag can reach the slot without opening anything.
-spec fn is_on_screen<Node: Key + Copy + Owned>(slot: Slot, lifted: Lifted<Node>) -> Bool {
+spec fn is_in_visible_gap<Node: Key + Copy + Owned>(slot: Slot, lifted: Lifted<Node>) -> Bool {
   any gap: Gap {
     tree.is_visible_gap(lifted.rest, Set(), gap) and lifted.is_in_gap(slot, gap)
   }

@@ -46,7 +46,7 @@ pub type Outline<Node: Key + Copy + Owned> {
   drag: Drag<Node>? = none,
 }
   claim tree.is_tree(@rows) and tree.has_no_repeats(@rows)
-  claim if @drag is some(drag) { drag.is_over(@rows) }
+  claim if @drag is some(drag) { drag.agrees_with(@rows) }
 
 // Makes an outline from all of its rows, in reading order.
 pub fn Outline.new(take rows: List<Row<Node>>) -> Outline<Node> fails InvalidRow<Node> {
@@ -126,7 +126,7 @@ pub fn Outline.visible_rows(self) -> List<VisibleRow<Node>> {
       :closed
     }
 
-    is_dragged = selection.has_row(dragged, at)
+    is_dragged = selection.covers_by_search(dragged, at)
     proof selection.roots_select_themselves(@rows, dragged)
     proof selection.covers_what_is_carried(@rows, dragged, selection.nodes_of(dragged), at)
     VisibleRow { node: row.node, depth: row.depth, disclosure, is_dragged }
@@ -458,9 +458,9 @@ pub fn Outline.move_selection(
 ) -> List<Move<Node>> fails NodeError {
   claim never panics
   claim terminates
-  claim succeeds == ((old self).has_parent(parent) and (old self).can_move_all(nodes))
+  claim succeeds == ((old self).is_known_parent(parent) and (old self).can_move_all(nodes))
   claim (fails :unknown)
-    == (not (old self).has_parent(parent)
+    == (not (old self).is_known_parent(parent)
       or any node in nodes { not moves.has_node(old @rows, node) })
   claim if succeeds {
     moves.moves_whole_or_not_at_all(result, nodes, old @rows, @rows, accepts)
@@ -506,9 +506,9 @@ pub fn Outline.preview_move_selection(
 ) -> List<Move<Node>> fails NodeError {
   claim never panics
   claim terminates
-  claim succeeds == (@has_parent(parent) and @can_move_all(nodes))
+  claim succeeds == (@is_known_parent(parent) and @can_move_all(nodes))
   claim (fails :unknown)
-    == (not @has_parent(parent) or any node in nodes { not moves.has_node(@rows, node) })
+    == (not @is_known_parent(parent) or any node in nodes { not moves.has_node(@rows, node) })
 
   lifted = @lift_toward(nodes, parent) else return []
   slot = lifted.named_slot(parent, position, accepts) else return []
@@ -517,9 +517,9 @@ pub fn Outline.preview_move_selection(
 
 // Lifts a selection that's to go to this parent. It returns none if the selection is empty.
 fn Outline.lift_toward(self, nodes: [Node], parent: Node?) -> Lifted<Node>? fails NodeError {
-  claim succeeds == (@has_parent(parent) and @can_move_all(nodes))
+  claim succeeds == (@is_known_parent(parent) and @can_move_all(nodes))
   claim (fails :unknown)
-    == (not @has_parent(parent) or any node in nodes { not moves.has_node(@rows, node) })
+    == (not @is_known_parent(parent) or any node in nodes { not moves.has_node(@rows, node) })
   claim if succeeds { (result is none) == nodes.is_empty() }
   claim if succeeds and result is some(lifted) {
     lifted.came_from(@rows)
@@ -587,7 +587,7 @@ spec fn Outline.can_move_all(self, nodes: [Node]) -> Bool {
 }
 
 // The parent is the top level, or a node in the outline.
-spec fn Outline.has_parent(self, parent: Node?) -> Bool {
+spec fn Outline.is_known_parent(self, parent: Node?) -> Bool {
   if parent is some(node) { moves.has_node(@rows, node) }
 }
 

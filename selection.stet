@@ -52,8 +52,13 @@ internal fn find_roots<Node: Key + Copy + Owned>(
   if missing.is_empty() { roots } else { none }
 }
 
-// Says whether the row at this index is one of the roots, or is inside one.
-internal fn has_row<Node>(roots: [Root<Node>], at: Size) -> Bool {
+// The row at this index is one of the roots, or is inside one.
+pub spec fn covers<Node>(roots: [Root<Node>], at: Int) -> Bool {
+  any root in roots { root.start <= at < root.end }
+}
+
+// The code for `covers`, which finds the answer by a binary search.
+internal fn covers_by_search<Node>(roots: [Root<Node>], at: Size) -> Bool {
   proved require are_in_order(roots)
 
   claim result == covers(roots, at)
@@ -116,11 +121,6 @@ pub spec fn are_in_order<Node>(roots: [Root<Node>]) -> Bool {
 
 pub spec fn are_roots_in<Node: Equal>(rows: [Row<Node>], roots: [Root<Node>]) -> Bool {
   are_in_order(roots) and every root in roots { is_root_in(rows, root) }
-}
-
-// The row at this index is one of the roots, or is inside one.
-pub spec fn covers<Node>(roots: [Root<Node>], at: Int) -> Bool {
-  any root in roots { root.start <= at < root.end }
 }
 
 // Each root is one of the nodes, and each of the nodes is a root or is inside one.

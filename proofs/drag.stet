@@ -235,7 +235,7 @@ pub proof fn Drag.lands_at_line(
   before: [Row<Node>],
   after: [Row<Node>],
 ) {
-  require @is_on_screen(aim, before), @lifted.has_landed(aim.slot, before, after)
+  require @is_drawn_at_slot(aim, before), @lifted.has_landed(aim.slot, before, after)
   require roots == selection.nodes_of(@lifted.roots)
 
   claim moves.lands_at_line(roots, aim.gap, before, @opened, after)

@@ -45,7 +45,7 @@ proof fn is_in_numbered_gap<Node: Key + Copy + Owned>(
   gaps: [Gap],
   slot: Slot,
 ) {
-  require tree.are_visible_gaps(lifted.rest, Set(), gaps), is_on_screen(slot, lifted)
+  require tree.are_visible_gaps(lifted.rest, Set(), gaps), is_in_visible_gap(slot, lifted)
 
   spec number = tree.drawn_above(lifted.rest, Set(), slot.at)
   claim number < gaps.size and lifted.is_in_gap(slot, gaps[number])
