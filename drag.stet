@@ -405,7 +405,7 @@ spec fn Drag.is_on_closed_branch(self, pointer: Pointer, rows: [Row<Node>], at: 
     and not selection.covers(@lifted.roots, at)
     and pointer.hovered_row(tree.drawn_above(rows, @opened, rows.size)) is some(number)
     and number == tree.drawn_above(rows, @opened, at)
-    and moves.is_ancestor(rows, at, at + 1)
+    and tree.is_ancestor(rows, at, at + 1)
     and not (rows[at].is_expanded or @opened.has(rows[at].node))
 }
 

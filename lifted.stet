@@ -505,7 +505,7 @@ pub spec fn is_next_place<Node>(
   first_child = if parent is some(index) { index + 1 } else { 0 }
   0 <= at <= rows.size
     and tree.is_parent(rows, parent, at, depth)
-    and position == moves.count_at_depth(rows[first_child..at], depth)
+    and position == tree.count_at_depth(rows[first_child..at], depth)
 }
 
 pub spec fn is_origin_of<Node>(root: Root<Node>, origin: Origin, roots: [Root<Node>]) -> Bool {
@@ -526,7 +526,7 @@ pub spec fn Lifted.is_place(self, slot: Slot, place: Place<Node>) -> Bool {
 
 // The parent stays behind, and accepts every root.
 pub spec fn Lifted.is_open_to(self, parent: Node?, accepts: fn(Node?, Node) -> Bool) -> Bool {
-  (if parent is some(node) { moves.has_node(@rest, node) })
+  (if parent is some(node) { tree.has_node(@rest, node) })
     and every root in @roots { accepts(parent, root.node) }
 }
 

@@ -9,6 +9,32 @@ pub data Place<Node> { parent: Node?, position: Size }
 
 pub data Move<Node> { node: Node, from: Place<Node>, to: Place<Node> }
 
+// ## Every move
+
+pub spec fn keeps_every_node<Node: Equal>(before: [Row<Node>], after: [Row<Node>]) -> Bool {
+  after.size == before.size and every i in 0..before.size { tree.has_node(after, before[i].node) }
+}
+
+// The branches around the node are open, and every other is as it was before.
+pub spec fn opens_only_ancestors<Node: Equal>(
+  node: Node,
+  before: [Row<Node>],
+  after: [Row<Node>],
+) -> Bool {
+  every moved in 0..after.size {
+    every i in 0..before.size {
+      every j in 0..after.size {
+        if after[moved].node == node and before[i].node == after[j].node {
+          after[j].is_expanded == (before[i].is_expanded or tree.is_ancestor(after, j, moved))
+        }
+      }
+    }
+  }
+}
+
+// ## One node
+
+// The node has gone where the move says with its subtree, and nothing else has changed.
 pub spec fn is_sound<Node: Equal + Copy>(
   move: Move<Node>,
   before: [Row<Node>],
@@ -23,109 +49,15 @@ pub spec fn is_sound<Node: Equal + Copy>(
     and opens_only_ancestors(move.node, before, after)
 }
 
-// A selection has gone to this parent whole, and nothing else has changed.
-pub spec fn is_sound_together<Node: Equal + Copy>(
-  selected: [Node],
-  parent: Node?,
-  before: [Row<Node>],
-  after: [Row<Node>],
-) -> Bool {
-  stays_out_of_selection(selected, parent, before)
-    and keeps_every_node(before, after)
-    and gives_only_roots_the_parent(selected, parent, before, after)
-    and gathers_in_order(selected, before, after)
-    and every at in 0..before.size {
-      if is_root(before, at, selected) { opens_only_ancestors(before[at].node, before, after) }
-    }
-}
-
-// The new parent is neither a selected node nor one of their descendants.
-pub spec fn stays_out_of_selection<Node: Equal + Copy>(
-  selected: [Node],
-  parent: Node?,
-  rows: [Row<Node>],
-) -> Bool {
-  every at in 0..rows.size {
-    if parent == some(rows[at].node) { not is_carried(rows, at, selected) }
-  }
-}
-
-// Every root is now a child of this parent, and no other node changes its parent.
-pub spec fn gives_only_roots_the_parent<Node: Equal + Copy>(
-  selected: [Node],
-  parent: Node?,
-  before: [Row<Node>],
-  after: [Row<Node>],
-) -> Bool {
-  every i in 0..before.size {
-    every j in 0..after.size {
-      if before[i].node == after[j].node {
-        if is_root(before, i, selected) {
-          is_child_of(after, j, parent)
-        } else {
-          has_same_parent(before, i, after, j)
-        }
-      }
-    }
-  }
-}
-
-pub spec fn is_child_of<Node: Equal + Copy>(rows: [Row<Node>], at: Int, parent: Node?) -> Bool {
-  0 <= at < rows.size and match parent {
-    some(node) => any index in 0..at {
-      rows[index].node == node and tree.is_parent(rows, index, at, rows[at].depth)
-    }
-    none => rows[at].depth == 0
-  }
-}
-
-// The rows that are carried end up in one unbroken run. They keep their order, and so do the
-// others.
-pub spec fn gathers_in_order<Node: Equal>(
-  selected: [Node],
-  before: [Row<Node>],
-  after: [Row<Node>],
-) -> Bool {
-  any start in 0..after.size {
-    any end in 0..=after.size { is_gathered(selected, before, after, start, end) }
-  }
-}
-
-pub spec fn is_gathered<Node: Equal>(
-  selected: [Node],
-  before: [Row<Node>],
-  after: [Row<Node>],
-  start: Int,
-  end: Int,
-) -> Bool {
-  every i in 0..before.size {
-    every j in 0..after.size {
-      if before[i].node == after[j].node {
-        is_carried(before, i, selected) == (start <= j < end) and every earlier in 0..i {
-          every other in j..after.size {
-            if before[earlier].node == after[other].node {
-              (start <= other < end) != (start <= j < end)
-            }
-          }
-        }
-      }
-    }
-  }
-}
-
 // The new parent is neither the node nor one of its descendants.
 pub spec fn stays_out_of_itself<Node: Equal + Copy>(move: Move<Node>, rows: [Row<Node>]) -> Bool {
   every moved in 0..rows.size {
     every parent in 0..rows.size {
       if rows[moved].node == move.node and move.to.parent == some(rows[parent].node) {
-        parent != moved and not is_ancestor(rows, moved, parent)
+        parent != moved and not tree.is_ancestor(rows, moved, parent)
       }
     }
   }
-}
-
-pub spec fn keeps_every_node<Node: Equal>(before: [Row<Node>], after: [Row<Node>]) -> Bool {
-  after.size == before.size and every i in 0..before.size { has_node(after, before[i].node) }
 }
 
 // The node's subtree is cut out of the rows and put in again whole.
@@ -176,23 +108,10 @@ pub spec fn keeps_other_parents<Node: Equal>(
   every i in 0..before.size {
     every j in 0..after.size {
       if before[i].node == after[j].node and before[i].node != node {
-        has_same_parent(before, i, after, j)
+        tree.has_same_parent(before, i, after, j)
       }
     }
   }
-}
-
-pub spec fn has_same_parent<Node: Equal>(a: [Row<Node>], i: Int, b: [Row<Node>], j: Int) -> Bool {
-  0 <= i < a.size
-    and 0 <= j < b.size
-    and (a[i].depth == 0) == (b[j].depth == 0)
-    and every p in 0..i {
-      if tree.is_parent(a, p, i, a[i].depth) {
-        any q in 0..j {
-          tree.is_parent(b, q, j, b[j].depth) and a[p].node == b[q].node
-        }
-      }
-    }
 }
 
 // The node is in the rows, with that parent and that many siblings before it.
@@ -210,27 +129,134 @@ pub spec fn is_place_of<Node: Equal + Copy>(
 ) -> Bool {
   0 <= at < rows.size and tree.is_parent(rows, parent, at, rows[at].depth) and match parent {
     some(index) => place.parent == some(rows[index].node)
-      and place.position == count_at_depth(rows[index + 1..at], rows[at].depth)
-    none => place.parent is none and place.position == count_at_depth(rows[..at], rows[at].depth)
+      and place.position == tree.count_at_depth(rows[index + 1..at], rows[at].depth)
+    none =>
+      place.parent is none and place.position == tree.count_at_depth(rows[..at], rows[at].depth)
   }
 }
 
-// The branches around the node are open, and every other is as it was before.
-pub spec fn opens_only_ancestors<Node: Equal>(
-  node: Node,
+// ## A selection
+
+// The row is one of the selected nodes, and isn't inside another.
+pub spec fn is_root<Node: Equal>(rows: [Row<Node>], at: Int, selected: [Node]) -> Bool {
+  0 <= at < rows.size and selected.has(rows[at].node) and every outer in 0..at {
+    if tree.is_ancestor(rows, outer, at) { not selected.has(rows[outer].node) }
+  }
+}
+
+// The row is one of the selected nodes, or one of their descendants.
+pub spec fn is_carried<Node: Equal>(rows: [Row<Node>], at: Int, selected: [Node]) -> Bool {
+  any top in 0..rows.size {
+    selected.has(rows[top].node) and (top == at or tree.is_ancestor(rows, top, at))
+  }
+}
+
+// The moves are of roots, which all go to one parent that accepts every root. Either there are none
+// and nothing has changed, or the whole selection has gone there.
+pub spec fn moves_whole_or_not_at_all<Node: Equal + Copy>(
+  made: [Move<Node>],
+  selected: [Node],
+  before: [Row<Node>],
+  after: [Row<Node>],
+  accepts: fn(Node?, Node) -> Bool,
+) -> Bool {
+  first = made.first() else return after == before
+  parent = first.to.parent
+  is_sound_together(selected, parent, before, after)
+    and (every at in 0..before.size {
+      if is_root(before, at, selected) { accepts(parent, before[at].node) }
+    })
+    and every number, move in made {
+      move.to.parent == parent
+        and (any at in 0..before.size {
+          before[at].node == move.node and is_root(before, at, selected)
+        })
+        and every earlier in 0..number { made[earlier].node != move.node }
+    }
+}
+
+// A selection has gone to this parent whole, and nothing else has changed.
+pub spec fn is_sound_together<Node: Equal + Copy>(
+  selected: [Node],
+  parent: Node?,
   before: [Row<Node>],
   after: [Row<Node>],
 ) -> Bool {
-  every moved in 0..after.size {
-    every i in 0..before.size {
-      every j in 0..after.size {
-        if after[moved].node == node and before[i].node == after[j].node {
-          after[j].is_expanded == (before[i].is_expanded or is_ancestor(after, j, moved))
+  stays_out_of_selection(selected, parent, before)
+    and keeps_every_node(before, after)
+    and gives_only_roots_the_parent(selected, parent, before, after)
+    and gathers_in_order(selected, before, after)
+    and every at in 0..before.size {
+      if is_root(before, at, selected) { opens_only_ancestors(before[at].node, before, after) }
+    }
+}
+
+// The new parent is neither a selected node nor one of their descendants.
+pub spec fn stays_out_of_selection<Node: Equal + Copy>(
+  selected: [Node],
+  parent: Node?,
+  rows: [Row<Node>],
+) -> Bool {
+  every at in 0..rows.size {
+    if parent == some(rows[at].node) { not is_carried(rows, at, selected) }
+  }
+}
+
+// Every root is now a child of this parent, and no other node changes its parent.
+pub spec fn gives_only_roots_the_parent<Node: Equal + Copy>(
+  selected: [Node],
+  parent: Node?,
+  before: [Row<Node>],
+  after: [Row<Node>],
+) -> Bool {
+  every i in 0..before.size {
+    every j in 0..after.size {
+      if before[i].node == after[j].node {
+        if is_root(before, i, selected) {
+          tree.is_child_of(after, j, parent)
+        } else {
+          tree.has_same_parent(before, i, after, j)
         }
       }
     }
   }
 }
+
+// The rows that are carried end up in one unbroken run. They keep their order, and so do the
+// others.
+pub spec fn gathers_in_order<Node: Equal>(
+  selected: [Node],
+  before: [Row<Node>],
+  after: [Row<Node>],
+) -> Bool {
+  any start in 0..after.size {
+    any end in 0..=after.size { is_gathered(selected, before, after, start, end) }
+  }
+}
+
+pub spec fn is_gathered<Node: Equal>(
+  selected: [Node],
+  before: [Row<Node>],
+  after: [Row<Node>],
+  start: Int,
+  end: Int,
+) -> Bool {
+  every i in 0..before.size {
+    every j in 0..after.size {
+      if before[i].node == after[j].node {
+        is_carried(before, i, selected) == (start <= j < end) and every earlier in 0..i {
+          every other in j..after.size {
+            if before[earlier].node == after[other].node {
+              (start <= other < end) != (start <= j < end)
+            }
+          }
+        }
+      }
+    }
+  }
+}
+
+// ## A drop at a line
 
 // The roots appear right at a line that was drawn beneath `gap` rows. Of the other rows that were
 // on the screen, just those above the line come before them, and no hidden row has appeared above
@@ -259,55 +285,7 @@ pub spec fn lands_at_line<Node: Key>(
   }
 }
 
-pub spec fn count_at_depth<Node>(rows: [Row<Node>], depth: Int) -> Int {
-  rows.count(row => row.depth == depth)
-}
-
-pub spec fn has_node<Node: Equal>(rows: [Row<Node>], node: Node) -> Bool {
-  any at in 0..rows.size { rows[at].node == node }
-}
-
-pub spec fn is_ancestor<Node>(rows: [Row<Node>], outer: Int, inner: Int) -> Bool {
-  0 <= inner < rows.size and tree.encloses(rows, outer, inner, rows[inner].depth)
-}
-
-// The row is one of the selected nodes, or one of their descendants.
-pub spec fn is_carried<Node: Equal>(rows: [Row<Node>], at: Int, selected: [Node]) -> Bool {
-  any top in 0..rows.size {
-    selected.has(rows[top].node) and (top == at or is_ancestor(rows, top, at))
-  }
-}
-
-// The row is one of the selected nodes, and isn't inside another.
-pub spec fn is_root<Node: Equal>(rows: [Row<Node>], at: Int, selected: [Node]) -> Bool {
-  0 <= at < rows.size and selected.has(rows[at].node) and every outer in 0..at {
-    if is_ancestor(rows, outer, at) { not selected.has(rows[outer].node) }
-  }
-}
-
-// The moves are of roots, which all go to one parent that accepts every root. Either there are none
-// and nothing has changed, or the whole selection has gone there.
-pub spec fn moves_whole_or_not_at_all<Node: Equal + Copy>(
-  made: [Move<Node>],
-  selected: [Node],
-  before: [Row<Node>],
-  after: [Row<Node>],
-  accepts: fn(Node?, Node) -> Bool,
-) -> Bool {
-  first = made.first() else return after == before
-  parent = first.to.parent
-  is_sound_together(selected, parent, before, after)
-    and (every at in 0..before.size {
-      if is_root(before, at, selected) { accepts(parent, before[at].node) }
-    })
-    and every number, move in made {
-      move.to.parent == parent
-        and (any at in 0..before.size {
-          before[at].node == move.node and is_root(before, at, selected)
-        })
-        and every earlier in 0..number { made[earlier].node != move.node }
-    }
-}
+// ## A move to a named place
 
 // The parent accepts every root, and isn't in any of their subtrees.
 pub spec fn may_receive<Node: Equal + Copy>(
@@ -333,7 +311,7 @@ pub spec fn lands_at_place<Node: Equal + Copy>(
   every root in 0..before.size {
     every moved in 0..after.size {
       if is_root(before, root, selected) and before[root].node == after[moved].node {
-        is_child_of(after, moved, parent) and every i in 0..before.size {
+        tree.is_child_of(after, moved, parent) and every i in 0..before.size {
           every j in 0..after.size {
             if is_staying_child(before, i, parent, selected) and before[i].node == after[j].node {
               (j < moved)
@@ -358,7 +336,7 @@ pub spec fn is_staying_child<Node: Equal + Copy>(
   parent: Node?,
   selected: [Node],
 ) -> Bool {
-  is_child_of(rows, at, parent) and not is_carried(rows, at, selected)
+  tree.is_child_of(rows, at, parent) and not is_carried(rows, at, selected)
 }
 
 pub spec fn staying_children_above<Node: Equal + Copy>(

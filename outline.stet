@@ -70,13 +70,13 @@ pub fn Outline.from_children(
 ) -> Outline<Node> fails InvalidRow<Node> {
   claim never panics
   claim if succeeds {
-    every root in roots { moves.has_node(result.rows, root) }
+    every root in roots { tree.has_node(result.rows, root) }
   }
 
   claim if succeeds {
     every row in result.rows {
       row.is_expanded == is_expanded(row.node)
-        and every child in children_of(row.node) { moves.has_node(result.rows, child) }
+        and every child in children_of(row.node) { tree.has_node(result.rows, child) }
     }
   }
 
@@ -84,10 +84,10 @@ pub fn Outline.from_children(
   var pending = roots.reversed().map(node => Row<Node> { node })
   while pending.pop() is some(row) {
     invariant every waiting in pending { waiting.depth <= rows.size }
-    invariant every root in roots { moves.has_node(rows, root) or moves.has_node(pending, root) }
+    invariant every root in roots { tree.has_node(rows, root) or tree.has_node(pending, root) }
     invariant every done in rows {
       done.is_expanded == is_expanded(done.node) and every child in children_of(done.node) {
-        moves.has_node(rows, child) or moves.has_node(pending, child)
+        tree.has_node(rows, child) or tree.has_node(pending, child)
       }
     }
 
@@ -139,7 +139,7 @@ pub fn Outline.visible_rows(self) -> List<VisibleRow<Node>> {
 pub fn Outline.set_expanded(edit self, node: Node, is_expanded: Bool) fails NodeError {
   claim never panics
   claim terminates
-  claim if moves.has_node(old @rows, node) { succeeds } else { fails :unknown }
+  claim if tree.has_node(old @rows, node) { succeeds } else { fails :unknown }
   claim if succeeds { @drag is none } else { identical(self, old self) }
   claim @rows.size == old @rows.size and every at, row in old @rows {
     @rows[at] == if row.node == node { Row { ..row, is_expanded } } else { row }
@@ -156,7 +156,7 @@ pub fn Outline.start_drag(edit self, node: Node, x: Pixels, options: DragOptions
   claim never panics
   claim terminates
   claim succeeds == (old self).can_move(node) and @rows == old @rows
-  claim (fails :unknown) == not moves.has_node(old @rows, node)
+  claim (fails :unknown) == not tree.has_node(old @rows, node)
   claim if succeeds {
     @has_begun_drag([node], node, x, options) and @dragged_roots() == [node] and @line() is none
   } else {
@@ -179,7 +179,7 @@ pub fn Outline.start_selection_drag(
   claim never panics
   claim terminates
   claim succeeds == ((old self).can_move_all(nodes + [held]) and (old self).can_move(held))
-  claim (fails :unknown) == any node in nodes + [held] { not moves.has_node(old @rows, node) }
+  claim (fails :unknown) == any node in nodes + [held] { not tree.has_node(old @rows, node) }
   claim @rows == old @rows
   claim if succeeds {
     @has_begun_drag(nodes + [held], held, x, options)
@@ -354,7 +354,7 @@ pub fn Outline.run(
   claim never panics
   claim terminates
   claim succeeds == (old self).can_move(node)
-  claim (fails :unknown) == not moves.has_node(old @rows, node)
+  claim (fails :unknown) == not tree.has_node(old @rows, node)
   claim if succeeds and result is some(move) {
     move.node == node and accepts(move.to.parent, node) and moves.is_sound(move, old @rows, @rows)
   } else {
@@ -381,7 +381,7 @@ pub fn Outline.preview(
   claim never panics
   claim terminates
   claim succeeds == @can_move(node)
-  claim (fails :unknown) == not moves.has_node(@rows, node)
+  claim (fails :unknown) == not tree.has_node(@rows, node)
   claim if succeeds {
     keyboard.is_command_move(result, command, node, @rows, accepts)
   }
@@ -402,7 +402,7 @@ pub fn Outline.run_selection(
   claim never panics
   claim terminates
   claim succeeds == (old self).can_move_all(nodes)
-  claim (fails :unknown) == any node in nodes { not moves.has_node(old @rows, node) }
+  claim (fails :unknown) == any node in nodes { not tree.has_node(old @rows, node) }
   claim if succeeds {
     moves.moves_whole_or_not_at_all(result, nodes, old @rows, @rows, accepts)
   }
@@ -435,7 +435,7 @@ pub fn Outline.preview_selection(
   claim never panics
   claim terminates
   claim succeeds == @can_move_all(nodes)
-  claim (fails :unknown) == any node in nodes { not moves.has_node(@rows, node) }
+  claim (fails :unknown) == any node in nodes { not tree.has_node(@rows, node) }
   claim if succeeds {
     keyboard.are_command_moves(result, command, nodes, @rows, accepts)
   }
@@ -461,7 +461,7 @@ pub fn Outline.move_selection(
   claim succeeds == ((old self).is_known_parent(parent) and (old self).can_move_all(nodes))
   claim (fails :unknown)
     == (not (old self).is_known_parent(parent)
-      or any node in nodes { not moves.has_node(old @rows, node) })
+      or any node in nodes { not tree.has_node(old @rows, node) })
   claim if succeeds {
     moves.moves_whole_or_not_at_all(result, nodes, old @rows, @rows, accepts)
       and every move in result { move.to.parent == parent }
@@ -508,7 +508,7 @@ pub fn Outline.preview_move_selection(
   claim terminates
   claim succeeds == (@is_known_parent(parent) and @can_move_all(nodes))
   claim (fails :unknown)
-    == (not @is_known_parent(parent) or any node in nodes { not moves.has_node(@rows, node) })
+    == (not @is_known_parent(parent) or any node in nodes { not tree.has_node(@rows, node) })
 
   lifted = @lift_toward(nodes, parent) else return []
   slot = lifted.named_slot(parent, position, accepts) else return []
@@ -519,7 +519,7 @@ pub fn Outline.preview_move_selection(
 fn Outline.lift_toward(self, nodes: [Node], parent: Node?) -> Lifted<Node>? fails NodeError {
   claim succeeds == (@is_known_parent(parent) and @can_move_all(nodes))
   claim (fails :unknown)
-    == (not @is_known_parent(parent) or any node in nodes { not moves.has_node(@rows, node) })
+    == (not @is_known_parent(parent) or any node in nodes { not tree.has_node(@rows, node) })
   claim if succeeds { (result is none) == nodes.is_empty() }
   claim if succeeds and result is some(lifted) {
     lifted.came_from(@rows)
@@ -550,7 +550,7 @@ fn Outline.index_of(self, node: Node) -> Size fails NodeError {
 
 fn Outline.visible_index_of(self, node: Node) -> Size fails NodeError {
   claim succeeds == @can_move(node)
-  claim (fails :unknown) == not moves.has_node(@rows, node)
+  claim (fails :unknown) == not tree.has_node(@rows, node)
   claim if succeeds {
     tree.is_visible(@rows, Set(), result) and @rows[result].node == node
   }
@@ -562,7 +562,7 @@ fn Outline.visible_index_of(self, node: Node) -> Size fails NodeError {
 
 fn Outline.visible_roots_of(self, nodes: [Node]) -> List<Root<Node>> fails NodeError {
   claim succeeds == @can_move_all(nodes)
-  claim (fails :unknown) == any node in nodes { not moves.has_node(@rows, node) }
+  claim (fails :unknown) == any node in nodes { not tree.has_node(@rows, node) }
   claim if succeeds {
     selection.are_roots_of(result, nodes, @rows)
       and every root in result { tree.is_visible(@rows, Set(), root.start) }
@@ -581,14 +581,14 @@ spec fn Outline.can_move(self, node: Node) -> Bool {
 
 // Every node is in the outline, and those that aren't inside another of them could each be moved.
 spec fn Outline.can_move_all(self, nodes: [Node]) -> Bool {
-  (every node in nodes { moves.has_node(@rows, node) }) and every at in 0..@rows.size {
+  (every node in nodes { tree.has_node(@rows, node) }) and every at in 0..@rows.size {
     if moves.is_root(@rows, at, nodes) { tree.is_visible(@rows, Set(), at) }
   }
 }
 
 // The parent is the top level, or a node in the outline.
 spec fn Outline.is_known_parent(self, parent: Node?) -> Bool {
-  if parent is some(node) { moves.has_node(@rows, node) }
+  if parent is some(node) { tree.has_node(@rows, node) }
 }
 
 spec fn Outline.dragged_roots(self) -> [Node] {
@@ -630,10 +630,10 @@ spec fn Outline.is_drawn_as(self, at: Int, drawn: VisibleRow<Node>) -> Bool {
     and drawn.depth == @rows[at].depth
     and drawn.is_dragged == moves.is_carried(@rows, at, @dragged_roots())
     and match drawn.disclosure {
-      :leaf => not moves.is_ancestor(@rows, at, at + 1)
-      :open => moves.is_ancestor(@rows, at, at + 1)
-        and (@rows[at].is_expanded or @opened().has(drawn.node))
-      :closed => moves.is_ancestor(@rows, at, at + 1)
+      :leaf => not tree.is_ancestor(@rows, at, at + 1)
+      :open =>
+        tree.is_ancestor(@rows, at, at + 1) and (@rows[at].is_expanded or @opened().has(drawn.node))
+      :closed => tree.is_ancestor(@rows, at, at + 1)
         and not (@rows[at].is_expanded or @opened().has(drawn.node))
     }
 }

@@ -30,6 +30,10 @@ pub spec fn is_tree<Node>(rows: [Row<Node>]) -> Bool {
   every at in 0..rows.size { rows[at].depth <= deepest_at(rows, at) }
 }
 
+pub spec fn has_node<Node: Equal>(rows: [Row<Node>], node: Node) -> Bool {
+  any at in 0..rows.size { rows[at].node == node }
+}
+
 pub spec fn has_no_repeats<Node: Equal>(rows: [Row<Node>]) -> Bool {
   every i in 0..rows.size {
     every j in 0..i { rows[i].node != rows[j].node }
@@ -61,6 +65,35 @@ pub spec fn is_parent<Node>(rows: [Row<Node>], parent: Size?, at: Int, depth: In
     some(outer) => encloses(rows, outer, at, depth) and rows[outer].depth == depth - 1
     none => depth == 0
   }
+}
+
+pub spec fn is_ancestor<Node>(rows: [Row<Node>], outer: Int, inner: Int) -> Bool {
+  0 <= inner < rows.size and encloses(rows, outer, inner, rows[inner].depth)
+}
+
+pub spec fn is_child_of<Node: Equal + Copy>(rows: [Row<Node>], at: Int, parent: Node?) -> Bool {
+  0 <= at < rows.size and match parent {
+    some(node) => any index in 0..at {
+      rows[index].node == node and is_parent(rows, index, at, rows[at].depth)
+    }
+    none => rows[at].depth == 0
+  }
+}
+
+// Row `i` of one outline has the same parent as row `j` of another.
+pub spec fn has_same_parent<Node: Equal>(a: [Row<Node>], i: Int, b: [Row<Node>], j: Int) -> Bool {
+  0 <= i < a.size
+    and 0 <= j < b.size
+    and (a[i].depth == 0) == (b[j].depth == 0)
+    and every p in 0..i {
+      if is_parent(a, p, i, a[i].depth) {
+        any q in 0..j { is_parent(b, q, j, b[j].depth) and a[p].node == b[q].node }
+      }
+    }
+}
+
+pub spec fn count_at_depth<Node>(rows: [Row<Node>], depth: Int) -> Int {
+  rows.count(row => row.depth == depth)
 }
 
 // The rows from `start` to `end` are one node and all of its descendants.

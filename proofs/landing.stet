@@ -185,7 +185,7 @@ pub proof fn Lifted.follow_root(
   claim slot.at <= j < slot.at + before.size - @rest.size <= after.size
   claim after[j].node == @roots[number].node and after[j].depth == slot.depth
   claim every outer in 0..after.size {
-    moves.is_ancestor(after, outer, j) == tree.encloses(@rest, outer, slot.at, slot.depth)
+    tree.is_ancestor(after, outer, j) == tree.encloses(@rest, outer, slot.at, slot.depth)
   }
 
   @follow_row(slot, before, after, @roots[number].start)
@@ -208,7 +208,7 @@ proof fn Lifted.opens_only_ancestors(
   prove every i in 0..before.size {
     every j in 0..after.size {
       if before[i].node == after[j].node {
-        after[j].is_expanded == (before[i].is_expanded or moves.is_ancestor(after, j, moved))
+        after[j].is_expanded == (before[i].is_expanded or tree.is_ancestor(after, j, moved))
       }
     }
   } by {
@@ -254,7 +254,7 @@ proof fn Lifted.keeps_its_parent(
   require every root in @roots { root.start != i }
 
   spec j = @index_after(slot, before, i)
-  claim moves.has_same_parent(before, i, after, j)
+  claim tree.has_same_parent(before, i, after, j)
 
   prove every p in 0..i {
     if tree.is_parent(before, p, i, before[i].depth) {
@@ -327,9 +327,9 @@ proof fn Lifted.gives_parents(
     every j in 0..after.size {
       if before[i].node == after[j].node {
         if moves.is_root(before, i, selected) {
-          moves.is_child_of(after, j, parent)
+          tree.is_child_of(after, j, parent)
         } else {
-          moves.has_same_parent(before, i, after, j)
+          tree.has_same_parent(before, i, after, j)
         }
       }
     }
@@ -359,7 +359,7 @@ proof fn Lifted.is_sound_together(
   @stays_a_tree(slot, before, after)
   prove moves.stays_out_of_selection(selected, parent, before)
 
-  prove every i in 0..before.size { moves.has_node(after, before[i].node) } by {
+  prove every i in 0..before.size { tree.has_node(after, before[i].node) } by {
     @follow_row(slot, before, after, i)
   }
 

@@ -17,7 +17,7 @@ pub proof fn Lifted.may_receive(
   rows: [Row<Node>],
   accepts: fn(Node?, Node) -> Bool,
 ) {
-  require @holds_selection(selected, rows), if parent is some(node) { moves.has_node(rows, node) }
+  require @holds_selection(selected, rows), if parent is some(node) { tree.has_node(rows, node) }
 
   claim moves.may_receive(parent, selected, rows, accepts) == @is_open_to(parent, accepts)
 
@@ -35,7 +35,7 @@ proof fn Lifted.is_child_alike(self, slot: Slot, parent: Node?, rows: [Row<Node>
   require tree.has_no_repeats(rows), @came_from(rows), @is_parent_of(slot, parent)
   require 0 <= at < rows.size, not selection.is_inside(@roots, at)
 
-  claim moves.is_child_of(rows, at, parent)
+  claim tree.is_child_of(rows, at, parent)
     == tree.is_parent(@rest, slot.parent, selection.staying_above(@roots, at), rows[at].depth)
 
   if slot.parent is some(index) {
@@ -122,7 +122,7 @@ pub proof fn Lifted.lands_at_place(
   prove every root in 0..before.size {
     every moved in 0..after.size {
       if moves.is_root(before, root, selected) and before[root].node == after[moved].node {
-        moves.is_child_of(after, moved, parent)
+        tree.is_child_of(after, moved, parent)
       }
     }
   } by {
