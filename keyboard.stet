@@ -47,7 +47,7 @@ internal fn slot_for<Node: Key + Copy + Owned>(
   proved require lifted.was_visible()
 
   claim if result is some(slot) { lifted.fits(slot) }
-  claim if result is some(slot) { lifted.may_enter(slot.parent, accepts) }
+  claim if result is some(slot) { lifted.is_accepted_by_row(slot.parent, accepts) }
   claim is_first_choice(result, lifted, command, accepts)
 
   match command {
@@ -88,7 +88,8 @@ fn first_no_deeper<Node: Key + Copy + Owned>(
       invariant lifted.is_asking_order(order)
       invariant every earlier in 0..tried { not is_permitted(slots[earlier], lifted, gap, accepts) }
 
-      if slot.depth <= lifted.home.depth and lifted.admits(slot.parent, edit order, accepts) {
+      if slot.depth <= lifted.home.depth
+          and lifted.ask_refused_first(slot.parent, edit order, accepts) {
         prove is_permitted(slot, lifted, gap, accepts)
           and has_none_deeper_than(slot.depth, lifted, gap, accepts)
         return slot
@@ -114,10 +115,11 @@ fn indented<Node: Key + Copy + Owned>(
     invariant lifted.is_asking_order(order)
     invariant every later in tried..slots.size {
       not (slots[later].depth > lifted.home.depth
-        and lifted.may_enter(slots[later].parent, accepts))
+        and lifted.is_accepted_by_row(slots[later].parent, accepts))
     }
 
-    if slot.depth > lifted.home.depth and lifted.admits(slot.parent, edit order, accepts) {
+    if slot.depth > lifted.home.depth
+        and lifted.ask_refused_first(slot.parent, edit order, accepts) {
       return slot
     }
   }
@@ -140,13 +142,13 @@ fn outdented<Node: Key + Copy + Owned>(
     }
 
     invariant every slot: Slot {
-      if is_choice(slot, lifted, :outdent) and lifted.may_enter(slot.parent, accepts) {
+      if is_choice(slot, lifted, :outdent) and lifted.is_accepted_by_row(slot.parent, accepts) {
         ancestor is some(outer) and slot.depth <= lifted.rest[outer].depth
       }
     }
 
     ancestor = lifted.parents[at]
-    if lifted.admits(ancestor, edit order, accepts) {
+    if lifted.ask_refused_first(ancestor, edit order, accepts) {
       return lifted.slot(tree.branch_end(lifted.rest, at), lifted.rest[at].depth)
     }
   }
@@ -227,13 +229,13 @@ pub spec fn is_first_choice<Node: Key + Copy + Owned>(
   accepts: fn(Node?, Node) -> Bool,
 ) -> Bool {
   chosen = choice else return every slot: Slot {
-    not (is_choice(slot, lifted, command) and lifted.may_enter(slot.parent, accepts))
+    not (is_choice(slot, lifted, command) and lifted.is_accepted_by_row(slot.parent, accepts))
   }
 
   is_choice(chosen, lifted, command)
-    and lifted.may_enter(chosen.parent, accepts)
+    and lifted.is_accepted_by_row(chosen.parent, accepts)
     and every slot: Slot {
-      if is_choice(slot, lifted, command) and lifted.may_enter(slot.parent, accepts) {
+      if is_choice(slot, lifted, command) and lifted.is_accepted_by_row(slot.parent, accepts) {
         not is_tried_before(slot, chosen, lifted, command)
       }
     }

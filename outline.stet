@@ -324,7 +324,7 @@ pub fn Outline.drop_selection(edit self, accepts: fn(Node?, Node) -> Bool) -> Li
 
   drag = @drag.take() else return []
   aim = drag.aim else return []
-  if not drag.lifted.is_accepted_by(aim.slot.parent, accepts) { return [] }
+  if not drag.lifted.ask_in_reading_order(aim.slot.parent, accepts) { return [] }
   made = drag.lifted.land(aim.slot, edit @rows)
   proof selection.roots_select_themselves(old @rows, drag.lifted.roots)
   proof drag.lifted.moves_whole(aim.slot, roots, made, old @rows, @rows, accepts)

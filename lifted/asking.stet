@@ -1,10 +1,18 @@
 // Asks the caller's rule whether a parent accepts every root.
+//
+// The two `is_accepted_by` functions are specs, which only differ in how they're given the parent.
+// The two `ask` functions are the code, and only differ in which root they ask about first. Claims
+// name a spec and not the code, which has no answer if the rule would panic on a root that was
+// never asked about.
 
 part of lifted
 
-// The parent accepts every root. Claims say this and not `is_accepted_by`, which has no answer if
-// the rule would panic on a root that the code never asked about.
-pub spec fn Lifted.may_enter(self, parent: Size?, accepts: fn(Node?, Node) -> Bool) -> Bool {
+// The parent, which is given by its index among the rows that stay behind, accepts every root.
+pub spec fn Lifted.is_accepted_by_row(
+  self,
+  parent: Size?,
+  accepts: fn(Node?, Node) -> Bool,
+) -> Bool {
   match parent {
     some(index) => index < @rest.size
       and every root in @roots { accepts(some(@rest[index].node), root.node) }
@@ -12,23 +20,27 @@ pub spec fn Lifted.may_enter(self, parent: Size?, accepts: fn(Node?, Node) -> Bo
   }
 }
 
-// The parent stays behind, and accepts every root.
-pub spec fn Lifted.is_open_to(self, parent: Node?, accepts: fn(Node?, Node) -> Bool) -> Bool {
+// The parent, which is given by its node, stays behind and accepts every root.
+pub spec fn Lifted.is_accepted_by_node(
+  self,
+  parent: Node?,
+  accepts: fn(Node?, Node) -> Bool,
+) -> Bool {
   (if parent is some(node) { tree.has_node(@rest, node) })
     and every root in @roots { accepts(parent, root.node) }
 }
 
-// Says whether the parent accepts every root.
-pub fn Lifted.is_accepted_by(self, parent: Size?, accepts: fn(Node?, Node) -> Bool) -> Bool {
-  claim result == @may_enter(parent, accepts)
+// Says whether the parent accepts every root, for a call that tries only one parent.
+pub fn Lifted.ask_in_reading_order(self, parent: Size?, accepts: fn(Node?, Node) -> Bool) -> Bool {
+  claim result == @is_accepted_by_row(parent, accepts)
 
   node = @node_at(parent)
   @roots.all(root => accepts(node, root.node))
 }
 
-// This is `is_accepted_by` for a search that tries many parents. A root that's refused moves to the
-// front of `order`, so that all the others aren't asked about before it each time.
-internal fn Lifted.admits(
+// Says the same for a search that tries many parents. A root that's refused moves to the front of
+// `order`, so that all the others aren't asked about before it each time.
+internal fn Lifted.ask_refused_first(
   self,
   parent: Size?,
   edit order: List<Size>,
@@ -37,7 +49,7 @@ internal fn Lifted.admits(
   proved require @is_asking_order(order)
 
   claim @is_asking_order(order)
-  claim result == @may_enter(parent, accepts)
+  claim result == @is_accepted_by_row(parent, accepts)
 
   node = @node_at(parent)
   refused = order.find_where(number => not accepts(node, @roots[number].node)) else return true
@@ -49,7 +61,7 @@ internal fn Lifted.admits(
   false
 }
 
-// Returns the numbers of the roots, for a search to pass to `admits`.
+// Returns the numbers of the roots, for a search to pass to `ask_refused_first`.
 pub fn Lifted.asking_order(self) -> List<Size> {
   claim @is_asking_order(result)
 
@@ -77,9 +89,9 @@ fn Lifted.first_permitted(
     invariant @is_asking_order(order)
 
     // Each slot that's been passed refuses some root.
-    invariant every earlier in 0..number { not @may_enter(slots[earlier].parent, accepts) }
+    invariant every earlier in 0..number { not @is_accepted_by_row(slots[earlier].parent, accepts) }
 
-    if @admits(slot.parent, edit order, accepts) { return slot }
+    if @ask_refused_first(slot.parent, edit order, accepts) { return slot }
   }
 
   none
@@ -91,9 +103,9 @@ pub spec fn Lifted.is_first_permitted(
   slots: [Slot],
   accepts: fn(Node?, Node) -> Bool,
 ) -> Bool {
-  chosen = choice else return every slot in slots { not @may_enter(slot.parent, accepts) }
-  @may_enter(chosen.parent, accepts) and any number in 0..slots.size {
+  chosen = choice else return every slot in slots { not @is_accepted_by_row(slot.parent, accepts) }
+  @is_accepted_by_row(chosen.parent, accepts) and any number in 0..slots.size {
     slots[number] == chosen
-      and every earlier in 0..number { not @may_enter(slots[earlier].parent, accepts) }
+      and every earlier in 0..number { not @is_accepted_by_row(slots[earlier].parent, accepts) }
   }
 }

@@ -102,13 +102,13 @@ pub spec fn Lifted.is_nearest(
   accepts: fn(Node?, Node) -> Bool,
 ) -> Bool {
   chosen = choice else return every slot: Slot {
-    not (@is_in_gap(slot, gap) and @may_enter(slot.parent, accepts))
+    not (@is_in_gap(slot, gap) and @is_accepted_by_row(slot.parent, accepts))
   }
 
   pointer = @home.depth * indent_width + sideways
   least = (chosen.depth * indent_width - pointer).abs()
-  @is_in_gap(chosen, gap) and @may_enter(chosen.parent, accepts) and every slot: Slot {
-    if @is_in_gap(slot, gap) and @may_enter(slot.parent, accepts) {
+  @is_in_gap(chosen, gap) and @is_accepted_by_row(chosen.parent, accepts) and every slot: Slot {
+    if @is_in_gap(slot, gap) and @is_accepted_by_row(slot.parent, accepts) {
       distance = (slot.depth * indent_width - pointer).abs()
       least < distance or (least == distance and chosen.depth <= slot.depth)
     }
@@ -127,12 +127,12 @@ internal fn Lifted.named_slot(
     @fits(slot) and @is_parent_of(slot, parent) and @is_at_position(slot, position)
   }
 
-  claim (result is not none) == @is_open_to(parent, accepts)
-  claim if result is some(slot) { @may_enter(slot.parent, accepts) }
+  claim (result is not none) == @is_accepted_by_node(parent, accepts)
+  claim if result is some(slot) { @is_accepted_by_row(slot.parent, accepts) }
 
   var index: Size? = none
   if parent is some(node) { index = try @rest.find_where(row => row.node == node) }
-  if @is_accepted_by(index, accepts) { @slot_under(index, position) } else { none }
+  if @ask_in_reading_order(index, accepts) { @slot_under(index, position) } else { none }
 }
 
 // Returns the slot at this position among the parent's children, or after them all if there's no

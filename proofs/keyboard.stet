@@ -10,7 +10,7 @@ spec fn is_permitted<Node: Key + Copy + Owned>(
 ) -> Bool {
   lifted.is_in_gap(slot, gap)
     and slot.depth <= lifted.home.depth
-    and lifted.may_enter(slot.parent, accepts)
+    and lifted.is_accepted_by_row(slot.parent, accepts)
 }
 
 spec fn has_none_deeper_than<Node: Key + Copy + Owned>(

@@ -390,7 +390,7 @@ pub proof fn Lifted.moves_whole(
   require selection.are_roots_of(@roots, selected, before)
   require @are_moves_of_roots(made, slot, @roots.size), @fits(slot)
 
-  claim if @may_enter(slot.parent, accepts) {
+  claim if @is_accepted_by_row(slot.parent, accepts) {
     moves.moves_whole_or_not_at_all(made, selected, before, after, accepts)
   }
 

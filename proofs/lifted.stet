@@ -89,7 +89,7 @@ proof fn Lifted.nearer_side_wins(
   }
 
   prove every slot: Slot {
-    if @is_in_gap(slot, gap) and @may_enter(slot.parent, accepts) {
+    if @is_in_gap(slot, gap) and @is_accepted_by_row(slot.parent, accepts) {
       (deeper is some(right)
           and right.depth <= slot.depth
           and right.depth * indent_width <= slot.depth * indent_width)

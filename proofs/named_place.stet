@@ -19,7 +19,7 @@ pub proof fn Lifted.may_receive(
 ) {
   require @holds_selection(selected, rows), if parent is some(node) { tree.has_node(rows, node) }
 
-  claim moves.may_receive(parent, selected, rows, accepts) == @is_open_to(parent, accepts)
+  claim moves.may_receive(parent, selected, rows, accepts) == @is_accepted_by_node(parent, accepts)
 
   selection.finds_every_root(rows, @roots, selected)
   if parent is some(node) and rows.find_where(row => row.node == node) is some(at) {
