@@ -179,7 +179,7 @@ pub fn Outline.start_selection_drag(
   claim never panics
   claim terminates
   claim succeeds == ((old self).can_move_all(nodes + [held]) and (old self).can_move(held))
-  claim (fails :unknown) == any node in nodes + [held] { not tree.has_node(old @rows, node) }
+  claim (fails :unknown) == not tree.has_every_node(old @rows, nodes + [held])
   claim @rows == old @rows
   claim if succeeds {
     @has_begun_drag(nodes + [held], held, x, options)
@@ -402,7 +402,7 @@ pub fn Outline.run_selection(
   claim never panics
   claim terminates
   claim succeeds == (old self).can_move_all(nodes)
-  claim (fails :unknown) == any node in nodes { not tree.has_node(old @rows, node) }
+  claim (fails :unknown) == not tree.has_every_node(old @rows, nodes)
   claim if succeeds {
     moves.moves_whole_or_not_at_all(result, nodes, old @rows, @rows, accepts)
   }
@@ -435,7 +435,7 @@ pub fn Outline.preview_selection(
   claim never panics
   claim terminates
   claim succeeds == @can_move_all(nodes)
-  claim (fails :unknown) == any node in nodes { not tree.has_node(@rows, node) }
+  claim (fails :unknown) == not tree.has_every_node(@rows, nodes)
   claim if succeeds {
     keyboard.are_command_moves(result, command, nodes, @rows, accepts)
   }
@@ -460,8 +460,7 @@ pub fn Outline.move_selection(
   claim terminates
   claim succeeds == ((old self).is_known_parent(parent) and (old self).can_move_all(nodes))
   claim (fails :unknown)
-    == (not (old self).is_known_parent(parent)
-      or any node in nodes { not tree.has_node(old @rows, node) })
+    == not ((old self).is_known_parent(parent) and tree.has_every_node(old @rows, nodes))
   claim if succeeds {
     moves.moves_whole_or_not_at_all(result, nodes, old @rows, @rows, accepts)
       and every move in result { move.to.parent == parent }
@@ -507,8 +506,7 @@ pub fn Outline.preview_move_selection(
   claim never panics
   claim terminates
   claim succeeds == (@is_known_parent(parent) and @can_move_all(nodes))
-  claim (fails :unknown)
-    == (not @is_known_parent(parent) or any node in nodes { not tree.has_node(@rows, node) })
+  claim (fails :unknown) == not (@is_known_parent(parent) and tree.has_every_node(@rows, nodes))
 
   lifted = @lift_toward(nodes, parent) else return []
   slot = lifted.named_slot(parent, position, accepts) else return []
@@ -518,8 +516,7 @@ pub fn Outline.preview_move_selection(
 // Lifts a selection that's to go to this parent. It returns none if the selection is empty.
 fn Outline.lift_toward(self, nodes: [Node], parent: Node?) -> Lifted<Node>? fails NodeError {
   claim succeeds == (@is_known_parent(parent) and @can_move_all(nodes))
-  claim (fails :unknown)
-    == (not @is_known_parent(parent) or any node in nodes { not tree.has_node(@rows, node) })
+  claim (fails :unknown) == not (@is_known_parent(parent) and tree.has_every_node(@rows, nodes))
   claim if succeeds { (result is none) == nodes.is_empty() }
   claim if succeeds and result is some(lifted) {
     lifted.came_from(@rows)
@@ -562,7 +559,7 @@ fn Outline.visible_index_of(self, node: Node) -> Size fails NodeError {
 
 fn Outline.visible_roots_of(self, nodes: [Node]) -> List<Root<Node>> fails NodeError {
   claim succeeds == @can_move_all(nodes)
-  claim (fails :unknown) == any node in nodes { not tree.has_node(@rows, node) }
+  claim (fails :unknown) == not tree.has_every_node(@rows, nodes)
   claim if succeeds {
     selection.are_roots_of(result, nodes, @rows)
       and every root in result { tree.is_visible(@rows, Set(), root.start) }
@@ -581,7 +578,7 @@ spec fn Outline.can_move(self, node: Node) -> Bool {
 
 // Every node is in the outline, and those that aren't inside another of them could each be moved.
 spec fn Outline.can_move_all(self, nodes: [Node]) -> Bool {
-  (every node in nodes { tree.has_node(@rows, node) }) and every at in 0..@rows.size {
+  tree.has_every_node(@rows, nodes) and every at in 0..@rows.size {
     if moves.is_root(@rows, at, nodes) { tree.is_visible(@rows, Set(), at) }
   }
 }

@@ -29,7 +29,7 @@ internal fn find_roots<Node: Key + Copy + Owned>(
 ) -> List<Root<Node>>? {
   proved require tree.has_no_repeats(rows)
 
-  claim (result is not none) == every node in nodes { tree.has_node(rows, node) }
+  claim (result is not none) == tree.has_every_node(rows, nodes)
   claim if result is some(roots) { are_roots_of(roots, nodes, rows) }
 
   var roots = List<Root<Node>>(), missing = Set.of(nodes)

@@ -34,6 +34,10 @@ pub spec fn has_node<Node: Equal>(rows: [Row<Node>], node: Node) -> Bool {
   any at in 0..rows.size { rows[at].node == node }
 }
 
+pub spec fn has_every_node<Node: Equal>(rows: [Row<Node>], nodes: [Node]) -> Bool {
+  every node in nodes { has_node(rows, node) }
+}
+
 pub spec fn has_no_repeats<Node: Equal>(rows: [Row<Node>]) -> Bool {
   every i in 0..rows.size {
     every j in 0..i { rows[i].node != rows[j].node }
