@@ -163,8 +163,8 @@ pub fn Outline.start_drag(edit self, node: Node, x: Pixels, options: DragOptions
     identical(self, old self)
   }
 
-  at = @visible_index_of(node)
-  @drag = Drag.new(@rows, [selection.root_at(@rows, at)], at, x, options)
+  root = @visible_root_of(node)
+  @drag = Drag.new(@rows, [root], root.start, x, options)
 }
 
 // Picks up a selection, as `start_drag` does one node. `held` is the node that the pointer went
@@ -366,9 +366,11 @@ pub fn Outline.run(
     result == offered
   }
 
-  branch = Lifted.new(@rows, [selection.root_at(@rows, @visible_index_of(node))], 0)
+  root = @visible_root_of(node)
   @drag = none
-  branch.land(try keyboard.slot_for(branch, command, accepts), edit @rows).pop()
+  lifted = try keyboard.lift(@rows, [root], command)
+  slot = try keyboard.slot_for(lifted, command, accepts)
+  lifted.land(slot, edit @rows).pop()
 }
 
 // Returns the move that `run` would make, without making it, such as to gray out a menu item.
@@ -386,8 +388,9 @@ pub fn Outline.preview(
     keyboard.is_command_move(result, command, node, @rows, accepts)
   }
 
-  branch = Lifted.new(@rows, [selection.root_at(@rows, @visible_index_of(node))], 0)
-  branch.move_to(try keyboard.slot_for(branch, command, accepts))
+  lifted = try keyboard.lift(@rows, [@visible_root_of(node)], command)
+  slot = try keyboard.slot_for(lifted, command, accepts)
+  lifted.move_to(slot)
 }
 
 // Moves a selection by a keyboard command, as if it were one node that stood where its first root
@@ -555,6 +558,12 @@ fn Outline.visible_index_of(self, node: Node) -> Size fails NodeError {
   at = @index_of(node)
   if not tree.are_visible(@rows, [at]) { fail :hidden }
   at
+}
+
+// This is `visible_roots_of` for one node. It's here for speed, since it stops at the node's row,
+// and the other looks every row up in a Set.
+fn Outline.visible_root_of(self, node: Node) -> Root<Node> fails NodeError {
+  selection.root_at(@rows, @visible_index_of(node))
 }
 
 fn Outline.visible_roots_of(self, nodes: [Node]) -> List<Root<Node>> fails NodeError {
