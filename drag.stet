@@ -133,7 +133,7 @@ pub fn Drag.next_tick(self) -> Duration? { @hover?.opens_at }
 pub fn Drag.line(self) -> DropLine<Node>? {
   Aim { slot, gap } = try @aim
   indent = indent_of(slot.depth, @options.indent_width)
-  DropLine { gap, depth: slot.depth, indent, move: @lifted.move_to(slot) }
+  DropLine { gap, depth: slot.depth, indent, move: @lifted.lone_move_to(slot) }
 }
 
 pub fn Drag.line_moves(self) -> List<Move<Node>> {
@@ -346,7 +346,7 @@ spec fn Drag.shows(self, line: DropLine<Node>, slot: Slot) -> Bool {
   line.depth == slot.depth
     and line.indent == slot.depth * @options.indent_width
     and @lifted.fits(slot)
-    and line.move == @lifted.move_to(slot)
+    and line.move == @lifted.lone_move_to(slot)
 }
 
 // The line is in the gap with this number, unless it would look as if it were inside a run of

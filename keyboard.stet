@@ -167,7 +167,7 @@ pub spec fn is_command_move<Node: Key + Copy + Owned>(
   any lifted: Lifted<Node> {
     lifted.came_from(rows) and selection.nodes_of(lifted.roots) == [node] and any choice: Slot? {
       is_first_choice(choice, lifted, command, accepts) and match choice {
-        some(slot) => move is not none and move == lifted.move_to(slot)
+        some(slot) => move is not none and move == lifted.lone_move_to(slot)
         none => move is none
       }
     }

@@ -12,7 +12,7 @@ test "a branch is put down whole, and its new ancestors are opened" {
   slot = lifted.slot(2, 1)
   expect lifted.put_down(slot, rows)
     == [row(3, 0), row(4, 1), row(1, 1), row(2, 2), row(5, 0, false)]
-  expect lifted.move_to(slot) == Move {
+  expect lifted.lone_move_to(slot) == Move {
     node: 1,
     from: Place { parent: none, position: 0 },
     to: Place { parent: 3, position: 1 },
@@ -21,13 +21,13 @@ test "a branch is put down whole, and its new ancestors are opened" {
 
 test "a position doesn't count the node that's moving, or its siblings' children" {
   lifted = lift([row(1, 0), row(2, 1), row(3, 1), row(4, 2), row(5, 1)], [1])
-  expect lifted.move_to(lifted.slot(3, 1))?.to == Place<Int> { parent: 1, position: 1 }
+  expect lifted.lone_move_to(lifted.slot(3, 1))?.to == Place<Int> { parent: 1, position: 1 }
 }
 
 test "putting a branch back isn't a move" {
   rows = [row(1, 0), row(2, 1), row(3, 2), row(4, 0)]
   lifted = lift(rows, [each(0..4)])
-  expect lifted.move_to(lifted.home) is none
+  expect lifted.lone_move_to(lifted.home) is none
   expect lifted.put_down(lifted.home, rows) == rows
 }
 
@@ -43,7 +43,7 @@ test "each move's positions allow for the moves before it, and a root that's in 
   slot = lifted.slot(1, 0)
   expect lifted.moves_to(slot).map(move => (move.node, move.from.position, move.to.position))
     == [(0, 0, 2), (1, 0, 2), (5, 5, 4)]
-  expect lifted.move_to(slot) is none
+  expect lifted.lone_move_to(slot) is none
 }
 
 // Node 9 has been lifted from the top level, and the gap is between nodes 3 and 5.

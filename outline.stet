@@ -390,7 +390,7 @@ pub fn Outline.preview(
 
   lifted = try keyboard.lift(@rows, [@visible_root_of(node)], command)
   slot = try keyboard.slot_for(lifted, command, accepts)
-  lifted.move_to(slot)
+  lifted.lone_move_to(slot)
 }
 
 // Moves a selection by a keyboard command, as if it were one node that stood where its first root

@@ -9,7 +9,7 @@ internal fn Lifted.moves_to(self, slot: Slot) -> List<Move<Node>> {
 
   claim result.is_empty() == every origin in @origins { origin.slot == slot }
   claim @are_moves_of_roots(result, slot, @roots.size)
-  claim if @roots.size == 1 { result.size <= 1 and result.first() == @move_to(slot) }
+  claim if @roots.size == 1 { result.size <= 1 and result.first() == @lone_move_to(slot) }
 
   var made = List<Move<Node>>()
   if @origins.all(origin => origin.slot == slot) { return made }
@@ -20,18 +20,15 @@ internal fn Lifted.moves_to(self, slot: Slot) -> List<Move<Node>> {
     invariant waiting_above == @origins[landed..].count(other => is_sibling_above(other.slot, slot))
     invariant made.size <= landed and @are_moves_of_roots(made, slot, landed)
     invariant made.is_empty() == every done in 0..landed { @origins[done].slot == slot }
-    invariant if @roots.size == 1 and landed == 1 { made.first() == @move_to(slot) }
+    invariant if @roots.size == 1 and landed == 1 { made.first() == @lone_move_to(slot) }
 
     if origin.slot == slot { continue }
     if is_sibling_above(origin.slot, slot) { waiting_above -= 1 }
 
     // The earlier roots have all left their places for the slot.
     landed_above = if is_sibling_above(slot, origin.slot) { landed } else { 0 }
-    made.push(Move {
-      node: @roots[landed].node,
-      from: @place(origin.slot, origin.position + landed_above),
-      to: @place(slot, position + waiting_above + landed),
-    })
+    from = origin.position + landed_above
+    made.push(@move_of(landed, slot, from, position + waiting_above + landed))
   }
 
   made
@@ -62,7 +59,10 @@ pub spec fn Lifted.has_distinct_roots(self) -> Bool {
 
 // Returns the move of a lone root. That's none if the slot is where it came from, or if there are
 // other roots, since one move can't stand for them all.
-internal fn Lifted.move_to(self, slot: Slot) -> Move<Node>? {
+//
+// It doesn't call `moves_to`, for two reasons. Every line asks for it, which mustn't cost a list of
+// a large selection's moves. And its claim gives both places exactly, which that one's doesn't.
+internal fn Lifted.lone_move_to(self, slot: Slot) -> Move<Node>? {
   proved require @fits(slot)
 
   claim (result is none) == (@roots.size > 1 or slot == @origins[0].slot)
@@ -74,20 +74,22 @@ internal fn Lifted.move_to(self, slot: Slot) -> Move<Node>? {
 
   origin = @origins[0]
   if @roots.size > 1 or origin.slot == slot { return none }
+  @move_of(0, slot, origin.position, @position(slot))
+}
+
+// Returns the move of the root with this number, from one position under its old parent to another
+// under the slot's.
+fn Lifted.move_of(self, number: Size, slot: Slot, from: Size, to: Size) -> Move<Node> {
   Move {
-    node: @roots[0].node,
-    from: @place(origin.slot, origin.position),
-    to: @place(slot, @position(slot)),
+    node: @roots[number].node,
+    from: Place { parent: @node_at(@origins[number].slot.parent), position: from },
+    to: Place { parent: @node_at(slot.parent), position: to },
   }
 }
 
 // Describes a slot as the caller does.
 pub spec fn Lifted.is_place(self, slot: Slot, place: Place<Node>) -> Bool {
   @is_parent_of(slot, place.parent) and is_origin(@rest, Origin { slot, position: place.position })
-}
-
-fn Lifted.place(self, slot: Slot, position: Size) -> Place<Node> {
-  Place { parent: @node_at(slot.parent), position }
 }
 
 // Returns how many of the slot's siblings come before it.
