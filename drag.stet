@@ -140,6 +140,12 @@ pub fn Drag.line_moves(self) -> List<Move<Node>> {
   if @aim is some(aim) { @lifted.moves_to(aim.slot) } else { [] }
 }
 
+// Returns the aim for a drop, unless there's no line or its parent now refuses a root.
+pub fn Drag.accepted_aim(self, accepts: fn(Node?, Node) -> Bool) -> Aim? {
+  aim = try @aim
+  if @lifted.ask_in_reading_order(aim.slot.parent, accepts) { aim } else { none }
+}
+
 // This could overflow, but only in an outline that's billions of levels deep. The claims on panics
 // let it off, so keep everything else out of it.
 internal fn indent_of(depth: Size, indent_width: Length) -> Int { depth * indent_width }

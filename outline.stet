@@ -296,8 +296,15 @@ pub fn Outline.drop(edit self, accepts: fn(Node?, Node) -> Bool) -> Move<Node>? 
 
   claim @drag is none
 
-  if @drag is some(drag) and drag.lifted.roots.size > 1 { @drag = none }
-  @drop_selection(accepts).pop()
+  drag = try @drag.take()
+
+  // Several roots won't move, so the rule isn't asked about them.
+  if drag.lifted.roots.size > 1 { return none }
+  aim = try drag.accepted_aim(accepts)
+  move = try drag.lifted.lone_move_to(aim.slot)
+  drag.lifted.land(aim.slot, edit @rows)
+  proof drag.lands_at_line(aim, [move.node], old @rows, @rows)
+  move
 }
 
 // Ends any drag as `drop` does, and returns the moves for you to make in order. Nothing moves if
@@ -323,9 +330,9 @@ pub fn Outline.drop_selection(edit self, accepts: fn(Node?, Node) -> Bool) -> Li
   }
 
   drag = @drag.take() else return []
-  aim = drag.aim else return []
-  if not drag.lifted.ask_in_reading_order(aim.slot.parent, accepts) { return [] }
-  made = drag.lifted.land(aim.slot, edit @rows)
+  aim = drag.accepted_aim(accepts) else return []
+  made = drag.lifted.moves_to(aim.slot)
+  drag.lifted.land(aim.slot, edit @rows)
   proof selection.roots_select_themselves(old @rows, drag.lifted.roots)
   proof drag.lifted.moves_whole(aim.slot, roots, made, old @rows, @rows, accepts)
   prove if not made.is_empty() { (old self).showed_landing(roots, @rows) } by {
@@ -370,7 +377,8 @@ pub fn Outline.run(
   @drag = none
   lifted = try keyboard.lift(@rows, [root], command)
   slot = try keyboard.slot_for(lifted, command, accepts)
-  lifted.land(slot, edit @rows).pop()
+  lifted.land(slot, edit @rows)
+  lifted.lone_move_to(slot)
 }
 
 // Returns the move that `run` would make, without making it, such as to gray out a menu item.
@@ -423,7 +431,8 @@ pub fn Outline.run_selection(
   @drag = none
   lifted = keyboard.lift(@rows, roots, command) else return []
   slot = keyboard.slot_for(lifted, command, accepts) else return []
-  made = lifted.land(slot, edit @rows)
+  made = lifted.moves_to(slot)
+  lifted.land(slot, edit @rows)
   proof lifted.moves_whole(slot, nodes, made, old @rows, @rows, accepts)
   made
 }
@@ -492,7 +501,8 @@ pub fn Outline.move_selection(
   lifted = chosen else return []
   proof lifted.may_receive(parent, nodes, @rows, accepts)
   slot = lifted.named_slot(parent, position, accepts) else return []
-  made = lifted.land(slot, edit @rows)
+  made = lifted.moves_to(slot)
+  lifted.land(slot, edit @rows)
   proof lifted.moves_whole(slot, nodes, made, old @rows, @rows, accepts)
   proof lifted.lands_at_place(slot, nodes, parent, position, old @rows, @rows)
   made

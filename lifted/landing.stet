@@ -2,27 +2,27 @@
 
 part of lifted
 
-// Moves the roots to the slot in the rows that they were lifted from, and returns those moves.
-internal fn Lifted.land(self, slot: Slot, edit rows: List<Row<Node>>) -> List<Move<Node>> {
+// Moves the roots to the slot in the rows that they were lifted from. If they're all there already,
+// nothing changes.
+internal fn Lifted.land(self, slot: Slot, edit rows: List<Row<Node>>) {
   proved require @fits(slot) and @came_from(rows)
   proved require tree.is_tree(rows) and tree.has_no_repeats(rows)
 
-  claim result == @moves_to(slot) and tree.is_tree(rows) and tree.has_no_repeats(rows)
-  claim if result.is_empty() { rows == old rows } else { @is_put_down(slot, old rows, rows) }
-  claim if @roots.size == 1 and result.first() is some(move) {
-    moves.is_sound(move, old rows, rows)
+  claim tree.is_tree(rows) and tree.has_no_repeats(rows)
+  claim if every origin in @origins { origin.slot == slot } {
+    rows == old rows
+  } else {
+    @is_put_down(slot, old rows, rows)
   }
 
-  made = @moves_to(slot)
-  if not made.is_empty() {
-    rows = @put_down(slot, rows)
-    proof @stays_a_tree(slot, old rows, rows)
-    prove if @roots.size == 1 { moves.is_sound(made[0], old rows, rows) } by {
-      @moves_one_soundly(slot, made[0], old rows, rows)
-    }
-  }
+  claim if @lone_move_to(slot) is some(move) { moves.is_sound(move, old rows, rows) }
 
-  made
+  if @is_already_in(slot) { return }
+  rows = @put_down(slot, rows)
+  proof @stays_a_tree(slot, old rows, rows)
+  prove if @lone_move_to(slot) is some(move) { moves.is_sound(move, old rows, rows) } by {
+    if @lone_move_to(slot) is some(move) { @moves_one_soundly(slot, move, old rows, rows) }
+  }
 }
 
 // Returns the whole outline with the roots in the slot. The branches around them are opened, so
