@@ -19,28 +19,22 @@ pub type Event =
   | preview_move_selection(List<Int>, Int?, Size?)
 
 pub fn send(edit outline: Outline<Int>, event: Event, accepted: Accepted) {
+  send_under(edit outline, event, (parent, child) => accepted.has((parent, child)))
+}
+
+fn send_under(edit outline: Outline<Int>, event: Event, accepts: fn(Int?, Int) -> Bool) {
   match event {
-    :drag_to(pointer, now) =>
-      _ = outline.drag_to(pointer, now, (parent, child) => accepted.has((parent, child)))
-    :tick(now) => _ = outline.tick(now, (parent, child) => accepted.has((parent, child)))
-    :drop => _ = outline.drop((parent, child) => accepted.has((parent, child)))
-    :drop_selection => _ = outline.drop_selection((parent, child) => accepted.has((parent, child)))
-    :run(command, node) =>
-      _ = outline.run(command, node, (parent, child) => accepted.has((parent, child)))
-    :preview(command, node) =>
-      _ = outline.preview(command, node, (parent, child) => accepted.has((parent, child)))
-    :run_selection(command, nodes) =>
-      _ = outline.run_selection(command, nodes, (parent, child) => accepted.has((parent, child)))
-    :preview_selection(command, nodes) => _ =
-      outline.preview_selection(command, nodes, (parent, child) => accepted.has((parent, child)))
-    :move_selection(nodes, to, position) => _ =
-      outline.move_selection(nodes, to, (parent, child) => accepted.has((parent, child)), position)
-    :preview_move_selection(nodes, to, position) => _ = outline.preview_move_selection(
-      nodes,
-      to,
-      (parent, child) => accepted.has((parent, child)),
-      position,
-    )
+    :drag_to(pointer, now) => _ = outline.drag_to(pointer, now, accepts)
+    :tick(now) => _ = outline.tick(now, accepts)
+    :drop => _ = outline.drop(accepts)
+    :drop_selection => _ = outline.drop_selection(accepts)
+    :run(command, node) => _ = outline.run(command, node, accepts)
+    :preview(command, node) => _ = outline.preview(command, node, accepts)
+    :run_selection(command, nodes) => _ = outline.run_selection(command, nodes, accepts)
+    :preview_selection(command, nodes) => _ = outline.preview_selection(command, nodes, accepts)
+    :move_selection(nodes, to, position) => _ = outline.move_selection(nodes, to, accepts, position)
+    :preview_move_selection(nodes, to, position) =>
+      _ = outline.preview_move_selection(nodes, to, accepts, position)
   }
 }
 
