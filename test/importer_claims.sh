@@ -6,7 +6,7 @@
 line='a line beneath 2 rows, 24 pixels in'
 move='Boots goes to Home[1]'
 
-readme_example 'Using it' > src/main.stet
+readme_example 'Getting started' > src/main.stet
 echo 'claim every n in 0..9 { n * n >= n }' >> src/main.stet
 expect_release_prints "$line" "$move"
 
@@ -18,10 +18,10 @@ expect_release_prints 'Boots, Map'
 grep '^Proved  *1 claim,' out/main.report
 if grep 'claims on or under' out/main.report; then exit 1; fi
 
-readme_example 'Using it' | sed '1i must terminate' > src/main.stet
+readme_example 'Getting started' | sed '1i must terminate' > src/main.stet
 expect_release_prints "$line" "$move"
 
-readme_example 'Using it' | sed 's/indent_width: 24/indent_width: larger(8, 24)/' > src/main.stet
+readme_example 'Getting started' | sed 's/indent_width: 24/indent_width: larger(8, 24)/' > src/main.stet
 grep -q 'larger(8, 24)' src/main.stet
 cat >> src/main.stet <<'END'
 
@@ -33,7 +33,7 @@ fn larger(a: Int, b: Int) -> Int {
 END
 expect_release_prints "$line" "$move"
 
-readme_example 'Using it' > src/main.stet
+readme_example 'Getting started' > src/main.stet
 echo 'claim every n in 0..9 { n * n > n }' >> src/main.stet
 if stet release > "$scratch/refusal" 2>&1; then
   echo "A program with a false claim was released."

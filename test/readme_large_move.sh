@@ -3,12 +3,9 @@
 . test/support/importer.sh
 
 readme_example 'A large move' > src/main.stet
-stet run src/main.stet > "$scratch/printed"
-echo 'Home, Trip, Map, Boots' | diff - "$scratch/printed"
-
-# The rest calls README's `copy_tree` from a `main` of its own.
-sed -i -e '/^fn main/,/^}/d' -e '/^import/s/{ Outline }/{ Outline, Row }/' src/main.stet
+sed -i '/^import/s/{ Outline }/{ Outline, Row }/' src/main.stet
 cat >> src/main.stet <<'END'
+
 fn main() {
   names = List.filled_by(200_000, number => "{number + 1}")
   evens = List.filled_by(100_000, number => "{2 * number + 2}")
@@ -23,6 +20,16 @@ fn main() {
   taken = Clock.monotonic() - start
   Log.line("copy_tree took {taken}")
   Console.print("{children.size == 1 and children[none] == evens + odds} {taken < 1s}")
+}
+
+test "roots from different parents are copied to the end of the top level" {
+  var children = Map<Text?, List<Text>>()
+  children[none] = ["Home", "Boots", "Trip"]
+  children["Home"] = ["Map"]
+  var view = Outline.from_children(children[none], node => children.get(node) else [], _ => true)
+  expect not view.move_selection(["Boots", "Map"], none, (_, _) => true).is_empty()
+  copy_tree(view, edit children)
+  expect children[none] == ["Home", "Trip", "Map", "Boots"]
 }
 
 test "a parent that loses its last child is left with none" {

@@ -3,12 +3,8 @@
 . test/support/importer.sh
 
 readme_example 'Opening or closing many branches' > src/main.stet
-stet run src/main.stet > "$scratch/printed"
-printf 'Home, Garden, Beans, Trip\nHome, Garden, Trip\n' | diff - "$scratch/printed"
-
-# The rest calls README's `with_expanded` from a `main` of its own.
-sed -i '/^fn main/,/^}/d' src/main.stet
 cat >> src/main.stet <<'END'
+
 fn main() {
   var view = Outline.new(List.filled_by(100_000, at => Row<Text> { node: "{at}", depth: at % 2 }))
   for is_expanded in [true, false] {
@@ -19,6 +15,22 @@ fn main() {
     Log.line("with_expanded took {taken}")
     Console.print("{shown} {taken < 1s}")
   }
+}
+
+test "all the branches can be opened, and then just some closed" {
+  var view = Outline<Text>.new([
+    Row { node: "Home" },
+    Row { node: "Garden", depth: 1 },
+    Row { node: "Beans", depth: 2 },
+    Row { node: "Trip" },
+  ])
+
+  view = with_expanded(view, true, _ => true)
+  expect view.visible_rows().map(row => row.node) == ["Home", "Garden", "Beans", "Trip"]
+
+  selected = Set<Text>.of(["Garden", "Trip"])
+  view = with_expanded(view, false, node => selected.has(node))
+  expect view.visible_rows().map(row => row.node) == ["Home", "Garden", "Trip"]
 }
 
 test "opening all reaches a branch that's inside a closed one" {
