@@ -177,8 +177,6 @@ internal fn Lifted.root_depth(self, at: Size) -> Size {
 
 pub spec fn Lifted.fits(self, slot: Slot) -> Bool { is_slot(@rest, slot) }
 
-fn Lifted.is_already_in(self, slot: Slot) -> Bool { @origins.all(origin => origin.slot == slot) }
-
 fn Lifted.node_at(self, index: Size?) -> Node? { @rest[try index].node }
 
 pub spec fn Lifted.is_parent_of(self, slot: Slot, parent: Node?) -> Bool {

@@ -332,7 +332,7 @@ pub fn Outline.drop_selection(edit self, accepts: fn(Node?, Node) -> Bool) -> Li
   drag = @drag.take() else return []
   aim = drag.accepted_aim(accepts) else return []
   made = drag.lifted.moves_to(aim.slot)
-  drag.lifted.land(aim.slot, edit @rows)
+  if not made.is_empty() { drag.lifted.land(aim.slot, edit @rows) }
   proof selection.roots_select_themselves(old @rows, drag.lifted.roots)
   proof drag.lifted.moves_whole(aim.slot, roots, made, old @rows, @rows, accepts)
   prove if not made.is_empty() { (old self).showed_landing(roots, @rows) } by {
@@ -377,8 +377,9 @@ pub fn Outline.run(
   @drag = none
   lifted = try keyboard.lift(@rows, [root], command)
   slot = try keyboard.slot_for(lifted, command, accepts)
+  move = try lifted.lone_move_to(slot)
   lifted.land(slot, edit @rows)
-  lifted.lone_move_to(slot)
+  move
 }
 
 // Returns the move that `run` would make, without making it, such as to gray out a menu item.
@@ -432,7 +433,7 @@ pub fn Outline.run_selection(
   lifted = keyboard.lift(@rows, roots, command) else return []
   slot = keyboard.slot_for(lifted, command, accepts) else return []
   made = lifted.moves_to(slot)
-  lifted.land(slot, edit @rows)
+  if not made.is_empty() { lifted.land(slot, edit @rows) }
   proof lifted.moves_whole(slot, nodes, made, old @rows, @rows, accepts)
   made
 }
@@ -502,7 +503,7 @@ pub fn Outline.move_selection(
   proof lifted.may_receive(parent, nodes, @rows, accepts)
   slot = lifted.named_slot(parent, position, accepts) else return []
   made = lifted.moves_to(slot)
-  lifted.land(slot, edit @rows)
+  if not made.is_empty() { lifted.land(slot, edit @rows) }
   proof lifted.moves_whole(slot, nodes, made, old @rows, @rows, accepts)
   proof lifted.lands_at_place(slot, nodes, parent, position, old @rows, @rows)
   made

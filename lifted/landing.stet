@@ -2,22 +2,16 @@
 
 part of lifted
 
-// Moves the roots to the slot in the rows that they were lifted from. If they're all there already,
-// nothing changes.
+// Moves the roots to the slot in the rows that they were lifted from. Callers skip this when there
+// are no moves, since it builds every row again.
 internal fn Lifted.land(self, slot: Slot, edit rows: List<Row<Node>>) {
   proved require @fits(slot) and @came_from(rows)
   proved require tree.is_tree(rows) and tree.has_no_repeats(rows)
 
   claim tree.is_tree(rows) and tree.has_no_repeats(rows)
-  claim if every origin in @origins { origin.slot == slot } {
-    rows == old rows
-  } else {
-    @is_put_down(slot, old rows, rows)
-  }
-
+  claim @is_put_down(slot, old rows, rows)
   claim if @lone_move_to(slot) is some(move) { moves.is_sound(move, old rows, rows) }
 
-  if @is_already_in(slot) { return }
   rows = @put_down(slot, rows)
   proof @stays_a_tree(slot, old rows, rows)
   prove if @lone_move_to(slot) is some(move) { moves.is_sound(move, old rows, rows) } by {

@@ -12,7 +12,7 @@ internal fn Lifted.moves_to(self, slot: Slot) -> List<Move<Node>> {
   claim if @roots.size == 1 { result.size <= 1 and result.first() == @lone_move_to(slot) }
 
   var made = List<Move<Node>>()
-  if @is_already_in(slot) { return made }
+  if @origins.all(origin => origin.slot == slot) { return made }
 
   position = @position(slot)
   var waiting_above = @origins.count(origin => is_sibling_above(origin.slot, slot))
