@@ -293,8 +293,9 @@ proof fn Drag.shows_every_gap(self, rows: [Row<Node>], gap: Gap, below: Int) {
   spec number = tree.drawn_above(rows, @opened, below)
   claim @is_screen_gap(rows, number, gap) and number != tree.drawn_above(rows, @opened, @held)
 
-  roots = @lifted.roots
+  // The gap's number isn't past the end of the screen.
   tree.numbers_rise(rows, @opened, below, rows.size)
+  roots = @lifted.roots
   if below < rows.size {
     selection.shows_alike(@lifted.rest, rows, roots, @opened, below)
   }
