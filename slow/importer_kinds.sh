@@ -1,7 +1,7 @@
 #!/bin/sh
 # A program that has a true claim is released, whichever calls it makes, whatever its nodes are and
 # whatever its `accepts` does. Run this from the package's folder after changing a claim, a proof or
-# the code under one. It takes five to ten minutes.
+# the code under one. It can take a quarter of an hour.
 . test/support/importer.sh
 
 calls='visible_rows()
